@@ -1,0 +1,27 @@
+# Notes
+
+## Open questions for the owner
+SPEC.md is silent on these. Each has the answer that the library uses today.
+
+1. **What blocks a pallet?** Trailers unload by the rear doors. A pallet for a later stop blocks
+   one that's ahead of it in the same lane, and any that's in a compartment further forward, since
+   the bulkhead can't be opened past it. Trailers with side doors would need a looser rule.
+2. **Is there a limit on a truck's gross weight?** Only axle limits are supplied, so only they are
+   checked. A truck can keep within all three and still be over a country's gross limit.
+3. **Does left-to-right balance matter?** No limit is supplied for it, so "balance" means the loads
+   on the axles.
+4. **Do pallets come in several sizes?** Only their weights are supplied. So each trailer is divided
+   into equal spots, a pallet takes one, and nothing is stacked.
+5. **May a ready plan leave a pallet on the dock?** No, since it would be forgotten. A pallet that
+   isn't going has to be removed from the plan.
+
+## Rules that must always hold
+1. A ready plan keeps every axle within its limits, at departure and after every stop.
+2. In a ready plan, no pallet is blocked by one for a later stop.
+3. In a ready plan, each compartment has a temperature that suits all of its fruits, and holds no
+   bad companions.
+4. A plan that's changed isn't ready until it's checked again.
+5. Reshuffling never loses a pallet, doubles one, or puts two in one spot, and an edit that's
+   refused changes nothing.
+6. The spots offered for a pallet are just those where its trailer would keep rules 1 to 3.
+7. A wrong number from the dispatcher is refused, and never crashes their program.

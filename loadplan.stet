@@ -1,0 +1,3 @@
+// Plans pallets across a convoy's refrigerated trailers.
+
+pub module
