@@ -1,3 +1,8 @@
 // Plans pallets across a convoy's refrigerated trailers.
 
 pub module
+
+// A panic would end the dispatcher's program.
+must not panic
+
+import ./src/floor

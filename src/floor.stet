@@ -1,0 +1,87 @@
+// Divides a trailer's floor into rows and lanes of pallet spots.
+
+import ./refusal { Refusal }
+
+// These limits are beyond any road trailer. They keep the arithmetic exact, and catch a size that
+// was given in the wrong unit.
+export const max_length_mm = 30_000
+export const max_width_mm = 5_000
+export const min_spot_mm = 300
+
+pub const max_rows = max_length_mm / min_spot_mm
+pub const max_lanes = max_width_mm / min_spot_mm
+
+pub type Millimeters = Int where 0 <= it <= max_length_mm
+type SpotSide = Int where min_spot_mm <= it <= max_length_mm
+
+// A wall across the trailer's whole width, between two compartments.
+pub data Bulkhead {
+  // From the trailer's inside front wall to the bulkhead's front face.
+  front_mm: Int,
+  thickness_mm: Int,
+}
+
+// The inside of a trailer.
+pub data Body {
+  length_mm: Int,
+  width_mm: Int,
+  // The floor that one pallet takes along the trailer, including any air gap.
+  spot_length_mm: Int,
+  // The floor that one pallet takes across the trailer.
+  spot_width_mm: Int,
+  // From front to back. With none, the trailer is one compartment.
+  bulkheads: List<Bulkhead>,
+}
+
+// One row of spots, across the trailer.
+pub data Row {
+  // Counted from 0 at the front.
+  compartment: Size,
+  // From the trailer's inside front wall to the row's front edge.
+  front_mm: Millimeters,
+}
+
+// A trailer's spots. Row 0 is at the front wall, and the last row is at the doors.
+pub data Floor { rows: List<Row>, lanes: Size, spot_length_mm: Millimeters }
+  where rows.size <= max_rows and lanes <= max_lanes
+
+// Fills each compartment with rows from its front wall, and leaves any spare length at its back.
+pub fn lay_out(body: Body) -> Floor fails Refusal {
+  length = Millimeters.of(body.length_mm) else fail :bad_dimensions
+  spot_length = SpotSide.of(body.spot_length_mm) else fail :bad_dimensions
+  if spot_length > length { fail :bad_dimensions }
+  if not min_spot_mm <= body.spot_width_mm <= body.width_mm <= max_width_mm { fail :bad_dimensions }
+
+  var rows = List<Row>(), start: Millimeters = 0
+  for compartment, bulkhead in body.bulkheads {
+    invariant rows.size * min_spot_mm <= start
+
+    if not start <= bulkhead.front_mm <= length { fail :bad_bulkhead }
+    if not 0 <= bulkhead.thickness_mm <= length - bulkhead.front_mm { fail :bad_bulkhead }
+
+    add_rows(edit rows, compartment, start, bulkhead.front_mm, spot_length)
+    start = bulkhead.front_mm + bulkhead.thickness_mm
+  }
+
+  add_rows(edit rows, body.bulkheads.size, start, length, spot_length)
+  Floor { rows, lanes: body.width_mm / body.spot_width_mm, spot_length_mm: spot_length }
+}
+
+fn add_rows(
+  edit rows: List<Row>,
+  compartment: Size,
+  start: Millimeters,
+  end: Millimeters,
+  spot_length: SpotSide,
+) {
+  require start <= end
+  claim (rows.size - old rows.size) * min_spot_mm <= end - start
+
+  var front = start
+  while front + spot_length <= end {
+    invariant (rows.size - old rows.size) * min_spot_mm <= front - start and front <= end
+
+    rows.push(Row { compartment, front_mm: front })
+    front += spot_length
+  }
+}

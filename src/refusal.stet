@@ -1,0 +1,8 @@
+// Why a call was refused. A refused call changes nothing.
+pub table Refusal | reason: Str {
+  bad_dimensions  | "the trailer's or the spot's size is out of range, or the spot doesn't fit"
+  bad_bulkhead    | "a bulkhead is outside the trailer, or isn't behind the one before it"
+}
+
+// Returns a sentence for the dispatcher. It's never freed, and has no zero byte after it.
+export fn Refusal.message(self) -> Str { @reason }
