@@ -5,4 +5,5 @@ pub module
 // A panic would end the dispatcher's program.
 must not panic
 
+import ./src/axles
 import ./src/floor

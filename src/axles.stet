@@ -1,0 +1,126 @@
+// Works out how cargo bears on a truck's axles. The trailer is a beam that rests on its kingpin and
+// its axle group, and the tractor is a beam that shares the kingpin's load between its two axles.
+
+import ./floor { max_lanes, max_length_mm, max_rows }
+
+export const max_axle_kg = 100_000
+export const max_pallet_kg = 10_000
+
+pub const max_cargo_kg = max_rows * max_lanes * max_pallet_kg
+
+// A tandem or a tridem counts as one axle, at its middle.
+pub type Axle = steer | drive | trailer_group
+
+pub data AxleLimits {
+  // What the axle carries when the truck is coupled and ready to go, with no cargo.
+  empty_kg: Int,
+  // The least that it may carry, for grip. Even with 0, a load mustn't lift it off the road.
+  min_kg: Int,
+  max_kg: Int,
+}
+
+// The wheels under a trailer and its tractor.
+pub data Chassis {
+  // From the trailer's inside front wall back to the kingpin.
+  kingpin_mm: Int,
+  // From the trailer's inside front wall back to the middle of its axle group.
+  trailer_group_mm: Int,
+  // From the tractor's steer axle back to its drive axle.
+  wheelbase_mm: Int,
+  // How far the fifth wheel is ahead of the drive axle.
+  fifth_wheel_mm: Int,
+  steer: AxleLimits,
+  drive: AxleLimits,
+  trailer_group: AxleLimits,
+}
+
+pub type ValidChassis = Chassis where it.has_valid_geometry() and it.has_valid_limits()
+
+pub fn Chassis.has_valid_geometry(self) -> Bool {
+  0 <= @kingpin_mm < @trailer_group_mm <= max_length_mm
+    and 0 <= @fifth_wheel_mm < @wheelbase_mm <= max_length_mm
+}
+
+// Every truck is empty after its last stop, so one that's outside its limits then could never go.
+fn Chassis.has_valid_limits(self) -> Bool {
+  @steer.allow_empty() and @drive.allow_empty() and @trailer_group.allow_empty()
+}
+
+fn AxleLimits.allow_empty(self) -> Bool { 0 <= @min_kg <= @empty_kg <= @max_kg <= max_axle_kg }
+
+pub table limits_of(chassis: Chassis, axle: Axle) -> AxleLimits {
+  _ | :steer         => chassis.steer
+  _ | :drive         => chassis.drive
+  _ | :trailer_group => chassis.trailer_group
+}
+
+// All that the axles can tell about a trailer's cargo. The moment is about the front wall, in
+// kilograms times half millimeters, so that the middle of any spot is a whole number.
+pub data Cargo { kg: Int, moment: Int }
+  where 0 <= kg <= max_cargo_kg and 0 <= moment <= max_cargo_kg * 3 * max_length_mm
+
+// Exact loads are whole numbers in units of 1 / parts_per_kg of a kilogram.
+pub spec fn parts_per_kg(chassis: Chassis) -> Int {
+  2 * (chassis.trailer_group_mm - chassis.kingpin_mm) * chassis.wheelbase_mm
+}
+
+// The exact part of the cargo's weight that an axle carries. It's negative if the cargo lifts it.
+pub spec fn exact_share(chassis: Chassis, axle: Axle, kg: Int, moment: Int) -> Int {
+  on_kingpin = 2 * chassis.trailer_group_mm * kg - moment
+  match axle {
+    :steer => on_kingpin * chassis.fifth_wheel_mm
+    :drive => on_kingpin * (chassis.wheelbase_mm - chassis.fifth_wheel_mm)
+    :trailer_group => (moment - 2 * chassis.kingpin_mm * kg) * chassis.wheelbase_mm
+  }
+}
+
+pub spec fn is_within_limits(chassis: Chassis, axle: Axle, kg: Int, moment: Int) -> Bool {
+  limits = limits_of(chassis, axle)
+  (limits.min_kg - limits.empty_kg) * parts_per_kg(chassis)
+    <= exact_share(chassis, axle, kg, moment)
+    <= (limits.max_kg - limits.empty_kg) * parts_per_kg(chassis)
+}
+
+// Checks the formulas above against the laws of statics, which have only one solution.
+pub proof fn shares_are_in_equilibrium(chassis: ValidChassis, kg: Int, moment: Int) {
+  spec steer = exact_share(chassis, :steer, kg, moment)
+  spec drive = exact_share(chassis, :drive, kg, moment)
+  spec group = exact_share(chassis, :trailer_group, kg, moment)
+  spec drive_mm = chassis.kingpin_mm + chassis.fifth_wheel_mm
+  spec steer_mm = drive_mm - chassis.wheelbase_mm
+
+  // The road carries the whole weight, the truck doesn't tip, and nor does it fold at the kingpin.
+  claim steer + drive + group == kg * parts_per_kg(chassis)
+  claim 2 * (steer * steer_mm + drive * drive_mm + group * chassis.trailer_group_mm)
+    == moment * parts_per_kg(chassis)
+  claim steer * (chassis.kingpin_mm - steer_mm) == drive * (drive_mm - chassis.kingpin_mm)
+}
+
+// Returns an axle's whole load. It's rounded up, or down if it's under the minimum, so that
+// rounding never takes it across a limit.
+pub fn load_kg(chassis: ValidChassis, axle: Axle, cargo: Cargo) -> Int {
+  spec allowed = limits_of(chassis, axle)
+  spec exact = exact_share(chassis, axle, cargo.kg, cargo.moment)
+
+  claim (result - allowed.empty_kg - 1) * parts_per_kg(chassis)
+    < exact
+    < (result - allowed.empty_kg + 1) * parts_per_kg(chassis)
+  claim (allowed.min_kg <= result <= allowed.max_kg)
+    == is_within_limits(chassis, axle, cargo.kg, cargo.moment)
+
+  span = 2 * (chassis.trailer_group_mm - chassis.kingpin_mm)
+  on_group = cargo.moment - 2 * chassis.kingpin_mm * cargo.kg
+  on_kingpin = span * cargo.kg - on_group
+  share = match axle {
+    :steer => on_kingpin * chassis.fifth_wheel_mm
+    :drive => on_kingpin * (chassis.wheelbase_mm - chassis.fifth_wheel_mm)
+    :trailer_group => on_group * chassis.wheelbase_mm
+  }
+
+  parts = span * chassis.wheelbase_mm
+  limits = limits_of(chassis, axle)
+  rounded_down = limits.empty_kg + share.floor_div(parts)
+  if rounded_down < limits.min_kg { rounded_down } else { limits.empty_kg + share.ceil_div(parts) }
+}
+
+pub fn AxleLimits.allow(self, load_kg: Int) -> Bool { @min_kg <= load_kg <= @max_kg }
