@@ -1,7 +1,11 @@
 // Why a call was refused. A refused call changes nothing.
-pub table Refusal | reason: Str {
-  bad_dimensions  | "the trailer's or the spot's size is out of range, or the spot doesn't fit"
-  bad_bulkhead    | "a bulkhead is outside the trailer, or isn't behind the one before it"
+pub table Refusal    | reason: Str {
+  bad_dimensions     | "the trailer's or the spot's size is out of range, or the spot doesn't fit"
+  bad_bulkhead       | "a bulkhead is outside the trailer, or isn't behind the one before it"
+  bad_axle_positions | "the kingpin, the fifth wheel or an axle is out of place"
+  bad_axle_limits    | "an axle's limits are out of range, or the empty truck is outside them"
+  duplicate_stop     | "two stops on the route have the same id"
+  unknown_trailer    | "there's no such trailer"
 }
 
 // Returns a sentence for the dispatcher. It's never freed, and has no zero byte after it.

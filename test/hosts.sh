@@ -1,0 +1,13 @@
+#!/bin/sh
+# Builds the library for C, and runs its callers under the address and undefined-behavior sanitizers.
+set -eu
+
+stet build --lib c loadplan.stet -o dist/c
+
+compile() {
+  cc -std=gnu11 -O1 -g -Wall -Wextra -Werror -fsanitize=address,undefined -fno-sanitize-recover=all \
+    -iquote dist/c "hosts/c/$1.c" dist/c/loadplan_rt.c dist/c/libloadplan.a -pthread -o "dist/$1"
+}
+
+compile tests
+dist/tests
