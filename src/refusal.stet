@@ -4,7 +4,14 @@ pub table Refusal    | reason: Str {
   bad_bulkhead       | "a bulkhead is outside the trailer, or isn't behind the one before it"
   bad_axle_positions | "the kingpin, the fifth wheel or an axle is out of place"
   bad_axle_limits    | "an axle's limits are out of range, or the empty truck is outside them"
+  bad_temperature    | "the fruit's lowest temperature is above its highest"
+  bad_weight         | "the pallet's weight is out of range"
+  duplicate_fruit    | "there's already a fruit with that id"
+  duplicate_pallet   | "there's already a pallet with that id"
   duplicate_stop     | "two stops on the route have the same id"
+  unknown_fruit      | "there's no such fruit"
+  unknown_pallet     | "there's no such pallet"
+  unknown_stop       | "that stop isn't on the route"
   unknown_trailer    | "there's no such trailer"
 }
 

@@ -3,11 +3,26 @@
 import /loadplan { Plan }
 import /src/axles { AxleLimits, Chassis }
 import /src/floor { Body, Bulkhead }
+import /src/fruit { Fruit, TemperatureRange }
+import /src/pallet { Pallet }
 
 // The ids of the stops, which aren't in the order of the route.
 pub const sofia = 359
 pub const vienna = 43
 pub const munich = 49
+
+pub const apple = 1
+pub const kiwi = 2
+pub const orange = 3
+pub const lemon = 4
+
+pub fn new_fruit(id: Int, min_tenths: Int, max_tenths: Int, bad_companions: [Int] = []) -> Fruit {
+  Fruit { id, temperature: TemperatureRange { min_tenths, max_tenths }, bad_companions }
+}
+
+pub fn new_pallet(id: Int, weight_kg: Int = 800, stop: Int = munich, fruit: Int = apple) -> Pallet {
+  Pallet { id, weight_kg, stop, fruit }
+}
 
 // It has 11 rows of 3 spots.
 pub fn reefer() -> Body {
@@ -43,5 +58,11 @@ pub fn convoy() -> Plan {
   var plan = Plan.new([sofia, vienna, munich])
   _ = plan.add_trailer(reefer(), truck())
   _ = plan.add_trailer(divided_reefer(), truck())
+
+  // Oranges can travel with apples or with lemons, but those two have no temperature in common.
+  plan.add_fruit(new_fruit(apple, -10, 40))
+  plan.add_fruit(new_fruit(kiwi, -5, 10, [apple]))
+  plan.add_fruit(new_fruit(orange, 40, 100))
+  plan.add_fruit(new_fruit(lemon, 90, 130))
   plan
 }

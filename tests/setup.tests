@@ -1,7 +1,9 @@
 import /loadplan { Plan }
 import /src/axles { Chassis }
 import /src/floor { Body }
-import ./samples { convoy, reefer, sofia, truck, vienna }
+import /src/pallet { Pallet }
+import /src/refusal { Refusal }
+import ./samples { apple, convoy, new_fruit, new_pallet, reefer, sofia, truck, vienna }
 
 test "a route can't name a stop twice" {
   expect Plan.new([sofia, vienna, sofia]) fails :duplicate_stop
@@ -28,4 +30,37 @@ test "an impossible trailer is refused, with the reason" {
   overweight.drive.empty_kg = 11_501
   expect plan.add_trailer(reefer(), overweight) fails :bad_axle_limits
   expect plan.floor(2) fails :unknown_trailer
+}
+
+test "a fruit needs an id of its own, and at least one temperature" {
+  var plan = convoy()
+  expect plan.add_fruit(new_fruit(apple, 0, 10)) fails :duplicate_fruit
+  expect plan.add_fruit(new_fruit(9, 11, 10)) fails :bad_temperature
+  plan.add_fruit(new_fruit(9, 10, 10, [77]))
+}
+
+test "a pallet needs a possible weight, and a known stop and fruit" {
+  var plan = convoy()
+  plan.add_pallet(new_pallet(1, weight_kg: each(1, 10_000)))
+  before = copy plan
+
+  (bad, refusal) = each(
+    (new_pallet(2, weight_kg: each(Int.min_value(), 0, 10_001)), Refusal.bad_weight),
+    (new_pallet(2, stop: 0), Refusal.unknown_stop),
+    (new_pallet(2, fruit: 0), Refusal.unknown_fruit),
+  )
+  expect plan.add_pallet(bad) fails refusal
+  expect plan.update_pallet(Pallet { ..bad, id: 1 }) fails refusal
+  expect plan == before
+}
+
+test "a pallet's id is taken until it's removed" {
+  var plan = convoy()
+  plan.add_pallet(new_pallet(1))
+  expect plan.add_pallet(new_pallet(1)) fails :duplicate_pallet
+
+  plan.remove_pallet(1)
+  expect plan.remove_pallet(1) fails :unknown_pallet
+  expect plan.update_pallet(new_pallet(1)) fails :unknown_pallet
+  plan.add_pallet(new_pallet(1))
 }

@@ -1,0 +1,15 @@
+// What a fruit needs from the compartment that it travels in.
+
+// Temperatures in tenths of a degree Celsius, including both ends.
+pub data TemperatureRange { min_tenths: Int, max_tenths: Int }
+
+pub data Fruit {
+  // Your own number for it.
+  id: Int,
+  temperature: TemperatureRange,
+  // The ids of fruits that it can't share a compartment with. It's enough for either to name the
+  // other, and these needn't be in the plan.
+  bad_companions: List<Int>,
+}
+
+pub type ValidFruit = Fruit where it.temperature.min_tenths <= it.temperature.max_tenths

@@ -1,0 +1,20 @@
+// Pallets, as the dispatcher describes them and as the plan keeps them.
+
+import ./axles { max_pallet_kg }
+import ./fruit { ValidFruit }
+
+pub data Pallet {
+  // Your own number for it, such as its SSCC.
+  id: Int,
+  // With the pallet itself and the packing.
+  weight_kg: Int,
+  // The id of the stop where it's unloaded.
+  stop: Int,
+  // The id of its fruit.
+  fruit: Int,
+}
+
+pub type Weight = Int where 1 <= it <= max_pallet_kg
+
+// A pallet whose weight has been checked, and whose stop and fruit have been looked up.
+pub data Goods { id: Int, weight_kg: Weight, stop_index: Size, fruit: ValidFruit }
