@@ -10,7 +10,7 @@ import ./src/floor { Body, Floor }
 import ./src/fruit { Fruit, ValidFruit }
 import ./src/pallet { Goods, Pallet, Weight }
 import ./src/refusal { Refusal }
-import ./src/trailer { Trailer }
+import ./src/trailer { Position, Spot, Trailer }
 
 // A convoy's load plan.
 pub type Plan {
@@ -21,9 +21,23 @@ pub type Plan {
 }
   // No pallet is in the plan twice.
   claim @entries.all_distinct(entry => entry.goods.id)
+  // No two pallets are in one spot.
+  claim every i in 0..@entries.size, j in 0..@entries.size {
+    if i != j and @entries[i].spot() is some(spot) { @entries[j].spot() != spot }
+  }
+  // A pallet is only ever in a spot that exists.
+  claim every entry in @entries {
+    if entry.position is some(position) { position_in(@trailers, position.spot) == position }
+  }
 
-// A pallet in the plan.
-data Entry { goods: Goods }
+// A pallet in the plan, which is on the dock if it has no position.
+data Entry { goods: Goods, position: Position? = none }
+
+fn Entry.spot(self) -> Spot? { @position?.spot }
+
+fn position_in(trailers: [Trailer], spot: Spot) -> Position? {
+  (try trailers.get(spot.trailer)).position(spot)
+}
 
 // Starts an empty plan. The route has your own id for each stop, in the order that they're visited.
 export fn Plan.new(route: [Int]) -> Plan fails Refusal {
@@ -82,11 +96,72 @@ export fn Plan.remove_pallet(edit self, pallet: Int) fails Refusal {
   _ = @entries.remove(@index_of(pallet))
 }
 
+// Puts a pallet in a free spot, from the dock or from another spot. That may break a rule for now,
+// since reshuffling often has to.
+export fn Plan.place(edit self, pallet: Int, spot: Spot) fails Refusal {
+  claim succeeds
+    == old (@entries.any(entry => entry.goods.id == pallet)
+      and position_in(@trailers, spot) is not none
+      and @entries.all(entry => entry.spot() != spot or entry.goods.id == pallet))
+  claim if fails { identical(self, old self) }
+  claim if succeeds {
+    @entries == moved(old @entries, pallet, position_in(@trailers, spot))
+  }
+
+  index = @index_of(pallet)
+  position = @position(spot)
+  if @entries.any(entry => entry.spot() == spot and entry.goods.id != pallet) { fail :spot_taken }
+  @entries[index].position = position
+}
+
+// Puts a pallet back on the dock.
+export fn Plan.unplace(edit self, pallet: Int) fails Refusal {
+  claim if fails { identical(self, old self) }
+  claim @entries == moved(old @entries, pallet, none)
+
+  index = @index_of(pallet)
+  @entries[index].position = none
+}
+
+// Has two pallets change places. They may be on different trailers, or on the dock.
+export fn Plan.swap(edit self, first: Int, second: Int) fails Refusal {
+  claim if fails { identical(self, old self) }
+  claim if succeeds {
+    before = old @entries
+    first_was = before[@index_of(first)].position
+    second_was = before[@index_of(second)].position
+    @entries == moved(moved(before, first, second_was), second, first_was)
+  }
+
+  (i, j) = (@index_of(first), @index_of(second))
+  (@entries[i].position, @entries[j].position) = (@entries[j].position, @entries[i].position)
+}
+
+// The same pallets, with only this one somewhere else.
+spec fn moved(entries: [Entry], pallet: Int, position: Position?) -> [Entry] {
+  entries.map(entry => if entry.goods.id == pallet { Entry { ..entry, position } } else { entry })
+}
+
+// Returns the spot that a pallet is in, or none if it's on the dock.
+export fn Plan.spot_of(self, pallet: Int) -> Spot? fails Refusal {
+  @entries[@index_of(pallet)].spot()
+}
+
+// Returns the id of the pallet in a spot, or none if it's free.
+export fn Plan.pallet_at(self, spot: Spot) -> Int? fails Refusal {
+  position = @position(spot)
+  @entries.first_where(entry => entry.position == position)?.goods.id
+}
+
 // Returns where a trailer's spots are, for drawing it.
 export fn Plan.floor(self, trailer: Int) -> Floor fails Refusal { @trailer(trailer).floor }
 
 fn Plan.trailer(self, number: Int) -> read Trailer fails Refusal {
   @trailers.get(number) else fail :unknown_trailer
+}
+
+fn Plan.position(self, spot: Spot) -> Position fails Refusal {
+  @trailer(spot.trailer).position(spot) else fail :unknown_spot
 }
 
 fn Plan.index_of(self, pallet: Int) -> Size fails Refusal {

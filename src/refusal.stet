@@ -9,8 +9,10 @@ pub table Refusal    | reason: Str {
   duplicate_fruit    | "there's already a fruit with that id"
   duplicate_pallet   | "there's already a pallet with that id"
   duplicate_stop     | "two stops on the route have the same id"
+  spot_taken         | "another pallet is in that spot"
   unknown_fruit      | "there's no such fruit"
   unknown_pallet     | "there's no such pallet"
+  unknown_spot       | "the trailer has no such row or lane"
   unknown_stop       | "that stop isn't on the route"
   unknown_trailer    | "there's no such trailer"
 }

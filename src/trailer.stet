@@ -1,8 +1,14 @@
 // One trailer of the convoy, with its tractor.
 
 import ./axles { Chassis, ValidChassis }
-import ./floor { Body, Floor, lay_out }
+import ./floor { Body, Floor, Row, lay_out }
 import ./refusal { Refusal }
+
+// A place for one pallet. Rows count from 0 at the front, and lanes from 0 at one side.
+pub data Spot { trailer: Int, row: Int, lane: Int }
+
+// A spot that exists, with the row that it's in.
+pub data Position { spot: Spot, row: Row }
 
 pub data Trailer { floor: Floor, chassis: ValidChassis }
 
@@ -13,4 +19,9 @@ pub fn Trailer.new(body: Body, chassis: Chassis) -> Trailer fails Refusal {
   }
 
   Trailer { floor, chassis: ValidChassis.of(chassis) else fail :bad_axle_limits }
+}
+
+pub fn Trailer.position(self, spot: Spot) -> Position? {
+  if not 0 <= spot.lane < @floor.lanes { return none }
+  Position { spot, row: try @floor.rows.get(spot.row) }
 }

@@ -5,6 +5,7 @@ import /src/axles { AxleLimits, Chassis }
 import /src/floor { Body, Bulkhead }
 import /src/fruit { Fruit, TemperatureRange }
 import /src/pallet { Pallet }
+import /src/trailer { Spot }
 
 // The ids of the stops, which aren't in the order of the route.
 pub const sofia = 359
@@ -23,6 +24,8 @@ pub fn new_fruit(id: Int, min_tenths: Int, max_tenths: Int, bad_companions: [Int
 pub fn new_pallet(id: Int, weight_kg: Int = 800, stop: Int = munich, fruit: Int = apple) -> Pallet {
   Pallet { id, weight_kg, stop, fruit }
 }
+
+pub fn spot(trailer: Int, row: Int, lane: Int) -> Spot { Spot { trailer, row, lane } }
 
 // It has 11 rows of 3 spots.
 pub fn reefer() -> Body {
@@ -65,4 +68,9 @@ pub fn convoy() -> Plan {
   plan.add_fruit(new_fruit(orange, 40, 100))
   plan.add_fruit(new_fruit(lemon, 90, 130))
   plan
+}
+
+pub fn load(edit plan: Plan, pallet: Pallet, at: Spot) {
+  plan.add_pallet(pallet)
+  plan.place(pallet.id, at)
 }
