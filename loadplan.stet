@@ -6,9 +6,10 @@
 must not panic
 
 import ./src/axles { Chassis }
-import ./src/floor { Body, Floor }
+import ./src/balance { AxleLoads, cargo_after, loads_under }
+import ./src/floor { Body, Floor, max_lanes, max_spots }
 import ./src/fruit { Fruit, ValidFruit }
-import ./src/pallet { Goods, Pallet, Weight }
+import ./src/pallet { Goods, Pallet, Stowed, Weight }
 import ./src/refusal { Refusal }
 import ./src/trailer { Position, Spot, Trailer }
 
@@ -34,6 +35,11 @@ pub type Plan {
 data Entry { goods: Goods, position: Position? = none }
 
 fn Entry.spot(self) -> Spot? { @position?.spot }
+
+fn Entry.stowed_on(self, trailer: Int) -> Stowed? {
+  position = try @position
+  if position.spot.trailer == trailer { Stowed { goods: @goods, position } } else { none }
+}
 
 fn position_in(trailers: [Trailer], spot: Spot) -> Position? {
   (try trailers.get(spot.trailer)).position(spot)
@@ -155,6 +161,35 @@ export fn Plan.pallet_at(self, spot: Spot) -> Int? fails Refusal {
 
 // Returns where a trailer's spots are, for drawing it.
 export fn Plan.floor(self, trailer: Int) -> Floor fails Refusal { @trailer(trailer).floor }
+
+// Returns a trailer's axle loads as the plan now stands. Item 0 is at departure, and item n is
+// after the first n stops.
+export fn Plan.axle_loads(self, trailer: Int) -> List<AxleLoads> fails Refusal {
+  claim succeeds == (0 <= trailer < @trailers.size)
+  claim if succeeds { result.size == @route.size + 1 }
+  claim if succeeds {
+    every stops_made, loads in result {
+      loads == loads_under(@trailers[trailer].chassis, cargo_after(@load_of(trailer), stops_made))
+    }
+  }
+
+  chassis = @trailer(trailer).chassis
+  load = @load_of(trailer)
+  List.filled_by(@route.size + 1, stops_made => loads_under(chassis, cargo_after(load, stops_made)))
+}
+
+fn Plan.load_of(self, trailer: Int) -> List<Stowed> {
+  claim result.size <= max_spots
+
+  load = @entries.filter_map(entry => entry.stowed_on(trailer))
+  proof pigeonhole_in_range(
+    load,
+    pallet => pallet.position.spot.row * max_lanes + pallet.position.spot.lane,
+    0,
+    max_spots,
+  )
+  load
+}
 
 fn Plan.trailer(self, number: Int) -> read Trailer fails Refusal {
   @trailers.get(number) else fail :unknown_trailer

@@ -1,12 +1,12 @@
 // Works out how cargo bears on a truck's axles. The trailer is a beam that rests on its kingpin and
 // its axle group, and the tractor is a beam that shares the kingpin's load between its two axles.
 
-import ./floor { max_lanes, max_length_mm, max_rows }
+import ./floor { max_length_mm, max_spots }
 
 export const max_axle_kg = 100_000
 export const max_pallet_kg = 10_000
 
-pub const max_cargo_kg = max_rows * max_lanes * max_pallet_kg
+const max_cargo_kg = max_spots * max_pallet_kg
 
 // A tandem or a tridem counts as one axle, at its middle.
 pub type Axle = steer | drive | trailer_group

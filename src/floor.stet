@@ -10,6 +10,7 @@ export const min_spot_mm = 300
 
 pub const max_rows = max_length_mm / min_spot_mm
 pub const max_lanes = max_width_mm / min_spot_mm
+pub const max_spots = max_rows * max_lanes
 
 pub type Millimeters = Int where 0 <= it <= max_length_mm
 type SpotSide = Int where min_spot_mm <= it <= max_length_mm

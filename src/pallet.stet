@@ -2,6 +2,7 @@
 
 import ./axles { max_pallet_kg }
 import ./fruit { ValidFruit }
+import ./trailer { Position }
 
 pub data Pallet {
   // Your own number for it, such as its SSCC.
@@ -18,3 +19,6 @@ pub type Weight = Int where 1 <= it <= max_pallet_kg
 
 // A pallet whose weight has been checked, and whose stop and fruit have been looked up.
 pub data Goods { id: Int, weight_kg: Weight, stop_index: Size, fruit: ValidFruit }
+
+// A pallet on a trailer. A trailer's load is a list of these.
+pub data Stowed { goods: read Goods, position: Position }

@@ -1,14 +1,16 @@
 // One trailer of the convoy, with its tractor.
 
 import ./axles { Chassis, ValidChassis }
-import ./floor { Body, Floor, Row, lay_out }
+import ./floor { Body, Floor, lay_out, max_length_mm }
 import ./refusal { Refusal }
 
 // A place for one pallet. Rows count from 0 at the front, and lanes from 0 at one side.
 pub data Spot { trailer: Int, row: Int, lane: Int }
 
-// A spot that exists, with the row that it's in.
-pub data Position { spot: Spot, row: Row }
+// A spot that exists, with its compartment, and the distance from the front wall to its middle.
+pub data Position { spot: Spot, compartment: Size, middle_half_mm: HalfMillimeters }
+
+pub type HalfMillimeters = Int where 0 <= it <= 3 * max_length_mm
 
 pub data Trailer { floor: Floor, chassis: ValidChassis }
 
@@ -23,5 +25,10 @@ pub fn Trailer.new(body: Body, chassis: Chassis) -> Trailer fails Refusal {
 
 pub fn Trailer.position(self, spot: Spot) -> Position? {
   if not 0 <= spot.lane < @floor.lanes { return none }
-  Position { spot, row: try @floor.rows.get(spot.row) }
+  row = try @floor.rows.get(spot.row)
+  Position {
+    spot,
+    compartment: row.compartment,
+    middle_half_mm: 2 * row.front_mm + @floor.spot_length_mm,
+  }
 }

@@ -1,0 +1,45 @@
+// Follows a trailer's axle loads along the route.
+
+import ./axles { Cargo, ValidChassis, load_kg }
+import ./floor { max_spots }
+import ./pallet { Stowed }
+
+// A truck's loads at one point on the route, including its own weight. Each is rounded up to a
+// whole kilogram, or down if it's under its minimum, so you can compare it with its limits.
+pub data AxleLoads { steer_kg: Int, drive_kg: Int, trailer_group_kg: Int, cargo_kg: Int }
+
+pub spec fn kg_after(load: [Stowed], stops_made: Int) -> Int {
+  load.sum(pallet => if pallet.goods.stop_index >= stops_made { pallet.goods.weight_kg } else { 0 })
+}
+
+pub spec fn moment_after(load: [Stowed], stops_made: Int) -> Int {
+  load.sum(pallet => if pallet.goods.stop_index >= stops_made {
+    pallet.goods.weight_kg * pallet.position.middle_half_mm
+  } else {
+    0
+  })
+}
+
+// Adds up the pallets that are still aboard.
+pub fn cargo_after(load: [Stowed], stops_made: Int) -> Cargo {
+  proved require load.size <= max_spots
+  claim result.kg == kg_after(load, stops_made) and result.moment == moment_after(load, stops_made)
+
+  var kg = 0, moment = 0
+  for pallet in load {
+    if pallet.goods.stop_index < stops_made { continue }
+    kg += pallet.goods.weight_kg
+    moment += pallet.goods.weight_kg * pallet.position.middle_half_mm
+  }
+
+  Cargo { kg, moment }
+}
+
+pub fn loads_under(chassis: ValidChassis, cargo: Cargo) -> AxleLoads {
+  AxleLoads {
+    steer_kg: load_kg(chassis, :steer, cargo),
+    drive_kg: load_kg(chassis, :drive, cargo),
+    trailer_group_kg: load_kg(chassis, :trailer_group, cargo),
+    cargo_kg: cargo.kg,
+  }
+}
