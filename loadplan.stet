@@ -11,6 +11,7 @@ import ./src/floor { Body, Floor, max_lanes, max_spots }
 import ./src/fruit { Fruit, ValidFruit }
 import ./src/pallet { Goods, Pallet, Stowed, Weight }
 import ./src/refusal { Refusal }
+import ./src/rules { Problem, is_sound, problems_of }
 import ./src/trailer { Position, Spot, Trailer }
 
 // A convoy's load plan.
@@ -176,6 +177,26 @@ export fn Plan.axle_loads(self, trailer: Int) -> List<AxleLoads> fails Refusal {
   chassis = @trailer(trailer).chassis
   load = @load_of(trailer)
   List.filled_by(@route.size + 1, stops_made => loads_under(chassis, cargo_after(load, stops_made)))
+}
+
+// Lists all that keeps the plan from being ready: pallets on the dock, and then each trailer's
+// problems.
+export fn Plan.problems(self) -> List<Problem> {
+  claim result.is_empty() == can_leave(@route.size, @trailers, @entries)
+
+  var problems: List<Problem> =
+    @entries.filter(entry => entry.position is none).map(entry => :on_dock(entry.goods.id))
+  for number, trailer in @trailers {
+    problems.append(problems_of(number, trailer.chassis, @route.size, @load_of(number)))
+  }
+
+  problems
+}
+
+spec fn can_leave(stop_count: Int, trailers: [Trailer], entries: [Entry]) -> Bool {
+  entries.all(entry => entry.position is not none) and every number, trailer in trailers {
+    is_sound(trailer.chassis, stop_count, entries.filter_map(entry => entry.stowed_on(number)))
+  }
 }
 
 fn Plan.load_of(self, trailer: Int) -> List<Stowed> {

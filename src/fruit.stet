@@ -13,3 +13,12 @@ pub data Fruit {
 }
 
 pub type ValidFruit = Fruit where it.temperature.min_tenths <= it.temperature.max_tenths
+
+pub fn Fruit.shares_temperature_with(self, other: Fruit) -> Bool {
+  max(@temperature.min_tenths, other.temperature.min_tenths)
+    <= min(@temperature.max_tenths, other.temperature.max_tenths)
+}
+
+pub fn Fruit.clashes_with(self, other: Fruit) -> Bool {
+  @bad_companions.has(other.id) or other.bad_companions.has(@id)
+}

@@ -1,0 +1,147 @@
+// The rules that a loaded trailer has to keep, and the search for what breaks them. Each rule is
+// stated as a spec function, apart from the code that's proved against it.
+
+import ./axles { Axle, ValidChassis, is_within_limits, limits_of, load_kg }
+import ./balance { cargo_after, kg_after, moment_after }
+import ./floor { max_spots }
+import ./fruit { Fruit }
+import ./pallet { Stowed }
+
+// An axle that's over its maximum or under its minimum.
+pub data AxleProblem {
+  trailer: Int,
+  // 0 is at departure.
+  stops_made: Int,
+  axle: Axle,
+  load_kg: Int,
+}
+
+// The ids of two pallets.
+pub data Pair { pallet: Int, other: Int }
+
+// Something that keeps a plan from being ready.
+pub type Problem =
+  // The pallet with this id has no spot.
+  | on_dock(Int)
+  | axle(AxleProblem)
+  // `pallet` can't be unloaded, because `other` is in its way and stays for a later stop.
+  | blocked(Pair)
+  // They share a compartment, and no temperature suits both.
+  | temperature(Pair)
+  // They share a compartment, and one's fruit is a bad companion of the other's.
+  | bad_companions(Pair)
+
+pub spec fn is_sound(chassis: ValidChassis, stop_count: Int, load: [Stowed]) -> Bool {
+  axles_hold(chassis, stop_count, load) and pallets_agree(load)
+}
+
+pub spec fn axles_hold(chassis: ValidChassis, stop_count: Int, load: [Stowed]) -> Bool {
+  every stops_made in 0..=stop_count, axle in Axle.all {
+    is_within_limits(chassis, axle, kg_after(load, stops_made), moment_after(load, stops_made))
+  }
+}
+
+pub spec fn pallets_agree(load: [Stowed]) -> Bool {
+  every a in load, b in load { agree(a, b) }
+}
+
+spec fn agree(a: Stowed, b: Stowed) -> Bool {
+  a.goods.id == b.goods.id or (leaves_way_out(a, b) and leaves_way_out(b, a) and may_share(a, b))
+}
+
+// Whether `other` is gone or out of the way when `pallet` is unloaded.
+pub spec fn leaves_way_out(pallet: Stowed, other: Stowed) -> Bool {
+  (here, there) = (pallet.position, other.position)
+  is_behind_in_lane = there.spot.lane == here.spot.lane and there.spot.row > here.spot.row
+  if is_behind_in_lane or there.compartment > here.compartment {
+    other.goods.stop_index <= pallet.goods.stop_index
+  } else {
+    true
+  }
+}
+
+pub spec fn may_share(a: Stowed, b: Stowed) -> Bool {
+  a.position.compartment != b.position.compartment
+    or (tolerates(a.goods.fruit, b.goods.fruit) and tolerates(b.goods.fruit, a.goods.fruit))
+}
+
+spec fn tolerates(fruit: Fruit, other: Fruit) -> Bool {
+  fruit.temperature.min_tenths <= other.temperature.max_tenths
+    and not fruit.bad_companions.has(other.id)
+}
+
+// Lists all that's wrong with one trailer.
+pub fn problems_of(
+  trailer: Int,
+  chassis: ValidChassis,
+  stop_count: Size,
+  load: [Stowed],
+) -> List<Problem> {
+  proved require load.size <= max_spots
+  claim result.is_empty() == is_sound(chassis, stop_count, load)
+
+  axle_problems(trailer, chassis, stop_count, load) + pair_problems(load)
+}
+
+fn axle_problems(
+  trailer: Int,
+  chassis: ValidChassis,
+  stop_count: Size,
+  load: [Stowed],
+) -> List<Problem> {
+  proved require load.size <= max_spots
+  claim result.is_empty() == axles_hold(chassis, stop_count, load)
+
+  var problems = List<Problem>()
+  for stops_made in 0..=stop_count {
+    cargo = cargo_after(load, stops_made)
+    for axle in Axle.all {
+      kg = load_kg(chassis, axle, cargo)
+      if not limits_of(chassis, axle).allow(kg) {
+        problems.push(:axle(AxleProblem { trailer, stops_made, axle, load_kg: kg }))
+      }
+    }
+  }
+
+  problems
+}
+
+fn pair_problems(load: [Stowed]) -> List<Problem> {
+  claim result.is_empty() == pallets_agree(load)
+
+  var problems = List<Problem>()
+  for index, pallet in load {
+    invariant problems.is_empty() == pallets_agree(load[..index])
+
+    problems.append(conflicts(load[..index], pallet))
+  }
+
+  problems
+}
+
+// Lists the problems between one pallet and the others on its trailer.
+fn conflicts(load: [Stowed], pallet: Stowed) -> List<Problem> {
+  claim result.is_empty() == every other in load { agree(pallet, other) }
+
+  var problems = List<Problem>()
+  for other in load {
+    if other.goods.id == pallet.goods.id { continue }
+    if pallet.is_blocked_by(other) { problems.push(:blocked(pair(pallet, other))) }
+    if other.is_blocked_by(pallet) { problems.push(:blocked(pair(other, pallet))) }
+    if other.position.compartment != pallet.position.compartment { continue }
+
+    if not other.goods.fruit.shares_temperature_with(pallet.goods.fruit) {
+      problems.push(:temperature(pair(other, pallet)))
+    }
+
+    if other.goods.fruit.clashes_with(pallet.goods.fruit) {
+      problems.push(:bad_companions(pair(other, pallet)))
+    }
+  }
+
+  problems
+}
+
+fn pair(pallet: Stowed, other: Stowed) -> Pair {
+  Pair { pallet: pallet.goods.id, other: other.goods.id }
+}
