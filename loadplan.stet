@@ -20,7 +20,16 @@ pub type Plan {
   trailers: List<Trailer> = [],
   fruits: Map<Int, ValidFruit> = Map(),
   entries: List<Entry> = [],
+  is_marked_ready: Bool = false,
 }
+  // A ready plan keeps every rule, and any change takes the mark off.
+  claim if @is_marked_ready { can_leave(@route.size, @trailers, @entries) }
+  claim every method except [mark_ready] {
+    if @is_marked_ready { identical(self, old self) }
+  }
+  // The route and the trailers stay as they were given.
+  claim every method { @route == old @route }
+  claim every method except [add_trailer] { @trailers == old @trailers }
   // No pallet is in the plan twice.
   claim @entries.all_distinct(entry => entry.goods.id)
   // No two pallets are in one spot.
@@ -55,18 +64,23 @@ export fn Plan.new(route: [Int]) -> Plan fails Refusal {
 // Adds an empty trailer, and returns its number. Trailers are numbered from 0.
 export fn Plan.add_trailer(edit self, body: Body, chassis: Chassis) -> Int fails Refusal {
   claim if fails { identical(self, old self) }
+  claim if succeeds {
+    @trailers == old @trailers + [Trailer.new(body, chassis)] and @entries == old @entries
+  }
 
   @trailers.push(Trailer.new(body, chassis))
+  @is_marked_ready = false
   @trailers.size - 1
 }
 
 // Adds a kind of fruit, which pallets can then name.
 export fn Plan.add_fruit(edit self, fruit: Fruit) fails Refusal {
   claim if fails { identical(self, old self) }
-  claim if succeeds { @fruits.get(fruit.id) == fruit }
+  claim if succeeds { @fruits.get(fruit.id) == fruit and @entries == old @entries }
 
   if @fruits.has(fruit.id) { fail :duplicate_fruit }
   @fruits[fruit.id] = ValidFruit.of(fruit) else fail :bad_temperature
+  @is_marked_ready = false
 }
 
 // Adds a pallet, on the dock.
@@ -78,6 +92,7 @@ export fn Plan.add_pallet(edit self, pallet: Pallet) fails Refusal {
 
   if @entries.any(entry => entry.goods.id == pallet.id) { fail :duplicate_pallet }
   @entries.push(Entry { goods: @look_up(pallet) })
+  @is_marked_ready = false
 }
 
 // Changes the weight, stop or fruit of the pallet that has this id, and leaves it where it is.
@@ -93,6 +108,7 @@ export fn Plan.update_pallet(edit self, pallet: Pallet) fails Refusal {
 
   index = @index_of(pallet.id)
   @entries[index].goods = @look_up(pallet)
+  @is_marked_ready = false
 }
 
 // Takes a pallet out of the plan altogether.
@@ -101,6 +117,7 @@ export fn Plan.remove_pallet(edit self, pallet: Int) fails Refusal {
   claim @entries == (old @entries).filter(entry => entry.goods.id != pallet)
 
   _ = @entries.remove(@index_of(pallet))
+  @is_marked_ready = false
 }
 
 // Puts a pallet in a free spot, from the dock or from another spot. That may break a rule for now,
@@ -119,6 +136,7 @@ export fn Plan.place(edit self, pallet: Int, spot: Spot) fails Refusal {
   position = @position(spot)
   if @entries.any(entry => entry.spot() == spot and entry.goods.id != pallet) { fail :spot_taken }
   @entries[index].position = position
+  @is_marked_ready = false
 }
 
 // Puts a pallet back on the dock.
@@ -128,6 +146,7 @@ export fn Plan.unplace(edit self, pallet: Int) fails Refusal {
 
   index = @index_of(pallet)
   @entries[index].position = none
+  @is_marked_ready = false
 }
 
 // Has two pallets change places. They may be on different trailers, or on the dock.
@@ -142,6 +161,7 @@ export fn Plan.swap(edit self, first: Int, second: Int) fails Refusal {
 
   (i, j) = (@index_of(first), @index_of(second))
   (@entries[i].position, @entries[j].position) = (@entries[j].position, @entries[i].position)
+  @is_marked_ready = false
 }
 
 // The same pallets, with only this one somewhere else.
@@ -191,6 +211,23 @@ export fn Plan.problems(self) -> List<Problem> {
   }
 
   problems
+}
+
+// Marks the plan as ready, or fails with has_problems. The mark lasts until the next edit that
+// isn't refused.
+export fn Plan.mark_ready(edit self) fails Refusal {
+  claim succeeds == can_leave(@route.size, @trailers, @entries)
+  claim identical(self, Plan { ..old self, is_marked_ready: succeeds })
+
+  if not @problems().is_empty() { fail :has_problems }
+  @is_marked_ready = true
+}
+
+// Returns whether the plan has been marked as ready, and not edited since.
+export fn Plan.is_ready(self) -> Bool {
+  claim if result { can_leave(@route.size, @trailers, @entries) }
+
+  @is_marked_ready
 }
 
 spec fn can_leave(stop_count: Int, trailers: [Trailer], entries: [Entry]) -> Bool {

@@ -9,6 +9,7 @@ pub table Refusal    | reason: Str {
   duplicate_fruit    | "there's already a fruit with that id"
   duplicate_pallet   | "there's already a pallet with that id"
   duplicate_stop     | "two stops on the route have the same id"
+  has_problems       | "the plan has problems, so it isn't ready"
   spot_taken         | "another pallet is in that spot"
   unknown_fruit      | "there's no such fruit"
   unknown_pallet     | "there's no such pallet"
