@@ -8,7 +8,7 @@ must not panic
 import ./src/axles { Chassis }
 import ./src/balance { AxleLoads, cargo_after, loads_under }
 import ./src/floor { Body, Floor, max_lanes, max_spots }
-import ./src/fruit { Fruit, ValidFruit }
+import ./src/fruit { Fruit, TemperatureRange, ValidFruit, common_range, includes }
 import ./src/pallet { Goods, Pallet, Stowed, Weight }
 import ./src/refusal { Refusal }
 import ./src/rules { Problem, is_sound, problems_of }
@@ -45,6 +45,12 @@ pub type Plan {
 data Entry { goods: Goods, position: Position? = none }
 
 fn Entry.spot(self) -> Spot? { @position?.spot }
+
+fn Entry.is_in(self, trailer: Int, compartment: Int) -> Bool {
+  @position is some(position)
+    and position.spot.trailer == trailer
+    and position.compartment == compartment
+}
 
 fn Entry.stowed_on(self, trailer: Int) -> Stowed? {
   position = try @position
@@ -197,6 +203,35 @@ export fn Plan.axle_loads(self, trailer: Int) -> List<AxleLoads> fails Refusal {
   chassis = @trailer(trailer).chassis
   load = @load_of(trailer)
   List.filled_by(@route.size + 1, stops_made => loads_under(chassis, cargo_after(load, stops_made)))
+}
+
+// Returns the temperatures that suit every fruit in a compartment, or none if it's empty.
+export fn Plan.temperature(self, trailer: Int, compartment: Int) -> TemperatureRange?
+    fails Refusal {
+  spec inside = @entries.filter(entry => entry.is_in(trailer, compartment))
+  spec exists =
+    0 <= trailer < @trailers.size and 0 <= compartment < @trailers[trailer].floor.compartments
+
+  claim if succeeds { (result is none) == inside.is_empty() }
+  claim if succeeds and result is some(range) {
+    range.min_tenths <= range.max_tenths and every tenths: Int {
+      includes(range, tenths)
+        == inside.all(entry => includes(entry.goods.fruit.temperature, tenths))
+    }
+  }
+
+  // The rules compare fruits in pairs. This says that one setting then suits them all.
+  claim if @is_marked_ready and exists { succeeds }
+
+  compartments = @trailer(trailer).floor.compartments
+  if not 0 <= compartment < compartments { fail :unknown_compartment }
+
+  needs = @entries
+    .filter(entry => entry.is_in(trailer, compartment))
+    .map(entry => entry.goods.fruit.temperature)
+  range = try common_range(needs)
+  if range.min_tenths > range.max_tenths { fail :no_common_temperature }
+  range
 }
 
 // Lists all that keeps the plan from being ready: pallets on the dock, and then each trailer's

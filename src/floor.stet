@@ -43,7 +43,7 @@ pub data Row {
 }
 
 // A trailer's spots. Row 0 is at the front wall, and the last row is at the doors.
-pub data Floor { rows: List<Row>, lanes: Size, spot_length_mm: Millimeters }
+pub data Floor { rows: List<Row>, lanes: Size, compartments: Int, spot_length_mm: Millimeters }
   where rows.size <= max_rows and lanes <= max_lanes
 
 // Fills each compartment with rows from its front wall, and leaves any spare length at its back.
@@ -65,7 +65,12 @@ pub fn lay_out(body: Body) -> Floor fails Refusal {
   }
 
   add_rows(edit rows, body.bulkheads.size, start, length, spot_length)
-  Floor { rows, lanes: body.width_mm / body.spot_width_mm, spot_length_mm: spot_length }
+  Floor {
+    rows,
+    lanes: body.width_mm / body.spot_width_mm,
+    compartments: body.bulkheads.size + 1,
+    spot_length_mm: spot_length,
+  }
 }
 
 fn add_rows(

@@ -3,6 +3,19 @@
 // Temperatures in tenths of a degree Celsius, including both ends.
 pub data TemperatureRange { min_tenths: Int, max_tenths: Int }
 
+pub spec fn includes(range: TemperatureRange, tenths: Int) -> Bool {
+  range.min_tenths <= tenths <= range.max_tenths
+}
+
+// Returns the temperatures that are in all of the ranges. If there are none, its minimum is above
+// its maximum.
+pub fn common_range(ranges: [TemperatureRange]) -> TemperatureRange? {
+  TemperatureRange {
+    min_tenths: (try ranges.max_by(range => range.min_tenths)).min_tenths,
+    max_tenths: (try ranges.min_by(range => range.max_tenths)).max_tenths,
+  }
+}
+
 pub data Fruit {
   // Your own number for it.
   id: Int,
