@@ -12,6 +12,7 @@ import ./src/fruit { Fruit, TemperatureRange, ValidFruit, common_range, includes
 import ./src/pallet { Goods, Pallet, Stowed, Weight }
 import ./src/refusal { Refusal }
 import ./src/rules { Problem, is_sound, problems_of }
+import ./src/spots { can_take, valid_spots_on }
 import ./src/trailer { Position, Spot, Trailer }
 
 // A convoy's load plan.
@@ -203,6 +204,34 @@ export fn Plan.axle_loads(self, trailer: Int) -> List<AxleLoads> fails Refusal {
   chassis = @trailer(trailer).chassis
   load = @load_of(trailer)
   List.filled_by(@route.size + 1, stops_made => loads_under(chassis, cargo_after(load, stops_made)))
+}
+
+// Returns each spot where you could place a pallet and leave that spot's trailer with no problems,
+// in order of trailer, row and lane. A pallet that's already aboard is first imagined off, so its
+// own spot may be among them.
+export fn Plan.valid_spots(self, pallet: Int) -> List<Spot> fails Refusal {
+  claim succeeds == @entries.any(entry => entry.goods.id == pallet)
+  claim if succeeds {
+    every spot: Spot {
+      result.has(spot)
+        == (position_in(@trailers, spot) is some(position)
+          and @entries.all(entry => entry.spot() != spot or entry.goods.id == pallet)
+          and is_sound(
+            @trailers[spot.trailer].chassis,
+            @route.size,
+            moved(@entries, pallet, position).filter_map(entry => entry.stowed_on(spot.trailer)),
+          ))
+    }
+  }
+
+  goods = @entries[@index_of(pallet)].goods
+  var spots = List<Spot>()
+  for number, trailer in @trailers {
+    others = @load_of(number).filter(other => other.goods.id != pallet)
+    spots.append(valid_spots_on(number, trailer, @route.size, others, goods))
+  }
+
+  spots
 }
 
 // Returns the temperatures that suit every fruit in a compartment, or none if it's empty.

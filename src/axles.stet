@@ -6,7 +6,10 @@ import ./floor { max_length_mm, max_spots }
 export const max_axle_kg = 100_000
 export const max_pallet_kg = 10_000
 
-const max_cargo_kg = max_spots * max_pallet_kg
+// The most that are ever weighed together: a full trailer, and one that's looking for a spot.
+pub const max_pallets = max_spots + 1
+
+const max_cargo_kg = max_pallets * max_pallet_kg
 
 // A tandem or a tridem counts as one axle, at its middle.
 pub type Axle = steer | drive | trailer_group

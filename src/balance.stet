@@ -1,7 +1,6 @@
 // Follows a trailer's axle loads along the route.
 
-import ./axles { Cargo, ValidChassis, load_kg }
-import ./floor { max_spots }
+import ./axles { Cargo, ValidChassis, load_kg, max_pallets }
 import ./pallet { Stowed }
 
 // A truck's loads at one point on the route, including its own weight. Each is rounded up to a
@@ -22,7 +21,7 @@ pub spec fn moment_after(load: [Stowed], stops_made: Int) -> Int {
 
 // Adds up the pallets that are still aboard.
 pub fn cargo_after(load: [Stowed], stops_made: Int) -> Cargo {
-  proved require load.size <= max_spots
+  proved require load.size <= max_pallets
   claim result.kg == kg_after(load, stops_made) and result.moment == moment_after(load, stops_made)
 
   var kg = 0, moment = 0

@@ -1,9 +1,8 @@
 // The rules that a loaded trailer has to keep, and the search for what breaks them. Each rule is
 // stated as a spec function, apart from the code that's proved against it.
 
-import ./axles { Axle, ValidChassis, is_within_limits, limits_of, load_kg }
+import ./axles { Axle, ValidChassis, is_within_limits, limits_of, load_kg, max_pallets }
 import ./balance { cargo_after, kg_after, moment_after }
-import ./floor { max_spots }
 import ./fruit { Fruit }
 import ./pallet { Stowed }
 
@@ -77,19 +76,19 @@ pub fn problems_of(
   stop_count: Size,
   load: [Stowed],
 ) -> List<Problem> {
-  proved require load.size <= max_spots
+  proved require load.size <= max_pallets
   claim result.is_empty() == is_sound(chassis, stop_count, load)
 
   axle_problems(trailer, chassis, stop_count, load) + pair_problems(load)
 }
 
-fn axle_problems(
+pub fn axle_problems(
   trailer: Int,
   chassis: ValidChassis,
   stop_count: Size,
   load: [Stowed],
 ) -> List<Problem> {
-  proved require load.size <= max_spots
+  proved require load.size <= max_pallets
   claim result.is_empty() == axles_hold(chassis, stop_count, load)
 
   var problems = List<Problem>()
@@ -106,7 +105,7 @@ fn axle_problems(
   problems
 }
 
-fn pair_problems(load: [Stowed]) -> List<Problem> {
+pub fn pair_problems(load: [Stowed]) -> List<Problem> {
   claim result.is_empty() == pallets_agree(load)
 
   var problems = List<Problem>()
@@ -120,7 +119,7 @@ fn pair_problems(load: [Stowed]) -> List<Problem> {
 }
 
 // Lists the problems between one pallet and the others on its trailer.
-fn conflicts(load: [Stowed], pallet: Stowed) -> List<Problem> {
+pub fn conflicts(load: [Stowed], pallet: Stowed) -> List<Problem> {
   claim result.is_empty() == every other in load { agree(pallet, other) }
 
   var problems = List<Problem>()

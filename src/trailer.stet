@@ -32,3 +32,23 @@ pub fn Trailer.position(self, spot: Spot) -> Position? {
     middle_half_mm: 2 * row.front_mm + @floor.spot_length_mm,
   }
 }
+
+// Lists every position on the trailer, row by row from the front.
+pub fn Trailer.positions(self, number: Int) -> List<Position> {
+  claim every position in result {
+    position.spot.trailer == number and @position(position.spot) == position
+  }
+
+  claim every spot: Spot {
+    if spot.trailer == number and @position(spot) is some(position) { result.has(position) }
+  }
+
+  var positions = List<Position>()
+  for row in 0..@floor.rows.size {
+    for lane in 0..@floor.lanes {
+      positions.push(@position(Spot { trailer: number, row, lane }) else never)
+    }
+  }
+
+  positions
+}
