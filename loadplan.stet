@@ -7,6 +7,7 @@ must not panic
 
 import ./src/axles { Chassis }
 import ./src/balance { AxleLoads, cargo_after, loads_under }
+import ./src/entry { Entry, load_on, moved }
 import ./src/floor { Body, Floor, max_lanes, max_spots }
 import ./src/fruit { Fruit, TemperatureRange, ValidFruit, common_range, includes }
 import ./src/pallet { Goods, Pallet, Stowed, Weight }
@@ -41,22 +42,6 @@ pub type Plan {
   claim every entry in @entries {
     if entry.position is some(position) { position_in(@trailers, position.spot) == position }
   }
-
-// A pallet in the plan, which is on the dock if it has no position.
-data Entry { goods: Goods, position: Position? = none }
-
-fn Entry.spot(self) -> Spot? { @position?.spot }
-
-fn Entry.is_in(self, trailer: Int, compartment: Int) -> Bool {
-  @position is some(position)
-    and position.spot.trailer == trailer
-    and position.compartment == compartment
-}
-
-fn Entry.stowed_on(self, trailer: Int) -> Stowed? {
-  position = try @position
-  if position.spot.trailer == trailer { Stowed { goods: @goods, position } } else { none }
-}
 
 fn position_in(trailers: [Trailer], spot: Spot) -> Position? {
   (try trailers.get(spot.trailer)).position(spot)
@@ -171,11 +156,6 @@ export fn Plan.swap(edit self, first: Int, second: Int) fails Refusal {
   @is_marked_ready = false
 }
 
-// The same pallets, with only this one somewhere else.
-spec fn moved(entries: [Entry], pallet: Int, position: Position?) -> [Entry] {
-  entries.map(entry => if entry.goods.id == pallet { Entry { ..entry, position } } else { entry })
-}
-
 // Returns the spot that a pallet is in, or none if it's on the dock.
 export fn Plan.spot_of(self, pallet: Int) -> Spot? fails Refusal {
   @entries[@index_of(pallet)].spot()
@@ -219,7 +199,7 @@ export fn Plan.valid_spots(self, pallet: Int) -> List<Spot> fails Refusal {
           and is_sound(
             @trailers[spot.trailer].chassis,
             @route.size,
-            moved(@entries, pallet, position).filter_map(entry => entry.stowed_on(spot.trailer)),
+            load_on(moved(@entries, pallet, position), spot.trailer),
           ))
     }
   }
@@ -296,12 +276,12 @@ export fn Plan.is_ready(self) -> Bool {
 
 spec fn can_leave(stop_count: Int, trailers: [Trailer], entries: [Entry]) -> Bool {
   entries.all(entry => entry.position is not none) and every number, trailer in trailers {
-    is_sound(trailer.chassis, stop_count, entries.filter_map(entry => entry.stowed_on(number)))
+    is_sound(trailer.chassis, stop_count, load_on(entries, number))
   }
 }
 
 fn Plan.load_of(self, trailer: Int) -> List<Stowed> {
-  claim result.size <= max_spots
+  claim result == load_on(@entries, trailer) and result.size <= max_spots
 
   load = @entries.filter_map(entry => entry.stowed_on(trailer))
   proof pigeonhole_in_range(
