@@ -7,14 +7,14 @@ must not panic
 
 import ./src/axles { Chassis }
 import ./src/balance { AxleLoads, cargo_after, loads_under }
-import ./src/entry { Entry, load_on, moved }
+import ./src/entry { Entry, load_on, moved, others_on }
 import ./src/floor { Body, Floor, max_lanes, max_spots }
 import ./src/fruit { Fruit, TemperatureRange, ValidFruit, common_range, includes }
 import ./src/pallet { Goods, Pallet, Stowed, Weight }
 import ./src/refusal { Refusal }
 import ./src/rules { Problem, is_sound, problems_of }
-import ./src/spots { can_take, valid_spots_on }
-import ./src/trailer { Position, Spot, Trailer }
+import ./src/spots { can_take_at, is_valid_spot, taking_is_placing, valid_spots_on }
+import ./src/trailer { Position, Spot, Trailer, position_in }
 
 // A convoy's load plan.
 pub type Plan {
@@ -42,10 +42,6 @@ pub type Plan {
   claim every entry in @entries {
     if entry.position is some(position) { position_in(@trailers, position.spot) == position }
   }
-
-fn position_in(trailers: [Trailer], spot: Spot) -> Position? {
-  (try trailers.get(spot.trailer)).position(spot)
-}
 
 // Starts an empty plan. The route has your own id for each stop, in the order that they're visited.
 export fn Plan.new(route: [Int]) -> Plan fails Refusal {
@@ -193,21 +189,29 @@ export fn Plan.valid_spots(self, pallet: Int) -> List<Spot> fails Refusal {
   claim succeeds == @entries.any(entry => entry.goods.id == pallet)
   claim if succeeds {
     every spot: Spot {
-      result.has(spot)
-        == (position_in(@trailers, spot) is some(position)
-          and @entries.all(entry => entry.spot() != spot or entry.goods.id == pallet)
-          and is_sound(
-            @trailers[spot.trailer].chassis,
-            @route.size,
-            load_on(moved(@entries, pallet, position), spot.trailer),
-          ))
+      result.has(spot) == is_valid_spot(@route.size, @trailers, @entries, pallet, spot)
     }
   }
 
   goods = @entries[@index_of(pallet)].goods
   var spots = List<Spot>()
   for number, trailer in @trailers {
+    invariant every spot: Spot {
+      spots.has(spot)
+        == (spot.trailer < number and is_valid_spot(@route.size, @trailers, @entries, pallet, spot))
+    }
+
     others = @load_of(number).filter(other => other.goods.id != pallet)
+    prove others == others_on(@entries, number, pallet)
+    prove every spot: Spot {
+      if spot.trailer == number {
+        can_take_at(trailer, @route.size, others, goods, spot)
+          == is_valid_spot(@route.size, @trailers, @entries, pallet, spot)
+      }
+    } by {
+      taking_is_placing(@route.size, @trailers, @entries, goods, spot)
+    }
+
     spots.append(valid_spots_on(number, trailer, @route.size, others, goods))
   }
 

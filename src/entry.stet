@@ -27,3 +27,27 @@ pub spec fn load_on(entries: [Entry], trailer: Int) -> [Stowed] {
 pub spec fn moved(entries: [Entry], pallet: Int, position: Position?) -> [Entry] {
   entries.map(entry => if entry.goods.id == pallet { Entry { ..entry, position } } else { entry })
 }
+
+pub spec fn others_on(entries: [Entry], trailer: Int, pallet: Int) -> [Stowed] {
+  load_on(entries, trailer).filter(other => other.goods.id != pallet)
+}
+
+// Moving a pallet onto a trailer gives it the load that it had without that pallet, plus the
+// pallet.
+pub proof fn load_after_move(entries: [Entry], goods: Goods, position: Position) {
+  require every entry in entries {
+    if entry.goods.id == goods.id { entry.goods == goods }
+  }
+
+  spec after = load_on(moved(entries, goods.id, position), position.spot.trailer)
+  spec others = others_on(entries, position.spot.trailer, goods.id)
+  spec copies = entries.count(entry => entry.goods.id == goods.id)
+  claim every x: Stowed {
+    after.count_of(x)
+      == others.count_of(x) + if x == (Stowed { goods, position }) { copies } else { 0 }
+  }
+
+  if entries.size > 0 {
+    load_after_move(entries[..entries.size - 1], goods, position)
+  }
+}

@@ -144,3 +144,14 @@ pub fn conflicts(load: [Stowed], pallet: Stowed) -> List<Problem> {
 fn pair(pallet: Stowed, other: Stowed) -> Pair {
   Pair { pallet: pallet.goods.id, other: other.goods.id }
 }
+
+pub proof fn order_is_ignored(chassis: ValidChassis, stop_count: Int, a: [Stowed], b: [Stowed]) {
+  require is_permutation(a, b)
+  claim is_sound(chassis, stop_count, a) == is_sound(chassis, stop_count, b)
+
+  prove every n in 0..=stop_count {
+    kg_after(a, n) == kg_after(b, n) and moment_after(a, n) == moment_after(b, n)
+  }
+
+  prove pallets_agree(a) == pallets_agree(b)
+}

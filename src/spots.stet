@@ -1,9 +1,12 @@
 // Finds where on a trailer one more pallet can go.
 
+import ./entry { Entry, load_after_move, load_on, moved, others_on }
 import ./floor { max_spots }
 import ./pallet { Goods, Stowed }
-import ./rules { axle_problems, conflicts, is_sound, pair_problems, pallets_agree }
-import ./trailer { Position, Spot, Trailer }
+import ./rules {
+  axle_problems, conflicts, is_sound, order_is_ignored, pair_problems, pallets_agree,
+}
+import ./trailer { Spot, Trailer, position_in }
 
 // Returns the free spots where the goods would leave the trailer with no problems.
 pub fn valid_spots_on(
@@ -14,19 +17,45 @@ pub fn valid_spots_on(
   goods: Goods,
 ) -> List<Spot> {
   proved require load.size <= max_spots
+  claim every spot in result {
+    spot.trailer == number and can_take_at(trailer, stop_count, load, goods, spot)
+  }
+
   claim every spot: Spot {
-    result.has(spot)
-      == (spot.trailer == number
-        and trailer.position(spot) is some(position)
-        and can_take(trailer, stop_count, load, Stowed { goods, position }))
+    if spot.trailer == number and can_take_at(trailer, stop_count, load, goods, spot) {
+      result.has(spot)
+    }
   }
 
   // Another pallet can mend an axle's load, but never a conflict between two that are there.
   if not pair_problems(load).is_empty() { return [] }
 
-  trailer.positions(number)
-    .filter(position => fits(trailer, stop_count, load, Stowed { goods, position }))
-    .map(position => position.spot)
+  positions = trailer.positions(number)
+  var spots = List<Spot>()
+  for index, position in positions {
+    invariant every spot in spots {
+      spot.trailer == number and can_take_at(trailer, stop_count, load, goods, spot)
+    }
+
+    invariant every done in positions[..index] {
+      if can_take_at(trailer, stop_count, load, goods, done.spot) { spots.has(done.spot) }
+    }
+
+    if fits(trailer, stop_count, load, Stowed { goods, position }) { spots.push(position.spot) }
+  }
+
+  spots
+}
+
+pub spec fn can_take_at(
+  trailer: Trailer,
+  stop_count: Int,
+  load: [Stowed],
+  goods: Goods,
+  spot: Spot,
+) -> Bool {
+  trailer.position(spot) is some(position)
+    and can_take(trailer, stop_count, load, Stowed { goods, position })
 }
 
 pub spec fn can_take(trailer: Trailer, stop_count: Int, load: [Stowed], pallet: Stowed) -> Bool {
@@ -42,4 +71,49 @@ fn fits(trailer: Trailer, stop_count: Size, load: [Stowed], pallet: Stowed) -> B
   load.all(other => other.position.spot != spot)
     and conflicts(load, pallet).is_empty()
     and axle_problems(spot.trailer, trailer.chassis, stop_count, load + [pallet]).is_empty()
+}
+
+// Whether `place` would accept the spot, and leave that trailer sound.
+pub spec fn is_valid_spot(
+  stop_count: Int,
+  trailers: [Trailer],
+  entries: [Entry],
+  pallet: Int,
+  spot: Spot,
+) -> Bool {
+  position_in(trailers, spot) is some(position)
+    and entries.all(entry => entry.spot() != spot or entry.goods.id == pallet)
+    and is_sound(
+      trailers[spot.trailer].chassis,
+      stop_count,
+      load_on(moved(entries, pallet, position), spot.trailer),
+    )
+}
+
+// So trying a pallet beside the others gives the same answer as really moving it.
+pub proof fn taking_is_placing(
+  stop_count: Int,
+  trailers: [Trailer],
+  entries: [Entry],
+  goods: Goods,
+  spot: Spot,
+) {
+  require 0 <= spot.trailer < trailers.size
+  require entries.all_distinct(entry => entry.goods.id)
+    and entries.any(entry => entry.goods == goods)
+
+  spec trailer = trailers[spot.trailer]
+  spec others = others_on(entries, spot.trailer, goods.id)
+  claim can_take_at(trailer, stop_count, others, goods, spot)
+    == is_valid_spot(stop_count, trailers, entries, goods.id, spot)
+
+  if trailer.position(spot) is some(position) {
+    after = load_on(moved(entries, goods.id, position), spot.trailer)
+    prove entries.count(entry => entry.goods.id == goods.id) == 1
+    load_after_move(entries, goods, position)
+    prove is_permutation(after, others + [Stowed { goods, position }])
+    order_is_ignored(trailer.chassis, stop_count, after, others + [Stowed { goods, position }])
+    prove others.all(other => other.position.spot != spot)
+      == entries.all(entry => entry.spot() != spot or entry.goods.id == goods.id)
+  }
 }

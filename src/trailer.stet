@@ -45,10 +45,26 @@ pub fn Trailer.positions(self, number: Int) -> List<Position> {
 
   var positions = List<Position>()
   for row in 0..@floor.rows.size {
+    invariant every r in 0..row, l in 0..@floor.lanes {
+      @position(Spot { trailer: number, row: r, lane: l }) is some(position)
+        and positions.has(position)
+    }
+
+    spec before = positions
     for lane in 0..@floor.lanes {
+      invariant every position in before { positions.has(position) }
+      invariant every l in 0..lane {
+        @position(Spot { trailer: number, row, lane: l }) is some(position)
+          and positions.has(position)
+      }
+
       positions.push(@position(Spot { trailer: number, row, lane }) else never)
     }
   }
 
   positions
+}
+
+pub fn position_in(trailers: [Trailer], spot: Spot) -> Position? {
+  (try trailers.get(spot.trailer)).position(spot)
 }
