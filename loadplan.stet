@@ -7,7 +7,7 @@ must not panic
 
 import ./src/axles { Chassis }
 import ./src/balance { AxleLoads, cargo_after, loads_under }
-import ./src/entry { Entry, load_on, moved, others_on }
+import ./src/entry { Entry, kg_on, load_on, moved, no_weight_is_left_out, others_on }
 import ./src/floor { Body, Floor, max_lanes, max_spots }
 import ./src/fruit { Fruit, TemperatureRange, ValidFruit, common_range, includes }
 import ./src/pallet { Goods, Pallet, Stowed, Weight }
@@ -177,8 +177,21 @@ export fn Plan.axle_loads(self, trailer: Int) -> List<AxleLoads> fails Refusal {
     }
   }
 
+  // No pallet's weight is left out, and the dispatcher never sees a ready truck outside its limits.
+  claim if succeeds { result[0].cargo_kg == kg_on(@entries, trailer) }
+
+  claim if succeeds and @is_marked_ready {
+    truck = @trailers[trailer].chassis
+    every loads in result {
+      truck.steer.min_kg <= loads.steer_kg <= truck.steer.max_kg
+        and truck.drive.min_kg <= loads.drive_kg <= truck.drive.max_kg
+        and truck.trailer_group.min_kg <= loads.trailer_group_kg <= truck.trailer_group.max_kg
+    }
+  }
+
   chassis = @trailer(trailer).chassis
   load = @load_of(trailer)
+  proof no_weight_is_left_out(@entries, trailer)
   List.filled_by(@route.size + 1, stops_made => loads_under(chassis, cargo_after(load, stops_made)))
 }
 
@@ -274,6 +287,23 @@ export fn Plan.mark_ready(edit self) fails Refusal {
 // Returns whether the plan has been marked as ready, and not edited since.
 export fn Plan.is_ready(self) -> Bool {
   claim if result { can_leave(@route.size, @trailers, @entries) }
+
+  // The driver never has to move a pallet that's staying aboard, and no fruit spoils another.
+  claim if result {
+    every a in @entries, b in @entries {
+      a.position is some(here)
+        and b.position is some(there)
+        and if here.spot.trailer == there.spot.trailer and here.spot != there.spot {
+          is_in_the_way = there.compartment > here.compartment
+            or (there.spot.lane == here.spot.lane and there.spot.row > here.spot.row)
+          spoils = a.goods.fruit.bad_companions.has(b.goods.fruit.id)
+          not (is_in_the_way and b.goods.stop_index > a.goods.stop_index)
+            and not (spoils and here.compartment == there.compartment)
+        } else {
+          true
+        }
+    }
+  }
 
   @is_marked_ready
 }

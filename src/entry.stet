@@ -1,5 +1,6 @@
 // The plan's record of each pallet, and where it is.
 
+import ./balance { kg_after }
 import ./pallet { Goods, Stowed }
 import ./trailer { Position, Spot }
 
@@ -21,6 +22,16 @@ pub fn Entry.stowed_on(self, trailer: Int) -> Stowed? {
 
 pub spec fn load_on(entries: [Entry], trailer: Int) -> [Stowed] {
   entries.filter_map(entry => entry.stowed_on(trailer))
+}
+
+pub spec fn kg_on(entries: [Entry], trailer: Int) -> Int {
+  entries.sum(entry => if entry.spot()?.trailer == trailer { entry.goods.weight_kg } else { 0 })
+}
+
+pub proof fn no_weight_is_left_out(entries: [Entry], trailer: Int) {
+  claim kg_after(load_on(entries, trailer), 0) == kg_on(entries, trailer)
+
+  if entries.size > 0 { no_weight_is_left_out(entries[..entries.size - 1], trailer) }
 }
 
 // The same pallets, with only this one somewhere else.
