@@ -40,3 +40,26 @@ test "bulkheads have to be inside the trailer, and in order" {
   expect lay_out(reefer([bad])) fails :bad_bulkhead
   expect lay_out(reefer([wall(5_000, 100), wall(5_099, 100)])) fails :bad_bulkhead
 }
+
+test "rows stay inside their compartments, and no more would fit" (
+  a: Millimeters,
+  b: Millimeters,
+  thickness: u8,
+  spot_length: SpotSide,
+) {
+  first = wall(min(a, b) / 2, thickness)
+  second = wall(max(a, b) / 2 + thickness, 50)
+  rows =
+    lay_out(Body { ..reefer([first, second]), length_mm: 30_000, spot_length_mm: spot_length }).rows
+
+  for compartment, (start, end) in [
+    (0, first.front_mm),
+    (first.front_mm + thickness, second.front_mm),
+    (second.front_mm + 50, 30_000),
+  ] {
+    fronts = rows.filter(row => row.compartment == compartment).map(row => Int(row.front_mm))
+    expect fronts == List.filled_by((end - start) / spot_length, n => start + n * spot_length)
+  }
+
+  expect rows.map(row => row.front_mm).is_sorted()
+}

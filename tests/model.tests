@@ -1,0 +1,269 @@
+// Runs random edits on a plan and on a plain model of two tiny trucks. The model shares no logic
+// with the library: it weighs in floating point, walks each pallet to the doors, and tries every
+// thermostat setting. Its distances are chosen so that the floats are exact.
+
+import /loadplan { Plan }
+import /src/axles { AxleLimits, Chassis }
+import /src/floor { Body, Bulkhead }
+import /src/pallet { Pallet }
+import /src/trailer { Spot }
+import ./samples { new_fruit, spot }
+
+const route = [30, 10, 20]
+
+// Each fruit's lowest and highest temperature. Fruit 1 names fruit 0 as a bad companion.
+const ranges = [(0, 4), (2, 3), (4, 7), (6, 9)]
+
+// Trailer 1 has a bulkhead behind its second row.
+const middles_mm = [[512.0, 1536.0, 2560.0, 3584.0], [512.0, 1536.0, 2688.0, 3712.0]]
+const compartments = [[0, 0, 0, 0], [0, 0, 1, 1]]
+
+const steer = AxleLimits { empty_kg: 1_000, min_kg: 940, max_kg: 1_500 }
+const drive = AxleLimits { empty_kg: 1_000, min_kg: 800, max_kg: 2_400 }
+const group = AxleLimits { empty_kg: 1_000, min_kg: 750, max_kg: 2_800 }
+
+fn new_plan() -> Plan {
+  var plan = Plan.new(route)
+  chassis = Chassis {
+    kingpin_mm: 1_024,
+    trailer_group_mm: 3_072,
+    wheelbase_mm: 4_096,
+    fifth_wheel_mm: 1_024,
+    steer,
+    drive,
+    trailer_group: group,
+  }
+
+  body = Body {
+    length_mm: 4_300,
+    width_mm: 2_100,
+    spot_length_mm: 1_024,
+    spot_width_mm: 1_000,
+    bulkheads: [],
+  }
+
+  _ = plan.add_trailer(body, chassis)
+  _ = plan.add_trailer(
+    Body { ..body, bulkheads: [Bulkhead { front_mm: 2_048, thickness_mm: 128 }] },
+    chassis,
+  )
+  for id, (low, high) in ranges {
+    plan.add_fruit(new_fruit(id, low, high, if id == 1 { [0] } else { [99] }))
+  }
+
+  plan
+}
+
+data Model {
+  pallets: Map<Int, Pallet> = Map(),
+  grid: Map<Spot, Int> = Map(),
+  is_ready: Bool = false,
+}
+
+fn all_spots() -> List<Spot> { List.filled_by(16, n => spot(n / 8, n / 2 % 4, n % 2)) }
+
+fn Model.spot_of(self, id: Int) -> Spot? { all_spots().first_where(at => @grid.get(at) == id) }
+
+fn Model.put(edit self, id: Int, at: Spot?) {
+  @grid.retain((_, other) => other != id)
+  if at is some(target) { @grid[target] = id }
+  @is_ready = false
+}
+
+fn Model.pallet(self, at: Spot) -> Pallet { @pallets[@grid[at]] }
+
+// The spots that are still full after this many stops.
+fn Model.full(self, trailer: Int, stops_made: Int) -> List<Spot> {
+  @grid.keys().filter(at => at.trailer == trailer and not route[..stops_made].has(@pallet(at).stop))
+}
+
+fn Model.weigh(self, trailer: Int, stops_made: Int) -> [F64; 3] {
+  var kingpin = 0.0, rear = 0.0
+  for at in @full(trailer, stops_made) {
+    kg = F64(@pallet(at).weight_kg)
+    part_on_rear = (middles_mm[trailer][at.row] - 1024.0) / 2048.0
+    rear += kg * part_on_rear
+    kingpin += kg * (1.0 - part_on_rear)
+  }
+
+  [1000.0 + kingpin * 0.25, 1000.0 + kingpin * 0.75, 1000.0 + rear]
+}
+
+fn Model.axles_hold(self, trailer: Int) -> Bool {
+  for stops_made in 0..=3 {
+    kgs = @weigh(trailer, stops_made)
+    for axle, limits in [steer, drive, group] {
+      if not F64(limits.min_kg) <= kgs[axle] <= F64(limits.max_kg) { return false }
+    }
+  }
+
+  true
+}
+
+fn Model.can_unload(self, trailer: Int) -> Bool {
+  for index, stop in route {
+    staying = @full(trailer, index + 1)
+    for at in @full(trailer, index).filter(at => @pallet(at).stop == stop) {
+      var needs_every_lane = false
+      for row in at.row + 1..4 {
+        if compartments[trailer][row] != compartments[trailer][row - 1] { needs_every_lane = true }
+        if staying.any(it => it.row == row and (needs_every_lane or it.lane == at.lane)) {
+          return false
+        }
+      }
+    }
+  }
+
+  true
+}
+
+fn Model.fruits(self, trailer: Int, compartment: Int) -> List<Int> {
+  @full(trailer, 0)
+    .filter(at => compartments[trailer][at.row] == compartment)
+    .map(at => @pallet(at).fruit)
+}
+
+fn settings(fruits: [Int]) -> List<Int> {
+  List.filled_by(10, n => Int(n)).filter(n => fruits.all(id => ranges[id].0 <= n <= ranges[id].1))
+}
+
+fn Model.is_sound(self, trailer: Int) -> Bool {
+  mixes = [@fruits(trailer, 0), @fruits(trailer, 1)]
+  @axles_hold(trailer)
+    and @can_unload(trailer)
+    and mixes.all(
+      fruits => not settings(fruits).is_empty() and not (fruits.has(0) and fruits.has(1))
+    )
+}
+
+fn Model.valid_spots(self, id: Int) -> List<Spot> {
+  all_spots().filter(at => {
+    var trial = copy self
+    trial.put(id, at)
+    (@grid.get(at) else id) == id and trial.is_sound(at.trailer)
+  })
+}
+
+type Id = Int where 0 <= it < 6
+type SpotIndex = Int where 0 <= it < 16
+type Weight = Int where 1 <= it <= 1_500
+type StopIndex = Int where 0 <= it < 3
+type FruitId = Int where 0 <= it < 4
+
+type Step =
+  | load(Id, Weight, StopIndex, FruitId, SpotIndex)
+  | follow_advice(Id, SpotIndex)
+  | swap(Id, Id)
+  | unplace(Id)
+  | remove(Id)
+  | mark_ready
+
+fn place(edit plan: Plan, edit model: Model, id: Int, at: Spot) {
+  if (model.grid.get(at) else id) != id {
+    expect plan.place(id, at) fails :spot_taken
+    return
+  }
+
+  plan.place(id, at)
+  model.put(id, at)
+}
+
+fn take_step(edit plan: Plan, edit model: Model, step: Step) {
+  match step {
+    :load(id, weight_kg, stop, fruit, at) => {
+      pallet = Pallet { id, weight_kg, stop: route[stop], fruit }
+      if model.pallets.has(id) { plan.update_pallet(pallet) } else { plan.add_pallet(pallet) }
+      model.pallets[id] = pallet
+      model.is_ready = false
+      place(edit plan, edit model, id, all_spots()[at])
+    }
+    :follow_advice(id, choice) if model.pallets.has(id) => {
+      spots = plan.valid_spots(id)
+      expect spots == model.valid_spots(id)
+      if not spots.is_empty() { place(edit plan, edit model, id, spots[choice % spots.size]) }
+    }
+    :swap(a, b) if model.pallets.has(a) and model.pallets.has(b) => {
+      plan.swap(a, b)
+      (a_was, b_was) = (model.spot_of(a), model.spot_of(b))
+      model.put(a, b_was)
+      model.put(b, a_was)
+    }
+    :unplace(id) if model.pallets.has(id) => {
+      plan.unplace(id)
+      model.put(id, none)
+    }
+    :remove(id) if model.pallets.has(id) => {
+      plan.remove_pallet(id)
+      model.put(id, none)
+      _ = model.pallets.swap_remove(id)
+    }
+    :mark_ready => {
+      model.is_ready =
+        model.grid.size == model.pallets.size and model.is_sound(0) and model.is_sound(1)
+      if model.is_ready { plan.mark_ready() } else { expect plan.mark_ready() fails :has_problems }
+    }
+    :follow_advice(id, _) => expect plan.valid_spots(id) fails :unknown_pallet
+    :swap(a, b) => expect plan.swap(a, b) fails :unknown_pallet
+    :unplace(id) => expect plan.unplace(id) fails :unknown_pallet
+    :remove(id) => expect plan.remove_pallet(id) fails :unknown_pallet
+  }
+}
+
+fn compare(plan: Plan, model: Model) {
+  expect plan.is_ready() == model.is_ready
+  for id, _ in model.pallets { expect plan.spot_of(id) == model.spot_of(id) }
+  for at in all_spots() { expect plan.pallet_at(at) == model.grid.get(at) }
+
+  problems = plan.problems()
+  expect problems.any(it => it is :axle(_)) != (model.axles_hold(0) and model.axles_hold(1))
+  expect problems.any(it => it is :blocked(_)) != (model.can_unload(0) and model.can_unload(1))
+
+  for trailer in 0..2 {
+    for stops_made, loads in plan.axle_loads(trailer) {
+      exact = model.weigh(trailer, stops_made)
+      for axle, kg in [loads.steer_kg, loads.drive_kg, loads.trailer_group_kg] {
+        is_under = exact[axle] < F64([steer, drive, group][axle].min_kg)
+        expect F64(kg) == if is_under { exact[axle].floor() } else { exact[axle].ceil() }
+      }
+    }
+  }
+
+  for (trailer, compartment) in [(0, 0), (1, 0), (1, 1)] {
+    fruits = model.fruits(trailer, compartment)
+    if fruits.is_empty() {
+      expect plan.temperature(trailer, compartment) is none
+    } else if settings(fruits).is_empty() {
+      expect plan.temperature(trailer, compartment) fails :no_common_temperature
+    } else {
+      range = plan.temperature(trailer, compartment)
+      expect range?.min_tenths == settings(fruits).first()
+        and range?.max_tenths == settings(fruits).last()
+    }
+  }
+}
+
+test "a plan agrees with a plain model" (steps: List<Step>) {
+  var plan = new_plan(), model = Model {}
+  for step in steps {
+    take_step(edit plan, edit model, step)
+    compare(plan, model)
+  }
+}
+
+// Generated lists are mostly short, so this one makes sure that the trailers get crowded.
+test "they agree on crowded trailers" (
+  pallets: [(Weight, StopIndex, FruitId, SpotIndex); 6],
+  choice: SpotIndex,
+) {
+  var plan = new_plan(), model = Model {}
+  for id, (weight_kg, stop, fruit, at) in pallets {
+    for step in [
+      Step.load(id, weight_kg, stop, fruit, at),
+      :follow_advice(id, choice),
+      :mark_ready,
+    ] {
+      take_step(edit plan, edit model, step)
+      compare(plan, model)
+    }
+  }
+}
