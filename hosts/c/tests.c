@@ -1,27 +1,30 @@
 // Tests the library through its C header. The rules themselves are tested in Stet, so these are
 // about what crosses over: layouts, refusals and who frees what.
+#include <pthread.h>
 #include <stdio.h>
 #include <stdlib.h>
+#include <string.h>
 
 #include "loadplan.h"
 
-#define EXPECT(condition)                                           \
-  do {                                                              \
-    if (!(condition)) {                                             \
-      fprintf(stderr, "%s:%d: %s\n", __FILE__, __LINE__, #condition); \
-      exit(1);                                                      \
-    }                                                               \
+#define EXPECT(condition)                                                \
+  do {                                                                   \
+    if (!(condition)) {                                                  \
+      fprintf(stderr, "%s:%d: %s\n", __FILE__, __LINE__, #condition);    \
+      exit(1);                                                           \
+    }                                                                    \
   } while (0)
 
 // In every result that can be refused, kind 0 is `ok`.
 #define EXPECT_OK(call) EXPECT((call).kind == 0)
-#define EXPECT_REFUSED(call, why)                                       \
-  do {                                                                  \
-    __auto_type result = (call);                                        \
+#define EXPECT_REFUSED(call, why)                                        \
+  do {                                                                   \
+    __auto_type result = (call);                                         \
     EXPECT(result.kind != 0 && result.failed == loadplan_Refusal_##why); \
   } while (0)
 
 enum { SOFIA = 359, VIENNA = 43 };
+enum { APPLE = 1, KIWI, LEMON };
 
 static loadplan_Bulkhead bulkhead = {.front_mm = 6000, .thickness_mm = 100};
 
@@ -38,11 +41,31 @@ static const loadplan_Chassis truck = {
     .trailer_group = {.empty_kg = 6000, .min_kg = 0, .max_kg = 24000},
 };
 
+static void load(loadplan_Plan *plan, loadplan_Pallet pallet, loadplan_Spot spot) {
+  EXPECT_OK(loadplan_Plan_add_pallet(plan, &pallet));
+  EXPECT_OK(loadplan_Plan_place(plan, pallet.id, &spot));
+}
+
+// The library has to keep its own copy of the companions, since these are on the stack.
+static void add_fruits(loadplan_Plan *plan) {
+  int64_t companions[] = {APPLE};
+  loadplan_Fruit fruits[] = {
+      {.id = APPLE, .temperature = {-10, 40}},
+      {.id = KIWI, .temperature = {-5, 10}, .bad_companions = {.data = companions, .size = 1}},
+      {.id = LEMON, .temperature = {90, 130}},
+  };
+  for (size_t i = 0; i < 3; i++) EXPECT_OK(loadplan_Plan_add_fruit(plan, &fruits[i]));
+  companions[0] = LEMON;
+}
+
+// Its one trailer has pallet 1 over the kingpin.
 static loadplan_Plan new_plan(void) {
   int64_t route[] = {SOFIA, VIENNA};
   loadplan_PlanOrRefusal made = loadplan_Plan_new((loadplan_IntSlice){route, 2});
   EXPECT_OK(made);
   EXPECT_OK(loadplan_Plan_add_trailer(&made.ok, &reefer, &truck));
+  add_fruits(&made.ok);
+  load(&made.ok, (loadplan_Pallet){1, 1000, VIENNA, APPLE}, (loadplan_Spot){0, 0, 0});
   return made.ok;
 }
 
@@ -54,6 +77,78 @@ static void test_floor(loadplan_Plan *plan) {
   loadplan_drop_Floor(&floor.ok);
 }
 
+static void test_axle_loads(loadplan_Plan *plan) {
+  load(plan, (loadplan_Pallet){2, 1000, SOFIA, APPLE}, (loadplan_Spot){0, 4, 0});
+  loadplan_AxleLoads expected[] = {{5300, 5200, 6500, 2000}, {5200, 4800, 6000, 1000}, {5000, 4000, 6000, 0}};
+
+  loadplan_AxleLoadsListOrRefusal loads = loadplan_Plan_axle_loads(plan, 0);
+  EXPECT_OK(loads);
+  EXPECT(loads.ok.size == 3 && memcmp(loads.ok.data, expected, sizeof expected) == 0);
+  loadplan_drop_AxleLoadsList(&loads.ok);
+}
+
+static void test_reshuffling(loadplan_Plan *plan) {
+  const int64_t sscc = 386912345000000017;
+  loadplan_Spot front = {0, 0, 0}, back = {0, 10, 2};
+  load(plan, (loadplan_Pallet){sscc, 900, VIENNA, LEMON}, back);
+  EXPECT_OK(loadplan_Plan_mark_ready(plan));
+  EXPECT_REFUSED(loadplan_Plan_place(plan, sscc, &front), spot_taken);
+  EXPECT(loadplan_Plan_is_ready(plan));
+
+  EXPECT_OK(loadplan_Plan_swap(plan, 1, sscc));
+  EXPECT(!loadplan_Plan_is_ready(plan));
+  EXPECT(loadplan_Plan_pallet_at(plan, &front).ok.value == sscc);
+  EXPECT(loadplan_Plan_spot_of(plan, 1).ok.value.row == 10);
+  EXPECT(loadplan_Plan_temperature(plan, 0, 0).ok.value.min_tenths == 90);
+
+  EXPECT_OK(loadplan_Plan_update_pallet(plan, &(loadplan_Pallet){sscc, 900, VIENNA, KIWI}));
+  EXPECT(loadplan_Plan_temperature(plan, 0, 0).ok.value.min_tenths == -5);
+
+  EXPECT_OK(loadplan_Plan_unplace(plan, 1));
+  EXPECT(!loadplan_Plan_spot_of(plan, 1).ok.is_some);
+  EXPECT_OK(loadplan_Plan_remove_pallet(plan, sscc));
+  EXPECT(!loadplan_Plan_pallet_at(plan, &front).ok.is_some);
+}
+
+static void test_every_kind_of_problem(loadplan_Plan *plan) {
+  load(plan, (loadplan_Pallet){2, 8376, SOFIA, KIWI}, (loadplan_Spot){0, 0, 1});
+  load(plan, (loadplan_Pallet){3, 1, SOFIA, APPLE}, (loadplan_Spot){0, 8, 0});
+  load(plan, (loadplan_Pallet){4, 1, SOFIA, LEMON}, (loadplan_Spot){0, 8, 1});
+  EXPECT_OK(loadplan_Plan_add_pallet(plan, &(loadplan_Pallet){5, 1, SOFIA, APPLE}));
+  load(plan, (loadplan_Pallet){6, 1, VIENNA, APPLE}, (loadplan_Spot){0, 7, 2});
+  EXPECT_REFUSED(loadplan_Plan_mark_ready(plan), has_problems);
+
+  loadplan_ProblemList problems = loadplan_Plan_problems(plan);
+  const loadplan_Problem *p = problems.data;
+  EXPECT(problems.size == 6);
+  EXPECT(p[0].kind == loadplan_Problem_on_dock && p[0].on_dock == 5);
+  EXPECT(p[1].kind == loadplan_Problem_axle && p[1].axle.axle == loadplan_Axle_drive);
+  EXPECT(p[1].axle.trailer == 0 && p[1].axle.stops_made == 0 && p[1].axle.load_kg == 11501);
+  EXPECT(p[2].kind == loadplan_Problem_bad_companions && p[2].bad_companions.other == 2);
+  EXPECT(p[3].kind == loadplan_Problem_temperature && p[3].temperature.pallet == 3);
+  EXPECT(p[4].kind == loadplan_Problem_blocked && p[4].blocked.pallet == 2 && p[4].blocked.other == 6);
+  EXPECT(p[5].kind == loadplan_Problem_temperature && p[5].temperature.other == 6);
+  loadplan_drop_ProblemList(&problems);
+}
+
+// Kiwis can only go behind the bulkhead, away from the apples.
+static void *ask_for_kiwi_spots(void *plan) {
+  for (int i = 0; i < 200; i++) {
+    loadplan_SpotListOrRefusal spots = loadplan_Plan_valid_spots(plan, 2);
+    EXPECT_OK(spots);
+    EXPECT(spots.ok.size == 18 && spots.ok.data[0].row == 5 && spots.ok.data[17].lane == 2);
+    loadplan_drop_SpotList(&spots.ok);
+  }
+  return NULL;
+}
+
+static void test_valid_spots_from_several_threads(loadplan_Plan *plan) {
+  EXPECT_OK(loadplan_Plan_add_pallet(plan, &(loadplan_Pallet){2, 800, SOFIA, KIWI}));
+  pthread_t threads[4];
+  for (size_t i = 0; i < 4; i++) EXPECT(pthread_create(&threads[i], NULL, ask_for_kiwi_spots, plan) == 0);
+  for (size_t i = 0; i < 4; i++) EXPECT(pthread_join(threads[i], NULL) == 0);
+}
+
 static void test_wrong_numbers(loadplan_Plan *plan) {
   int64_t wrong[] = {INT64_MIN, -1, INT64_MAX};
   for (size_t i = 0; i < 3; i++) {
@@ -61,12 +156,25 @@ static void test_wrong_numbers(loadplan_Plan *plan) {
     body.length_mm = wrong[i];
     EXPECT_REFUSED(loadplan_Plan_add_trailer(plan, &body, &truck), bad_dimensions);
     EXPECT_REFUSED(loadplan_Plan_floor(plan, wrong[i]), unknown_trailer);
+    EXPECT_REFUSED(loadplan_Plan_axle_loads(plan, wrong[i]), unknown_trailer);
+    EXPECT_REFUSED(loadplan_Plan_temperature(plan, 0, wrong[i]), unknown_compartment);
+    EXPECT_REFUSED(loadplan_Plan_valid_spots(plan, wrong[i]), unknown_pallet);
+    EXPECT_REFUSED(loadplan_Plan_place(plan, 1, &(loadplan_Spot){0, wrong[i], 0}), unknown_spot);
+    EXPECT_REFUSED(loadplan_Plan_add_pallet(plan, &(loadplan_Pallet){2, wrong[i], SOFIA, KIWI}), bad_weight);
   }
+
+  const char *expected = "there's no such pallet";
+  loadplan_Str message = loadplan_Refusal_message(loadplan_Refusal_unknown_pallet);
+  EXPECT(message.size == strlen(expected) && memcmp(message.data, expected, message.size) == 0);
 }
 
 int main(void) {
   void (*tests[])(loadplan_Plan *) = {
       test_floor,
+      test_axle_loads,
+      test_reshuffling,
+      test_every_kind_of_problem,
+      test_valid_spots_from_several_threads,
       test_wrong_numbers,
   };
 
