@@ -11,3 +11,7 @@ compile() {
 
 compile tests
 dist/tests
+
+compile dispatch
+dist/dispatch > dist/dispatch.txt
+diff hosts/c/dispatch.expected dist/dispatch.txt
