@@ -15,3 +15,6 @@ dist/tests
 compile dispatch
 dist/dispatch > dist/dispatch.txt
 diff hosts/c/dispatch.expected dist/dispatch.txt
+
+compile scale
+dist/scale

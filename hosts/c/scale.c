@@ -1,0 +1,84 @@
+// Runs the library on a very long convoy and on the largest trailer that it accepts, and prints how
+// long the calls take.
+#undef NDEBUG
+#include <assert.h>
+#include <stdio.h>
+#include <time.h>
+
+#include "loadplan.h"
+
+enum { MAX_STOPS = 200, FRUIT = 1 };
+
+static double now_ms(void) { return 1000.0 * (double)clock() / CLOCKS_PER_SEC; }
+
+// The kingpin and the axle group are at the trailer's ends, so each takes half of an even load.
+static loadplan_Plan new_plan(int64_t stops, int64_t trailers, loadplan_Body body) {
+  int64_t route[MAX_STOPS];
+  for (int64_t i = 0; i < stops; i++) route[i] = i;
+  loadplan_PlanOrRefusal made = loadplan_Plan_new((loadplan_IntSlice){route, (size_t)stops});
+  assert(made.kind == 0);
+
+  loadplan_AxleLimits limits = {.empty_kg = 20000, .min_kg = 0, .max_kg = loadplan_max_axle_kg};
+  loadplan_Chassis chassis = {
+      .kingpin_mm = 0, .trailer_group_mm = body.length_mm, .wheelbase_mm = loadplan_max_length_mm,
+      .fifth_wheel_mm = 0, .steer = limits, .drive = limits, .trailer_group = limits,
+  };
+  for (int64_t i = 0; i < trailers; i++) assert(loadplan_Plan_add_trailer(&made.ok, &body, &chassis).kind == 0);
+  assert(loadplan_Plan_add_fruit(&made.ok, &(loadplan_Fruit){.id = FRUIT}).kind == 0);
+  return made.ok;
+}
+
+// Fills every spot, with the last stop's pallets at the front.
+static void run(int64_t stops, int64_t trailers, loadplan_Body body, int64_t weight_kg) {
+  int64_t rows = body.length_mm / body.spot_length_mm, lanes = body.width_mm / body.spot_width_mm;
+  int64_t per_trailer = rows * lanes, count = trailers * per_trailer;
+  loadplan_Plan plan = new_plan(stops, trailers, body);
+
+  double slowest_search = 0;
+  for (int64_t id = 0; id < count; id++) {
+    int64_t index = id / trailers;
+    loadplan_Spot spot = {.trailer = id % trailers, .row = index / lanes, .lane = index % lanes};
+    loadplan_Pallet pallet = {id, weight_kg, stops - 1 - index * stops / per_trailer, FRUIT};
+    assert(loadplan_Plan_add_pallet(&plan, &pallet).kind == 0);
+
+    if (id % (count / 8) == 0) {
+      double start = now_ms();
+      loadplan_SpotListOrRefusal spots = loadplan_Plan_valid_spots(&plan, id);
+      double took = now_ms() - start;
+      if (took > slowest_search) slowest_search = took;
+      assert(spots.kind == 0 && spots.ok.size == (size_t)(count - id));
+      loadplan_drop_SpotList(&spots.ok);
+    }
+    assert(loadplan_Plan_place(&plan, id, &spot).kind == 0);
+  }
+
+  double start = now_ms();
+  assert(loadplan_Plan_mark_ready(&plan).kind == 0);
+  printf("%5d pallets, %3d trailers, %3d stops: valid_spots %.2f ms, mark_ready %.2f ms\n", (int)count,
+         (int)trailers, (int)stops, slowest_search, now_ms() - start);
+
+  // The heaviest pallets still add up exactly, and overload the first trailer.
+  for (int64_t id = 0; id < count; id += trailers) {
+    assert(loadplan_Plan_update_pallet(&plan, &(loadplan_Pallet){id, loadplan_max_pallet_kg, 0, FRUIT}).kind == 0);
+  }
+  loadplan_AxleLoadsListOrRefusal loads = loadplan_Plan_axle_loads(&plan, 0);
+  int64_t cargo_kg = per_trailer * loadplan_max_pallet_kg;
+  assert(loads.kind == 0 && loads.ok.data[0].cargo_kg == cargo_kg);
+  assert(loads.ok.data[0].drive_kg == 20000 + cargo_kg / 2);
+  assert(loadplan_Plan_mark_ready(&plan).kind != 0);
+
+  loadplan_drop_AxleLoadsList(&loads.ok);
+  loadplan_drop_Plan(&plan);
+}
+
+int main(void) {
+  loadplan_Body reefer = {.length_mm = 13200, .width_mm = 2460, .spot_length_mm = 1200, .spot_width_mm = 800};
+  run(10, 20, reefer, 700);
+  run(20, 500, reefer, 700);
+
+  loadplan_Body largest = {
+      .length_mm = loadplan_max_length_mm, .width_mm = loadplan_max_width_mm,
+      .spot_length_mm = loadplan_min_spot_mm, .spot_width_mm = loadplan_min_spot_mm,
+  };
+  run(MAX_STOPS, 1, largest, 50);
+}
