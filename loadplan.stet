@@ -78,7 +78,7 @@ export fn Plan.add_pallet(edit self, pallet: Pallet) fails Refusal {
     @entries == old @entries + [Entry { goods: @look_up(pallet) }]
   }
 
-  if @entries.any(entry => entry.goods.id == pallet.id) { fail :duplicate_pallet }
+  if @has(pallet.id) { fail :duplicate_pallet }
   @entries.push(Entry { goods: @look_up(pallet) })
   @is_marked_ready = false
 }
@@ -112,7 +112,7 @@ export fn Plan.remove_pallet(edit self, pallet: Int) fails Refusal {
 // since reshuffling often has to.
 export fn Plan.place(edit self, pallet: Int, spot: Spot) fails Refusal {
   claim succeeds
-    == old (@entries.any(entry => entry.goods.id == pallet)
+    == old (@has(pallet)
       and position_in(@trailers, spot) is not none
       and @entries.all(entry => entry.spot() != spot or entry.goods.id == pallet))
   claim if fails { identical(self, old self) }
@@ -139,6 +139,7 @@ export fn Plan.unplace(edit self, pallet: Int) fails Refusal {
 
 // Has two pallets change places. They may be on different trailers, or on the dock.
 export fn Plan.swap(edit self, first: Int, second: Int) fails Refusal {
+  claim succeeds == old (@has(first) and @has(second))
   claim if fails { identical(self, old self) }
   claim if succeeds {
     before = old @entries
@@ -199,7 +200,7 @@ export fn Plan.axle_loads(self, trailer: Int) -> List<AxleLoads> fails Refusal {
 // in order of trailer, row and lane. A pallet that's already aboard is first imagined off, so its
 // own spot may be among them.
 export fn Plan.valid_spots(self, pallet: Int) -> List<Spot> fails Refusal {
-  claim succeeds == @entries.any(entry => entry.goods.id == pallet)
+  claim succeeds == @has(pallet)
   claim if succeeds {
     every spot: Spot {
       result.has(spot) == is_valid_spot(@route.size, @trailers, @entries, pallet, spot)
@@ -334,6 +335,8 @@ fn Plan.trailer(self, number: Int) -> read Trailer fails Refusal {
 fn Plan.position(self, spot: Spot) -> Position fails Refusal {
   @trailer(spot.trailer).position(spot) else fail :unknown_spot
 }
+
+fn Plan.has(self, pallet: Int) -> Bool { @entries.any(entry => entry.goods.id == pallet) }
 
 fn Plan.index_of(self, pallet: Int) -> Size fails Refusal {
   @entries.find_where(entry => entry.goods.id == pallet) else fail :unknown_pallet
