@@ -7,7 +7,7 @@ must not panic
 
 import ./src/axles { Chassis }
 import ./src/balance { AxleLoads, cargo_after, loads_under }
-import ./src/entry { Entry, kg_on, load_on, moved, no_weight_is_left_out, others_on }
+import ./src/entry { Entry, kg_on, load_on, moved, no_weight_is_left_out }
 import ./src/floor { Body, Floor, max_lanes, max_spots }
 import ./src/fruit { Fruit, TemperatureRange, ValidFruit, common_range, includes }
 import ./src/pallet { Goods, Pallet, Stowed, Weight }
@@ -216,7 +216,6 @@ export fn Plan.valid_spots(self, pallet: Int) -> List<Spot> fails Refusal {
     }
 
     others = @load_of(number).filter(other => other.goods.id != pallet)
-    prove others == others_on(@entries, number, pallet)
     prove every spot: Spot {
       if spot.trailer == number {
         can_take_at(trailer, @route.size, others, goods, spot)

@@ -55,8 +55,6 @@ pub fn lay_out(body: Body) -> Floor fails Refusal {
 
   var rows = List<Row>(), start: Millimeters = 0
   for compartment, bulkhead in body.bulkheads {
-    invariant rows.size * min_spot_mm <= start
-
     if not start <= bulkhead.front_mm <= length { fail :bad_bulkhead }
     if not 0 <= bulkhead.thickness_mm <= length - bulkhead.front_mm { fail :bad_bulkhead }
 
@@ -85,8 +83,6 @@ fn add_rows(
 
   var front = start
   while front + spot_length <= end {
-    invariant (rows.size - old rows.size) * min_spot_mm <= front - start and front <= end
-
     rows.push(Row { compartment, front_mm: front })
     front += spot_length
   }

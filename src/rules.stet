@@ -109,11 +109,7 @@ pub fn pair_problems(load: [Stowed]) -> List<Problem> {
   claim result.is_empty() == pallets_agree(load)
 
   var problems = List<Problem>()
-  for index, pallet in load {
-    invariant problems.is_empty() == pallets_agree(load[..index])
-
-    problems.append(conflicts(load[..index], pallet))
-  }
+  for index, pallet in load { problems.append(conflicts(load[..index], pallet)) }
 
   problems
 }

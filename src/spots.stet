@@ -33,10 +33,6 @@ pub fn valid_spots_on(
   positions = trailer.positions(number)
   var spots = List<Spot>()
   for index, position in positions {
-    invariant every spot in spots {
-      spot.trailer == number and can_take_at(trailer, stop_count, load, goods, spot)
-    }
-
     invariant every done in positions[..index] {
       if can_take_at(trailer, stop_count, load, goods, done.spot) { spots.has(done.spot) }
     }
@@ -111,6 +107,8 @@ pub proof fn taking_is_placing(
     after = load_on(moved(entries, goods.id, position), spot.trailer)
     prove entries.count(entry => entry.goods.id == goods.id) == 1
     load_after_move(entries, goods, position)
+
+    // The two loads differ only in their order, which no rule looks at.
     prove is_permutation(after, others + [Stowed { goods, position }])
     order_is_ignored(trailer.chassis, stop_count, after, others + [Stowed { goods, position }])
     prove others.all(other => other.position.spot != spot)

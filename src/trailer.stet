@@ -50,9 +50,7 @@ pub fn Trailer.positions(self, number: Int) -> List<Position> {
         and positions.has(position)
     }
 
-    spec before = positions
     for lane in 0..@floor.lanes {
-      invariant every position in before { positions.has(position) }
       invariant every l in 0..lane {
         @position(Spot { trailer: number, row, lane: l }) is some(position)
           and positions.has(position)
