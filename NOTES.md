@@ -25,3 +25,26 @@ SPEC.md is silent on these. Each has the answer that the library uses today.
    refused changes nothing.
 6. The spots offered for a pallet are just those where its trailer would keep rules 1 to 3.
 7. A wrong number from the dispatcher is refused, and never crashes their program.
+
+## Other rules
+- A truck is a tractor and a semi-trailer, on a steer axle, a drive axle and the trailer's axle
+  group. Each has a minimum as well as a maximum, and a load that's exactly at either is allowed.
+- A truck that's outside its limits when empty is refused. Its empty weights include its bulkheads,
+  fuel and driver, and stay the same along the route.
+- A pallet's weight acts at the middle of its spot.
+- Rows start at each compartment's front wall, and any spare length is at its back. Gaps between
+  pallets are allowed, and bracing them is left to the loader.
+- The whole convoy follows one route, and picks nothing up. Loads are checked once a stop's pallets
+  are all off, and not while they're being unloaded.
+- The route, a trailer and a fruit can't be changed once they're in the plan. A trailer may leave
+  empty.
+- Temperature ranges include their ends, so two that only touch can share a compartment. Any
+  temperature is taken to be one that the trailer can hold.
+- Two fruits are bad companions if either names the other. One that names itself can't have two
+  pallets in a compartment.
+- A spot is valid only if its whole trailer would then have no problems. So a trailer with a problem
+  offers no spots, unless this pallet's move would mend it, and a spot isn't offered on the strength
+  of a counterweight that's still to come.
+- Valid spots don't consider the trailer that a pallet would leave. If losing it upsets that one's
+  balance, the plan's problems show it.
+- Every edit that isn't refused takes the ready mark off, even one that moves nothing.

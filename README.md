@@ -1,4 +1,99 @@
 # loadplan
 
-A library for C programs that plans pallets across a convoy's refrigerated trailers. SPEC.md says
-what it's for, and NOTES.md has its rules.
+A library for C programs that keeps an editable plan of pallets across a convoy's refrigerated
+trailers. It gives the valid spots for another pallet, the axle loads at departure and after every
+stop, and each compartment's temperature. It only marks a plan as ready if the axle limits hold all
+the way, no pallet is blocked, and fruits that travel together suit each other.
+
+## Build it and run the demo
+
+    stet release loadplan.stet --lib c -o out
+    cc -O2 -iquote out hosts/c/dispatch.c out/libloadplan.a -pthread -o out/dispatch
+    out/dispatch
+
+The demo loads two trucks, draws them and tries a bad swap. `sh test/hosts.sh` runs the C tests.
+
+## Call it
+
+Lengths are in millimeters, weights in kilograms, and temperatures in tenths of a degree Celsius.
+Stops, fruits and pallets go by your own ids. out/loadplan.h describes every field.
+
+```c
+#include <stdio.h>
+#include <stdlib.h>
+#include "loadplan.h"
+
+// A result's kind is 0 if the call worked. Otherwise its `failed` says why it was refused.
+#define CHECKED(call) ({ __auto_type r = (call); if (r.kind) exit(1); r; })
+
+int main(void) {
+  enum { SOFIA = 1, MUNICH = 2, CHERRY = 7 };
+  int64_t route[] = {SOFIA, MUNICH};
+  loadplan_Plan plan = CHECKED(loadplan_Plan_new((loadplan_IntSlice){route, 2})).ok;
+
+  loadplan_Body body = {.length_mm = 13400, .width_mm = 2460, .spot_length_mm = 1200, .spot_width_mm = 800};
+  loadplan_Chassis chassis = {
+      .kingpin_mm = 1500, .trailer_group_mm = 9200, .wheelbase_mm = 3700, .fifth_wheel_mm = 600,
+      .steer = {.empty_kg = 5400, .min_kg = 4000, .max_kg = 7500},
+      .drive = {.empty_kg = 3500, .min_kg = 3000, .max_kg = 11500},
+      .trailer_group = {.empty_kg = 6100, .min_kg = 0, .max_kg = 24000},
+  };
+  int64_t trailer = CHECKED(loadplan_Plan_add_trailer(&plan, &body, &chassis)).ok;
+  CHECKED(loadplan_Plan_add_fruit(&plan, &(loadplan_Fruit){.id = CHERRY, .temperature = {-10, 5}}));
+  CHECKED(loadplan_Plan_add_pallet(&plan, &(loadplan_Pallet){.id = 1, .weight_kg = 800, .stop = MUNICH, .fruit = CHERRY}));
+
+  loadplan_SpotList spots = CHECKED(loadplan_Plan_valid_spots(&plan, 1)).ok;
+  if (spots.size > 0) CHECKED(loadplan_Plan_place(&plan, 1, &spots.data[0]));
+  CHECKED(loadplan_Plan_mark_ready(&plan));
+
+  loadplan_AxleLoadsList loads = CHECKED(loadplan_Plan_axle_loads(&plan, trailer)).ok;
+  printf("Drive axle after Sofia: %d kg\n", (int)loads.data[1].drive_kg);  // 4249
+
+  loadplan_drop_AxleLoadsList(&loads);
+  loadplan_drop_SpotList(&spots);
+  loadplan_drop_Plan(&plan);
+}
+```
+
+| To | Call `loadplan_Plan_…` |
+|-|-|
+| Set up | `new`, `add_trailer`, `add_fruit` |
+| Change what's shipped | `add_pallet`, `update_pallet`, `remove_pallet` |
+| Reshuffle | `valid_spots`, `place`, `swap`, `unplace` |
+| Draw and print | `floor`, `pallet_at`, `spot_of`, `axle_loads`, `temperature` |
+| Sign off | `problems`, `mark_ready`, `is_ready` |
+
+- `place` and `swap` let you break a rule on the way to a better plan. `problems` lists what's wrong.
+- A bad number or an unknown id is refused, and `loadplan_Refusal_message` words the reason. A
+  trailer may be up to 30 m by 5 m, with spots of at least 300 mm a side. A pallet may weigh from
+  1 kg to 10 t, and an axle's limit may be up to 100 t.
+- The plan copies what you pass it. Leave `capacity` 0 in your own lists, and free each list, floor
+  and plan that you get with its `loadplan_drop_…`.
+- Several threads may read a plan at once, but an edit needs it to itself.
+- With 20 full trucks and 10 stops, `valid_spots` and `mark_ready` each take under a millisecond.
+
+NOTES.md has the open questions, such as what counts as blocking, and the smaller rules.
+
+## What's proved
+
+- A plan can be marked ready exactly when every pallet has a spot, every axle is within its limits
+  at departure and after each stop, no pallet is blocked by one for a later stop, and each
+  compartment has a temperature that suits all of its fruits and holds no bad companions. Any change
+  takes the mark off. The list of problems is empty exactly when the plan can be marked.
+- Given where each spot is, the axle loads obey the laws of statics to within a kilogram, and
+  rounding never takes one across a limit.
+- The valid spots are exactly those that `place` would accept, and that would leave that spot's
+  trailer with no problems.
+- A compartment's range has exactly the temperatures that suit all of its fruits.
+- Moving and swapping never lose a pallet, double one or put two in one spot. A refused edit changes
+  nothing.
+- No number that's passed to a plan makes it panic.
+
+## What's only tested
+
+Working out where each spot is and which compartment it's in, from the trailer's dimensions. Which
+problems are listed, and which reason a refusal gives. That good trailers, fruits and pallets are
+accepted. The order of the valid spots, what `pallet_at` and `spot_of` report, and the C callers.
+Random edits are also compared with a plain model, in tests/model.tests.
+
+The C program still has C's duties, such as passing true sizes. Running out of memory aborts it.
