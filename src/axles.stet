@@ -99,17 +99,20 @@ pub proof fn shares_are_in_equilibrium(chassis: ValidChassis, kg: Int, moment: I
   claim steer * (chassis.kingpin_mm - steer_mm) == drive * (drive_mm - chassis.kingpin_mm)
 }
 
+// Whether a load is within a kilogram of the exact one, and inside the limits just when that is.
+pub spec fn is_fair_reading(chassis: Chassis, axle: Axle, cargo: Cargo, reading_kg: Int) -> Bool {
+  limits = limits_of(chassis, axle)
+  added_kg = reading_kg - limits.empty_kg
+  exact = exact_share(chassis, axle, cargo.kg, cargo.moment)
+  (added_kg - 1) * parts_per_kg(chassis) < exact < (added_kg + 1) * parts_per_kg(chassis)
+    and (limits.min_kg <= reading_kg <= limits.max_kg)
+      == is_within_limits(chassis, axle, cargo.kg, cargo.moment)
+}
+
 // Returns an axle's whole load. It's rounded up, or down if it's under the minimum, so that
 // rounding never takes it across a limit.
 pub fn load_kg(chassis: ValidChassis, axle: Axle, cargo: Cargo) -> Int {
-  spec allowed = limits_of(chassis, axle)
-  spec exact = exact_share(chassis, axle, cargo.kg, cargo.moment)
-
-  claim (result - allowed.empty_kg - 1) * parts_per_kg(chassis)
-    < exact
-    < (result - allowed.empty_kg + 1) * parts_per_kg(chassis)
-  claim (allowed.min_kg <= result <= allowed.max_kg)
-    == is_within_limits(chassis, axle, cargo.kg, cargo.moment)
+  claim is_fair_reading(chassis, axle, cargo, result)
 
   span = 2 * (chassis.trailer_group_mm - chassis.kingpin_mm)
   on_group = cargo.moment - 2 * chassis.kingpin_mm * cargo.kg
@@ -122,8 +125,20 @@ pub fn load_kg(chassis: ValidChassis, axle: Axle, cargo: Cargo) -> Int {
 
   parts = span * chassis.wheelbase_mm
   limits = limits_of(chassis, axle)
-  rounded_down = limits.empty_kg + share.floor_div(parts)
-  if rounded_down < limits.min_kg { rounded_down } else { limits.empty_kg + share.ceil_div(parts) }
+  prove share == exact_share(chassis, axle, cargo.kg, cargo.moment)
+    and parts == parts_per_kg(chassis)
+  limits.empty_kg + rounded(share, parts, limits.min_kg - limits.empty_kg)
+}
+
+// Rounds a fraction up, or down if it's under `low`.
+fn rounded(numerator: Int, denominator: Int, low: Int) -> Int {
+  require denominator > 0
+  claim (result - 1) * denominator < numerator < (result + 1) * denominator
+  claim (low <= result) == (low * denominator <= numerator)
+  claim if low <= result { numerator <= result * denominator }
+
+  down = numerator.floor_div(denominator)
+  if down < low { down } else { numerator.ceil_div(denominator) }
 }
 
 pub fn AxleLimits.allow(self, load_kg: Int) -> Bool { @min_kg <= load_kg <= @max_kg }

@@ -1,6 +1,6 @@
 // Follows a trailer's axle loads along the route.
 
-import ./axles { Cargo, ValidChassis, load_kg, max_pallets }
+import ./axles { Cargo, ValidChassis, is_fair_reading, load_kg, max_pallets }
 import ./pallet { Stowed }
 
 // A truck's loads at one point on the route, including its own weight. Each is rounded up to a
@@ -35,6 +35,10 @@ pub fn cargo_after(load: [Stowed], stops_made: Int) -> Cargo {
 }
 
 pub fn loads_under(chassis: ValidChassis, cargo: Cargo) -> AxleLoads {
+  claim is_fair_reading(chassis, :steer, cargo, result.steer_kg)
+  claim is_fair_reading(chassis, :drive, cargo, result.drive_kg)
+  claim is_fair_reading(chassis, :trailer_group, cargo, result.trailer_group_kg)
+
   AxleLoads {
     steer_kg: load_kg(chassis, :steer, cargo),
     drive_kg: load_kg(chassis, :drive, cargo),
