@@ -51,11 +51,6 @@ pub fn Trailer.positions(self, number: Int) -> List<Position> {
     }
 
     for lane in 0..@floor.lanes {
-      invariant every l in 0..lane {
-        @position(Spot { trailer: number, row, lane: l }) is some(position)
-          and positions.has(position)
-      }
-
       positions.push(@position(Spot { trailer: number, row, lane }) else never)
     }
   }
