@@ -46,8 +46,67 @@ pub data Row {
 pub data Floor { rows: List<Row>, lanes: Size, compartments: Int, spot_length_mm: Millimeters }
   where rows.size <= max_rows and lanes <= max_lanes
 
+// The limits are README.md's, written out so that a slip in a constant can't change them too.
+pub spec fn has_possible_sizes(body: Body) -> Bool {
+  300 <= body.spot_length_mm <= body.length_mm <= 30_000
+    and 300 <= body.spot_width_mm <= body.width_mm <= 5_000
+}
+
+// Whether the first `count` bulkheads are inside the trailer, each behind the one before it.
+pub spec fn has_bulkheads_in_order(body: Body, count: Int) -> Bool {
+  every compartment in 0..count {
+    front_wall(body, compartment)
+      <= back_wall(body, compartment)
+      <= front_wall(body, compartment + 1)
+      <= body.length_mm
+  }
+}
+
+pub spec fn front_wall(body: Body, compartment: Int) -> Int {
+  bulkhead = body.bulkheads.get(compartment - 1) else return 0
+  bulkhead.front_mm + bulkhead.thickness_mm
+}
+
+pub spec fn back_wall(body: Body, compartment: Int) -> Int {
+  body.bulkheads.get(compartment)?.front_mm else body.length_mm
+}
+
+// Only one floor meets this for a body.
+pub spec fn is_floor_of(floor: Floor, body: Body) -> Bool {
+  floor.spot_length_mm == body.spot_length_mm
+    and floor.compartments == body.bulkheads.size + 1
+    and floor.lanes * body.spot_width_mm <= body.width_mm < (floor.lanes + 1) * body.spot_width_mm
+    and fills(floor.rows, body, floor.compartments)
+}
+
+// Whether the rows run from front to back, and pack each of the first `count` compartments from its
+// front wall until no more fit.
+spec fn fills(rows: [Row], body: Body, count: Int) -> Bool {
+  length = body.spot_length_mm
+  length > 0
+    and (every row in rows {
+      row.compartment < count
+        and front_wall(body, row.compartment) <= row.front_mm
+        and row.front_mm + length <= back_wall(body, row.compartment)
+        and (row.front_mm - front_wall(body, row.compartment)) % length == 0
+    })
+    and (every j in 0..rows.size, i in 0..j { rows[i].front_mm + length <= rows[j].front_mm })
+    and every compartment in 0..count {
+      rows.count(row => row.compartment == compartment)
+        == (back_wall(body, compartment) - front_wall(body, compartment)) / length
+    }
+}
+
 // Fills each compartment with rows from its front wall, and leaves any spare length at its back.
 pub fn lay_out(body: Body) -> Floor fails Refusal {
+  claim if not has_possible_sizes(body) {
+    fails :bad_dimensions
+  } else if not has_bulkheads_in_order(body, body.bulkheads.size) {
+    fails :bad_bulkhead
+  } else {
+    succeeds and is_floor_of(result, body)
+  }
+
   length = Millimeters.of(body.length_mm) else fail :bad_dimensions
   spot_length = SpotSide.of(body.spot_length_mm) else fail :bad_dimensions
   if spot_length > length { fail :bad_dimensions }
@@ -55,6 +114,10 @@ pub fn lay_out(body: Body) -> Floor fails Refusal {
 
   var rows = List<Row>(), start: Millimeters = 0
   for compartment, bulkhead in body.bulkheads {
+    invariant start == front_wall(body, compartment) and has_bulkheads_in_order(body, compartment)
+    invariant fills(rows, body, compartment)
+    invariant every row in rows { row.front_mm + spot_length <= start }
+
     if not start <= bulkhead.front_mm <= length { fail :bad_bulkhead }
     if not 0 <= bulkhead.thickness_mm <= length - bulkhead.front_mm { fail :bad_bulkhead }
 
@@ -80,9 +143,20 @@ fn add_rows(
 ) {
   require start <= end
   claim (rows.size - old rows.size) * min_spot_mm <= end - start
+  claim rows.size == old rows.size + (end - start) / spot_length
+  claim rows[..old rows.size] == old rows
+  claim every n, row in rows[old rows.size..] {
+    row.compartment == compartment and row.front_mm == start + n * spot_length
+  }
 
   var front = start
   while front + spot_length <= end {
+    invariant rows.size >= old rows.size and rows[..old rows.size] == old rows
+    invariant front == start + (rows.size - old rows.size) * spot_length and front <= end
+    invariant every n, row in rows[old rows.size..] {
+      row.compartment == compartment and row.front_mm == start + n * spot_length
+    }
+
     rows.push(Row { compartment, front_mm: front })
     front += spot_length
   }
