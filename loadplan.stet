@@ -14,7 +14,7 @@ import ./src/pallet { Goods, Pallet, Stowed, Weight }
 import ./src/refusal { Refusal }
 import ./src/rules { Problem, is_sound, problems_of }
 import ./src/spots { can_take_at, is_valid_spot, taking_is_placing, valid_spots_on }
-import ./src/trailer { Position, Spot, Trailer, position_in }
+import ./src/trailer { Position, Spot, Trailer, position_in, trailer_refusal }
 
 // A convoy's load plan.
 pub type Plan {
@@ -51,10 +51,13 @@ export fn Plan.new(route: [Int]) -> Plan fails Refusal {
 
 // Adds an empty trailer, and returns its number. Trailers are numbered from 0.
 export fn Plan.add_trailer(edit self, body: Body, chassis: Chassis) -> Int fails Refusal {
+  claim if trailer_refusal(body, chassis) is some(refusal) { fails refusal } else { succeeds }
   claim if fails { identical(self, old self) }
   claim if succeeds {
     @trailers == old @trailers + [Trailer.new(body, chassis)] and @entries == old @entries
   }
+
+  claim if succeeds { result == old @trailers.size }
 
   @trailers.push(Trailer.new(body, chassis))
   @is_marked_ready = false
@@ -165,7 +168,15 @@ export fn Plan.pallet_at(self, spot: Spot) -> Int? fails Refusal {
 }
 
 // Returns where a trailer's spots are, for drawing it.
-export fn Plan.floor(self, trailer: Int) -> Floor fails Refusal { @trailer(trailer).floor }
+export fn Plan.floor(self, trailer: Int) -> Floor fails Refusal {
+  claim if 0 <= trailer < @trailers.size {
+    succeeds and result == @trailers[trailer].floor
+  } else {
+    fails :unknown_trailer
+  }
+
+  @trailer(trailer).floor
+}
 
 // Returns a trailer's axle loads as the plan now stands. Item 0 is at departure, and item n is
 // after the first n stops.

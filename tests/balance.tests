@@ -1,5 +1,6 @@
 import /loadplan { Plan }
-import ./samples { convoy, load, munich, new_pallet, sofia, spot, vienna }
+import /src/floor { Body }
+import ./samples { convoy, load, munich, new_pallet, reefer, sofia, spot, truck, vienna }
 
 // The steer axle, the drive axle, the trailer's group and the cargo, at each point on the route.
 fn loads(plan: Plan, trailer: Int) -> List<(Int, Int, Int, Int)> {
@@ -39,4 +40,12 @@ test "unloading the tail makes the drive axle heavier" {
   load(edit plan, new_pallet(1, 1_000, munich), spot(0, 0, 0))
   load(edit plan, new_pallet(2, 1_000, sofia), spot(0, 10, 0))
   expect plan.axle_loads(0).map(it => it.drive_kg) == [4_600, 4_800, 4_800, 4_000]
+}
+
+// The pallet is half a millimeter behind the kingpin, which moves half a kilogram to the back.
+test "the middle of a spot of odd length isn't rounded" {
+  var plan = convoy()
+  trailer = plan.add_trailer(Body { ..reefer(), spot_length_mm: 1_201 }, truck())
+  load(edit plan, new_pallet(1, 9_600), spot(trailer, 0, 0))
+  expect loads(plan, trailer)[0] == (6_920, 11_680, 6_001, 9_600)
 }

@@ -1,9 +1,11 @@
 import /loadplan { Plan }
 import /src/axles { Axle }
+import /src/floor { Body, Bulkhead }
 import /src/rules { AxleProblem, Pair, Problem }
 import /src/trailer { Spot }
 import ./samples {
-  apple, convoy, kiwi, lemon, load, munich, new_fruit, new_pallet, orange, sofia, spot, vienna,
+  apple, convoy, kiwi, lemon, load, munich, new_fruit, new_pallet, orange, reefer, sofia, spot,
+  truck, vienna,
 }
 
 const one_and_two = Pair { pallet: 1, other: 2 }
@@ -60,6 +62,15 @@ test "a pallet for a later stop blocks its own lane, even across a gap" {
 test "a pallet for a later stop blocks every lane of a compartment that's ahead of it" {
   expect with_neighbor(munich, spot(1, 5, each(0..3))) == [:blocked(one_and_two)]
   expect with_neighbor(vienna, spot(1, 5, 0)) == []
+}
+
+test "a second bulkhead makes a third compartment" {
+  var plan = convoy()
+  walls = [4_000, 8_000].map(front_mm => Bulkhead { front_mm, thickness_mm: 100 })
+  trailer = plan.add_trailer(Body { ..reefer(), bulkheads: walls }, truck())
+  load(edit plan, new_pallet(1, stop: vienna, fruit: apple), spot(trailer, 5, 0))
+  load(edit plan, new_pallet(2, stop: munich, fruit: lemon), spot(trailer, 6, 1))
+  expect plan.problems() == [:blocked(one_and_two)]
 }
 
 // In trailer 1 there's a bulkhead between the two pallets.
