@@ -29,11 +29,18 @@ pub type Plan {
   claim every method except [mark_ready] {
     if @is_marked_ready { identical(self, old self) }
   }
-  // The route and the trailers stay as they were given.
+  // The route, the trailers and the fruits stay as they were given.
   claim every method { @route == old @route }
   claim every method except [add_trailer] { @trailers == old @trailers }
-  // No pallet is in the plan twice.
+  claim every method except [add_fruit] { identical(@fruits, old @fruits) }
+  // No stop or pallet is in the plan twice.
+  claim @route.all_distinct(stop => stop)
   claim @entries.all_distinct(entry => entry.goods.id)
+  // Every pallet is unloaded somewhere on the route, and has its fruit's needs as they were given.
+  claim every id, fruit in @fruits { fruit.id == id }
+  claim every entry in @entries {
+    entry.goods.stop_index < @route.size and @fruits.get(entry.goods.fruit.id) == entry.goods.fruit
+  }
   // No two pallets are in one spot.
   claim every i in 0..@entries.size, j in 0..@entries.size {
     if i != j and @entries[i].spot() is some(spot) { @entries[j].spot() != spot }
@@ -45,6 +52,15 @@ pub type Plan {
 
 // Starts an empty plan. The route has your own id for each stop, in the order that they're visited.
 export fn Plan.new(route: [Int]) -> Plan fails Refusal {
+  claim if route.all_distinct(stop => stop) { succeeds } else { fails :duplicate_stop }
+  claim if succeeds {
+    result.route == route
+      and result.trailers.is_empty()
+      and result.fruits.is_empty()
+      and result.entries.is_empty()
+      and not result.is_marked_ready
+  }
+
   if Set.of(route).size < route.size { fail :duplicate_stop }
   Plan { route }
 }
@@ -66,8 +82,19 @@ export fn Plan.add_trailer(edit self, body: Body, chassis: Chassis) -> Int fails
 
 // Adds a kind of fruit, which pallets can then name.
 export fn Plan.add_fruit(edit self, fruit: Fruit) fails Refusal {
+  claim if (old @fruits).has(fruit.id) {
+    fails :duplicate_fruit
+  } else if fruit.temperature.min_tenths > fruit.temperature.max_tenths {
+    fails :bad_temperature
+  } else {
+    succeeds
+  }
+
   claim if fails { identical(self, old self) }
   claim if succeeds { @fruits.get(fruit.id) == fruit and @entries == old @entries }
+  claim every other: Int {
+    other == fruit.id or @fruits.get(other) == (old @fruits).get(other)
+  }
 
   if @fruits.has(fruit.id) { fail :duplicate_fruit }
   @fruits[fruit.id] = ValidFruit.of(fruit) else fail :bad_temperature
@@ -76,6 +103,14 @@ export fn Plan.add_fruit(edit self, fruit: Fruit) fails Refusal {
 
 // Adds a pallet, on the dock.
 export fn Plan.add_pallet(edit self, pallet: Pallet) fails Refusal {
+  claim if old @has(pallet.id) {
+    fails :duplicate_pallet
+  } else if pallet_refusal(@route, @fruits, pallet) is some(refusal) {
+    fails refusal
+  } else {
+    succeeds
+  }
+
   claim if fails { identical(self, old self) }
   claim if succeeds {
     @entries == old @entries + [Entry { goods: @look_up(pallet) }]
@@ -88,6 +123,14 @@ export fn Plan.add_pallet(edit self, pallet: Pallet) fails Refusal {
 
 // Changes the weight, stop or fruit of the pallet that has this id, and leaves it where it is.
 export fn Plan.update_pallet(edit self, pallet: Pallet) fails Refusal {
+  claim if not old @has(pallet.id) {
+    fails :unknown_pallet
+  } else if pallet_refusal(@route, @fruits, pallet) is some(refusal) {
+    fails refusal
+  } else {
+    succeeds
+  }
+
   claim if fails { identical(self, old self) }
   claim if succeeds {
     @entries == (old @entries).map(entry => if entry.goods.id == pallet.id {
@@ -104,6 +147,7 @@ export fn Plan.update_pallet(edit self, pallet: Pallet) fails Refusal {
 
 // Takes a pallet out of the plan altogether.
 export fn Plan.remove_pallet(edit self, pallet: Int) fails Refusal {
+  claim if old @has(pallet) { succeeds } else { fails :unknown_pallet }
   claim if fails { identical(self, old self) }
   claim @entries == (old @entries).filter(entry => entry.goods.id != pallet)
 
@@ -114,10 +158,16 @@ export fn Plan.remove_pallet(edit self, pallet: Int) fails Refusal {
 // Puts a pallet in a free spot, from the dock or from another spot. That may break a rule for now,
 // since reshuffling often has to.
 export fn Plan.place(edit self, pallet: Int, spot: Spot) fails Refusal {
-  claim succeeds
-    == old (@has(pallet)
-      and position_in(@trailers, spot) is not none
-      and @entries.all(entry => entry.spot() != spot or entry.goods.id == pallet))
+  claim if not old @has(pallet) {
+    fails :unknown_pallet
+  } else if spot_refusal(@trailers, spot) is some(refusal) {
+    fails refusal
+  } else if (old @entries).all(entry => entry.spot() != spot or entry.goods.id == pallet) {
+    succeeds
+  } else {
+    fails :spot_taken
+  }
+
   claim if fails { identical(self, old self) }
   claim if succeeds {
     @entries == moved(old @entries, pallet, position_in(@trailers, spot))
@@ -132,6 +182,7 @@ export fn Plan.place(edit self, pallet: Int, spot: Spot) fails Refusal {
 
 // Puts a pallet back on the dock.
 export fn Plan.unplace(edit self, pallet: Int) fails Refusal {
+  claim if old @has(pallet) { succeeds } else { fails :unknown_pallet }
   claim if fails { identical(self, old self) }
   claim @entries == moved(old @entries, pallet, none)
 
@@ -142,7 +193,7 @@ export fn Plan.unplace(edit self, pallet: Int) fails Refusal {
 
 // Has two pallets change places. They may be on different trailers, or on the dock.
 export fn Plan.swap(edit self, first: Int, second: Int) fails Refusal {
-  claim succeeds == old (@has(first) and @has(second))
+  claim if old (@has(first) and @has(second)) { succeeds } else { fails :unknown_pallet }
   claim if fails { identical(self, old self) }
   claim if succeeds {
     before = old @entries
@@ -288,7 +339,7 @@ export fn Plan.problems(self) -> List<Problem> {
 // Marks the plan as ready, or fails with has_problems. The mark lasts until the next edit that
 // isn't refused.
 export fn Plan.mark_ready(edit self) fails Refusal {
-  claim succeeds == can_leave(@route.size, @trailers, @entries)
+  claim if can_leave(@route.size, @trailers, @entries) { succeeds } else { fails :has_problems }
   claim identical(self, Plan { ..old self, is_marked_ready: succeeds })
 
   if not @problems().is_empty() { fail :has_problems }
@@ -325,6 +376,17 @@ spec fn can_leave(stop_count: Int, trailers: [Trailer], entries: [Entry]) -> Boo
   }
 }
 
+spec fn pallet_refusal(route: [Int], fruits: Map<Int, ValidFruit>, pallet: Pallet) -> Refusal? {
+  if not 1 <= pallet.weight_kg <= 10_000 { return :bad_weight }
+  if not route.has(pallet.stop) { return :unknown_stop }
+  if fruits.has(pallet.fruit) { none } else { :unknown_fruit }
+}
+
+spec fn spot_refusal(trailers: [Trailer], spot: Spot) -> Refusal? {
+  if not 0 <= spot.trailer < trailers.size { return :unknown_trailer }
+  if position_in(trailers, spot) is none { :unknown_spot } else { none }
+}
+
 fn Plan.load_of(self, trailer: Int) -> List<Stowed> {
   claim result == load_on(@entries, trailer) and result.size <= max_spots
 
@@ -346,9 +408,17 @@ fn Plan.position(self, spot: Spot) -> Position fails Refusal {
   @trailer(spot.trailer).position(spot) else fail :unknown_spot
 }
 
-fn Plan.has(self, pallet: Int) -> Bool { @entries.any(entry => entry.goods.id == pallet) }
+fn Plan.has(self, pallet: Int) -> Bool {
+  claim result == any entry in @entries { entry.goods.id == pallet }
+
+  @entries.any(entry => entry.goods.id == pallet)
+}
 
 fn Plan.index_of(self, pallet: Int) -> Size fails Refusal {
+  claim if succeeds {
+    result < @entries.size and @entries[result].goods.id == pallet
+  }
+
   @entries.find_where(entry => entry.goods.id == pallet) else fail :unknown_pallet
 }
 

@@ -3,7 +3,7 @@ import /src/axles { Chassis }
 import /src/floor { Body }
 import /src/pallet { Pallet }
 import /src/refusal { Refusal }
-import ./samples { apple, convoy, new_fruit, new_pallet, reefer, sofia, truck, vienna }
+import ./samples { apple, convoy, load, new_fruit, new_pallet, reefer, sofia, spot, truck, vienna }
 
 test "a route can't name a stop twice" {
   expect Plan.new([sofia, vienna, sofia]) fails :duplicate_stop
@@ -63,4 +63,17 @@ test "a pallet's id is taken until it's removed" {
   expect plan.remove_pallet(1) fails :unknown_pallet
   expect plan.update_pallet(new_pallet(1)) fails :unknown_pallet
   plan.add_pallet(new_pallet(1))
+}
+
+test "a full trailer can be taken out of the plan and put back, one pallet at a time" {
+  var plan = convoy()
+  for id in 0..33 { load(edit plan, new_pallet(id), spot(0, id / 3, id % 3)) }
+  before = copy plan
+
+  for id in 0..33 {
+    plan.remove_pallet(id)
+    load(edit plan, new_pallet(id), spot(0, id / 3, id % 3))
+  }
+
+  expect plan == before
 }
