@@ -6,8 +6,8 @@
 must not panic
 
 import ./src/axles { Chassis }
-import ./src/balance { AxleLoads, cargo_after, loads_under }
-import ./src/entry { Entry, kg_on, load_on, moved, no_weight_is_left_out }
+import ./src/balance { AxleLoads, cargo_after, kg_after, loads_under }
+import ./src/entry { Entry, kg_on, load_on, moved, neighbors_overlap, no_weight_is_left_out }
 import ./src/floor { Body, Floor, max_lanes, max_spots }
 import ./src/fruit { Fruit, TemperatureRange, ValidFruit, common_range, includes }
 import ./src/pallet { Goods, Pallet, Stowed, Weight }
@@ -209,11 +209,25 @@ export fn Plan.swap(edit self, first: Int, second: Int) fails Refusal {
 
 // Returns the spot that a pallet is in, or none if it's on the dock.
 export fn Plan.spot_of(self, pallet: Int) -> Spot? fails Refusal {
+  claim if @has(pallet) { succeeds } else { fails :unknown_pallet }
+  claim if succeeds {
+    every entry in @entries {
+      if entry.goods.id == pallet { result == entry.spot() }
+    }
+  }
+
   @entries[@index_of(pallet)].spot()
 }
 
 // Returns the id of the pallet in a spot, or none if it's free.
 export fn Plan.pallet_at(self, spot: Spot) -> Int? fails Refusal {
+  claim if spot_refusal(@trailers, spot) is some(refusal) { fails refusal } else { succeeds }
+  claim if succeeds {
+    (result is none) == @entries.all(entry => entry.spot() != spot) and every entry in @entries {
+      if entry.spot() == spot { result == entry.goods.id }
+    }
+  }
+
   position = @position(spot)
   @entries.first_where(entry => entry.position == position)?.goods.id
 }
@@ -232,7 +246,7 @@ export fn Plan.floor(self, trailer: Int) -> Floor fails Refusal {
 // Returns a trailer's axle loads as the plan now stands. Item 0 is at departure, and item n is
 // after the first n stops.
 export fn Plan.axle_loads(self, trailer: Int) -> List<AxleLoads> fails Refusal {
-  claim succeeds == (0 <= trailer < @trailers.size)
+  claim if 0 <= trailer < @trailers.size { succeeds } else { fails :unknown_trailer }
   claim if succeeds { result.size == @route.size + 1 }
   claim if succeeds {
     every stops_made, loads in result {
@@ -240,9 +254,14 @@ export fn Plan.axle_loads(self, trailer: Int) -> List<AxleLoads> fails Refusal {
     }
   }
 
-  // No pallet's weight is left out, and the dispatcher never sees a ready truck outside its limits.
-  claim if succeeds { result[0].cargo_kg == kg_on(@entries, trailer) }
+  // No pallet's weight is left out before its stop, and none is left aboard after the last.
+  claim if succeeds {
+    every stops_made, loads in result { loads.cargo_kg == kg_on(@entries, trailer, stops_made) }
+  }
 
+  claim if succeeds { result[@route.size].cargo_kg == 0 }
+
+  // The dispatcher never sees a ready truck outside its limits.
   claim if succeeds and @is_marked_ready {
     truck = @trailers[trailer].chassis
     every loads in result {
@@ -254,7 +273,12 @@ export fn Plan.axle_loads(self, trailer: Int) -> List<AxleLoads> fails Refusal {
 
   chassis = @trailer(trailer).chassis
   load = @load_of(trailer)
-  proof no_weight_is_left_out(@entries, trailer)
+  prove every stops_made in 0..=@route.size {
+    kg_after(load, stops_made) == kg_on(@entries, trailer, stops_made)
+  } by {
+    no_weight_is_left_out(@entries, trailer, stops_made)
+  }
+
   List.filled_by(@route.size + 1, stops_made => loads_under(chassis, cargo_after(load, stops_made)))
 }
 
@@ -262,7 +286,7 @@ export fn Plan.axle_loads(self, trailer: Int) -> List<AxleLoads> fails Refusal {
 // in order of trailer, row and lane. A pallet that's already aboard is first imagined off, so its
 // own spot may be among them.
 export fn Plan.valid_spots(self, pallet: Int) -> List<Spot> fails Refusal {
-  claim succeeds == @has(pallet)
+  claim if @has(pallet) { succeeds } else { fails :unknown_pallet }
   claim if succeeds {
     every spot: Spot {
       result.has(spot) == is_valid_spot(@route.size, @trailers, @entries, pallet, spot)
@@ -300,6 +324,16 @@ export fn Plan.temperature(self, trailer: Int, compartment: Int) -> TemperatureR
   spec exists =
     0 <= trailer < @trailers.size and 0 <= compartment < @trailers[trailer].floor.compartments
 
+  claim if not 0 <= trailer < @trailers.size {
+    fails :unknown_trailer
+  } else if not exists {
+    fails :unknown_compartment
+  } else if fails {
+    fails :no_common_temperature and every tenths: Int {
+      inside.any(entry => not includes(entry.goods.fruit.temperature, tenths))
+    }
+  }
+
   claim if succeeds { (result is none) == inside.is_empty() }
   claim if succeeds and result is some(range) {
     range.min_tenths <= range.max_tenths and every tenths: Int {
@@ -313,6 +347,15 @@ export fn Plan.temperature(self, trailer: Int, compartment: Int) -> TemperatureR
 
   compartments = @trailer(trailer).floor.compartments
   if not 0 <= compartment < compartments { fail :unknown_compartment }
+
+  // Without this step, the claim about a ready plan is at the limit of the prover's search.
+  prove if @is_marked_ready {
+    every a in inside, b in inside {
+      a.goods.fruit.temperature.min_tenths <= b.goods.fruit.temperature.max_tenths
+    }
+  } by {
+    neighbors_overlap(@entries, trailer, compartment)
+  }
 
   needs = @entries
     .filter(entry => entry.is_in(trailer, compartment))
@@ -348,6 +391,7 @@ export fn Plan.mark_ready(edit self) fails Refusal {
 
 // Returns whether the plan has been marked as ready, and not edited since.
 export fn Plan.is_ready(self) -> Bool {
+  claim result == @is_marked_ready
   claim if result { can_leave(@route.size, @trailers, @entries) }
 
   // The driver never has to move a pallet that's staying aboard, and no fruit spoils another.

@@ -57,6 +57,13 @@ pub table limits_of(chassis: Chassis, axle: Axle) -> AxleLimits {
   _ | :trailer_group => chassis.trailer_group
 }
 
+// The claims look limits up by that table too, so this holds each axle to its own.
+pub proof fn each_axle_has_its_own_limits(chassis: Chassis) {
+  claim limits_of(chassis, :steer) == chassis.steer
+    and limits_of(chassis, :drive) == chassis.drive
+    and limits_of(chassis, :trailer_group) == chassis.trailer_group
+}
+
 // All that the axles can tell about a trailer's cargo. The moment is about the front wall, in
 // kilograms times half millimeters, so that the middle of any spot is a whole number.
 pub data Cargo { kg: Int, moment: Int }

@@ -38,6 +38,7 @@ pub fn loads_under(chassis: ValidChassis, cargo: Cargo) -> AxleLoads {
   claim is_fair_reading(chassis, :steer, cargo, result.steer_kg)
   claim is_fair_reading(chassis, :drive, cargo, result.drive_kg)
   claim is_fair_reading(chassis, :trailer_group, cargo, result.trailer_group_kg)
+  claim result.cargo_kg == cargo.kg
 
   AxleLoads {
     steer_kg: load_kg(chassis, :steer, cargo),

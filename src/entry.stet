@@ -2,20 +2,31 @@
 
 import ./balance { kg_after }
 import ./pallet { Goods, Stowed }
+import ./rules { pallets_agree }
 import ./trailer { Position, Spot }
 
 // A pallet in the plan, which is on the dock if it has no position.
 pub data Entry { goods: Goods, position: Position? = none }
 
-pub fn Entry.spot(self) -> Spot? { @position?.spot }
+// The plan's claims use these three, so each has a claim that doesn't depend on its code.
+pub fn Entry.spot(self) -> Spot? {
+  claim if @position is some(position) { result == position.spot } else { result is none }
+
+  @position?.spot
+}
 
 pub fn Entry.is_in(self, trailer: Int, compartment: Int) -> Bool {
+  claim result == (@spot()?.trailer == trailer and @position?.compartment == compartment)
+
   @position is some(position)
     and position.spot.trailer == trailer
     and position.compartment == compartment
 }
 
 pub fn Entry.stowed_on(self, trailer: Int) -> Stowed? {
+  claim (result is not none) == (@spot()?.trailer == trailer)
+  claim if result is some(stowed) { stowed.goods == @goods and stowed.position == @position }
+
   position = try @position
   if position.spot.trailer == trailer { Stowed { goods: @goods, position } } else { none }
 }
@@ -24,14 +35,31 @@ pub spec fn load_on(entries: [Entry], trailer: Int) -> [Stowed] {
   entries.filter_map(entry => entry.stowed_on(trailer))
 }
 
-pub spec fn kg_on(entries: [Entry], trailer: Int) -> Int {
-  entries.sum(entry => if entry.spot()?.trailer == trailer { entry.goods.weight_kg } else { 0 })
+pub spec fn kg_on(entries: [Entry], trailer: Int, stops_made: Int) -> Int {
+  entries.sum(
+    entry => if entry.spot()?.trailer == trailer and entry.goods.stop_index >= stops_made {
+      entry.goods.weight_kg
+    } else {
+      0
+    }
+  )
 }
 
-pub proof fn no_weight_is_left_out(entries: [Entry], trailer: Int) {
-  claim kg_after(load_on(entries, trailer), 0) == kg_on(entries, trailer)
+pub proof fn no_weight_is_left_out(entries: [Entry], trailer: Int, stops_made: Int) {
+  claim kg_after(load_on(entries, trailer), stops_made) == kg_on(entries, trailer, stops_made)
 
-  if entries.size > 0 { no_weight_is_left_out(entries[..entries.size - 1], trailer) }
+  if entries.size > 0 {
+    no_weight_is_left_out(entries[..entries.size - 1], trailer, stops_made)
+  }
+}
+
+pub proof fn neighbors_overlap(entries: [Entry], trailer: Int, compartment: Int) {
+  require entries.all_distinct(entry => entry.goods.id), pallets_agree(load_on(entries, trailer))
+  claim every a in entries, b in entries {
+    if a.is_in(trailer, compartment) and b.is_in(trailer, compartment) {
+      a.goods.fruit.temperature.min_tenths <= b.goods.fruit.temperature.max_tenths
+    }
+  }
 }
 
 // The same pallets, with only this one somewhere else.
