@@ -7,12 +7,15 @@ must not panic
 
 import ./src/axles { Chassis }
 import ./src/balance { AxleLoads, cargo_after, kg_after, loads_under }
-import ./src/entry { Entry, kg_on, load_on, moved, neighbors_overlap, no_weight_is_left_out }
+import ./src/entry {
+  Entry, conflict_is_on_one_trailer, kg_on, load_on, moved, neighbors_overlap,
+  no_weight_is_left_out,
+}
 import ./src/floor { Body, Floor, max_lanes, max_spots }
 import ./src/fruit { Fruit, TemperatureRange, ValidFruit, common_range, includes }
 import ./src/pallet { Goods, Pallet, Stowed, Weight }
 import ./src/refusal { Refusal }
-import ./src/rules { Problem, is_sound, problems_of }
+import ./src/rules { Problem, has_no_repeats, is_problem_of, is_sound, problems_of }
 import ./src/spots { can_take_at, is_valid_spot, taking_is_placing, valid_spots_on }
 import ./src/trailer { Position, Spot, Trailer, position_in, trailer_refusal }
 
@@ -370,10 +373,37 @@ export fn Plan.temperature(self, trailer: Int, compartment: Int) -> TemperatureR
 export fn Plan.problems(self) -> List<Problem> {
   claim result.is_empty() == can_leave(@route.size, @trailers, @entries)
 
+  // It names every problem, once, and each field of each is right.
+  claim every problem: Problem {
+    result.has(problem) == is_problem(@route.size, @trailers, @entries, problem)
+  }
+
+  claim has_no_repeats(result)
+
   var problems: List<Problem> =
     @entries.filter(entry => entry.position is none).map(entry => :on_dock(entry.goods.id))
   for number, trailer in @trailers {
-    problems.append(problems_of(number, trailer.chassis, @route.size, @load_of(number)))
+    invariant has_no_repeats(problems)
+    invariant every problem: Problem {
+      problems.has(problem) == is_problem(@route.size, @trailers[..number], @entries, problem)
+    }
+
+    found = problems_of(number, trailer.chassis, @route.size, @load_of(number))
+    prove every problem in found, earlier in 0..number {
+      not is_problem_of(
+        earlier,
+        @trailers[earlier].chassis,
+        @route.size,
+        load_on(@entries, earlier),
+        problem,
+      )
+    } by {
+      conflict_is_on_one_trailer(@entries, earlier, number, problem)
+    }
+
+    prove every problem in found { not problems.has(problem) }
+
+    problems.append(found)
   }
 
   problems
@@ -420,6 +450,21 @@ spec fn can_leave(stop_count: Int, trailers: [Trailer], entries: [Entry]) -> Boo
   }
 }
 
+spec fn is_problem(
+  stop_count: Int,
+  trailers: [Trailer],
+  entries: [Entry],
+  problem: Problem,
+) -> Bool {
+  if problem is :on_dock(pallet) {
+    return entries.any(entry => entry.goods.id == pallet and entry.position is none)
+  }
+
+  any number, trailer in trailers {
+    is_problem_of(number, trailer.chassis, stop_count, load_on(entries, number), problem)
+  }
+}
+
 spec fn pallet_refusal(route: [Int], fruits: Map<Int, ValidFruit>, pallet: Pallet) -> Refusal? {
   if not 1 <= pallet.weight_kg <= 10_000 { return :bad_weight }
   if not route.has(pallet.stop) { return :unknown_stop }
@@ -433,6 +478,7 @@ spec fn spot_refusal(trailers: [Trailer], spot: Spot) -> Refusal? {
 
 fn Plan.load_of(self, trailer: Int) -> List<Stowed> {
   claim result == load_on(@entries, trailer) and result.size <= max_spots
+  claim result.all_distinct(pallet => pallet.goods.id)
 
   load = @entries.filter_map(entry => entry.stowed_on(trailer))
   proof pigeonhole_in_range(

@@ -116,10 +116,19 @@ pub spec fn is_fair_reading(chassis: Chassis, axle: Axle, cargo: Cargo, reading_
       == is_within_limits(chassis, axle, cargo.kg, cargo.moment)
 }
 
+// The one fair reading that's given to the dispatcher.
+pub spec fn reported_kg(chassis: ValidChassis, axle: Axle, kg: Int, moment: Int) -> Int {
+  limits = limits_of(chassis, axle)
+  (exact, parts) = (exact_share(chassis, axle, kg, moment), parts_per_kg(chassis))
+  is_too_light = exact < (limits.min_kg - limits.empty_kg) * parts
+  limits.empty_kg + if is_too_light { exact.floor_div(parts) } else { exact.ceil_div(parts) }
+}
+
 // Returns an axle's whole load. It's rounded up, or down if it's under the minimum, so that
 // rounding never takes it across a limit.
 pub fn load_kg(chassis: ValidChassis, axle: Axle, cargo: Cargo) -> Int {
   claim is_fair_reading(chassis, axle, cargo, result)
+  claim result == reported_kg(chassis, axle, cargo.kg, cargo.moment)
 
   span = 2 * (chassis.trailer_group_mm - chassis.kingpin_mm)
   on_group = cargo.moment - 2 * chassis.kingpin_mm * cargo.kg
@@ -143,6 +152,12 @@ fn rounded(numerator: Int, denominator: Int, low: Int) -> Int {
   claim (result - 1) * denominator < numerator < (result + 1) * denominator
   claim (low <= result) == (low * denominator <= numerator)
   claim if low <= result { numerator <= result * denominator }
+  claim result
+    == if numerator < low * denominator {
+      numerator.floor_div(denominator)
+    } else {
+      numerator.ceil_div(denominator)
+    }
 
   down = numerator.floor_div(denominator)
   if down < low { down } else { numerator.ceil_div(denominator) }

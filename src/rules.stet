@@ -1,7 +1,9 @@
 // The rules that a loaded trailer has to keep, and the search for what breaks them. Each rule is
 // stated as a spec function, apart from the code that's proved against it.
 
-import ./axles { Axle, ValidChassis, is_within_limits, limits_of, load_kg, max_pallets }
+import ./axles {
+  Axle, ValidChassis, is_within_limits, limits_of, load_kg, max_pallets, reported_kg,
+}
 import ./balance { cargo_after, kg_after, moment_after }
 import ./fruit { Fruit }
 import ./pallet { Stowed }
@@ -69,6 +71,62 @@ spec fn tolerates(fruit: Fruit, other: Fruit) -> Bool {
     and not fruit.bad_companions.has(other.id)
 }
 
+// Whether a problem is true of this trailer, in every field.
+pub spec fn is_problem_of(
+  trailer: Int,
+  chassis: ValidChassis,
+  stop_count: Int,
+  load: [Stowed],
+  problem: Problem,
+) -> Bool {
+  is_axle_problem(trailer, chassis, stop_count, load, problem) or is_pair_problem(load, problem)
+}
+
+spec fn is_axle_problem(
+  trailer: Int,
+  chassis: ValidChassis,
+  stop_count: Int,
+  load: [Stowed],
+  problem: Problem,
+) -> Bool {
+  :axle(report) = problem else return false
+  (kg, moment) = (kg_after(load, report.stops_made), moment_after(load, report.stops_made))
+  report.trailer == trailer
+    and 0 <= report.stops_made <= stop_count
+    and not is_within_limits(chassis, report.axle, kg, moment)
+    and report.load_kg == reported_kg(chassis, report.axle, kg, moment)
+}
+
+pub spec fn is_pair_problem(load: [Stowed], problem: Problem) -> Bool {
+  any j in 0..load.size, i in 0..j { is_conflict(load[i], load[j], problem) }
+}
+
+// Either pallet may block the other. Two that can't share are reported once, with the older first.
+spec fn is_conflict(older: Stowed, newer: Stowed, problem: Problem) -> Bool {
+  (a, b) = (older.goods.fruit, newer.goods.fruit)
+  are_together = older.position.compartment == newer.position.compartment
+  older.goods.id != newer.goods.id and match problem {
+    :blocked(ids) => (names(ids, older, newer) and not leaves_way_out(older, newer))
+      or (names(ids, newer, older) and not leaves_way_out(newer, older))
+    :temperature(ids) => names(ids, older, newer)
+      and are_together
+      and (a.temperature.max_tenths < b.temperature.min_tenths
+        or b.temperature.max_tenths < a.temperature.min_tenths)
+    :bad_companions(ids) => names(ids, older, newer)
+      and are_together
+      and (a.bad_companions.has(b.id) or b.bad_companions.has(a.id))
+    :on_dock(_) | :axle(_) => false
+  }
+}
+
+spec fn names(ids: Pair, pallet: Stowed, other: Stowed) -> Bool {
+  ids.pallet == pallet.goods.id and ids.other == other.goods.id
+}
+
+pub spec fn has_no_repeats(problems: [Problem]) -> Bool {
+  problems.all_distinct(problem => problem)
+}
+
 // Lists all that's wrong with one trailer.
 pub fn problems_of(
   trailer: Int,
@@ -78,6 +136,11 @@ pub fn problems_of(
 ) -> List<Problem> {
   proved require load.size <= max_pallets
   claim result.is_empty() == is_sound(chassis, stop_count, load)
+  claim every problem: Problem {
+    result.has(problem) == is_problem_of(trailer, chassis, stop_count, load, problem)
+  }
+
+  claim if load.all_distinct(pallet => pallet.goods.id) { has_no_repeats(result) }
 
   axle_problems(trailer, chassis, stop_count, load) + pair_problems(load)
 }
@@ -90,11 +153,29 @@ pub fn axle_problems(
 ) -> List<Problem> {
   proved require load.size <= max_pallets
   claim result.is_empty() == axles_hold(chassis, stop_count, load)
+  claim every problem: Problem {
+    result.has(problem) == is_axle_problem(trailer, chassis, stop_count, load, problem)
+  }
+
+  claim has_no_repeats(result)
 
   var problems = List<Problem>()
-  for stops_made in 0..=stop_count {
+  for stops_made in 0..stop_count + 1 {
+    invariant has_no_repeats(problems)
+    invariant every problem: Problem {
+      problems.has(problem) == is_axle_problem(trailer, chassis, stops_made - 1, load, problem)
+    }
+
     cargo = cargo_after(load, stops_made)
-    for axle in Axle.all {
+    for index, axle in Axle.all {
+      invariant has_no_repeats(problems)
+      invariant every problem: Problem {
+        problems.has(problem)
+          == (is_axle_problem(trailer, chassis, stops_made, load, problem)
+            and problem is :axle(report)
+            and (report.stops_made < stops_made or Int(report.axle) < index))
+      }
+
       kg = load_kg(chassis, axle, cargo)
       if not limits_of(chassis, axle).allow(kg) {
         problems.push(:axle(AxleProblem { trailer, stops_made, axle, load_kg: kg }))
@@ -107,9 +188,19 @@ pub fn axle_problems(
 
 pub fn pair_problems(load: [Stowed]) -> List<Problem> {
   claim result.is_empty() == pallets_agree(load)
+  claim every problem: Problem { result.has(problem) == is_pair_problem(load, problem) }
+  claim if load.all_distinct(pallet => pallet.goods.id) { has_no_repeats(result) }
 
   var problems = List<Problem>()
-  for index, pallet in load { problems.append(conflicts(load[..index], pallet)) }
+  for index, pallet in load {
+    invariant every problem: Problem {
+      problems.has(problem) == is_pair_problem(load[..index], problem)
+    }
+
+    invariant if load.all_distinct(each => each.goods.id) { has_no_repeats(problems) }
+
+    problems.append(conflicts(load[..index], pallet))
+  }
 
   problems
 }
@@ -117,9 +208,20 @@ pub fn pair_problems(load: [Stowed]) -> List<Problem> {
 // Lists the problems between one pallet and the others on its trailer.
 pub fn conflicts(load: [Stowed], pallet: Stowed) -> List<Problem> {
   claim result.is_empty() == every other in load { agree(pallet, other) }
+  claim every problem: Problem {
+    result.has(problem) == any other in load { is_conflict(other, pallet, problem) }
+  }
+
+  claim if load.all_distinct(other => other.goods.id) { has_no_repeats(result) }
 
   var problems = List<Problem>()
-  for other in load {
+  for index, other in load {
+    invariant every problem: Problem {
+      problems.has(problem) == any done in load[..index] { is_conflict(done, pallet, problem) }
+    }
+
+    invariant if load.all_distinct(each => each.goods.id) { has_no_repeats(problems) }
+
     if other.goods.id == pallet.goods.id { continue }
     if pallet.is_blocked_by(other) { problems.push(:blocked(pair(pallet, other))) }
     if other.is_blocked_by(pallet) { problems.push(:blocked(pair(other, pallet))) }

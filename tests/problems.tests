@@ -10,8 +10,8 @@ import ./samples {
 
 const one_and_two = Pair { pallet: 1, other: 2 }
 
-fn axle_problem(stops_made: Int, axle: Axle, load_kg: Int) -> Problem {
-  :axle(AxleProblem { trailer: 0, stops_made, axle, load_kg })
+fn axle_problem(stops_made: Int, axle: Axle, load_kg: Int, trailer: Int = 0) -> Problem {
+  :axle(AxleProblem { trailer, stops_made, axle, load_kg })
 }
 
 test "an empty plan has no problems, and a pallet on the dock is one" {
@@ -42,6 +42,19 @@ test "a heavy tail takes too much off the drive axle" {
   var plan = convoy()
   load(edit plan, new_pallet(1, 5_001, sofia), spot(0, 10, 0))
   expect plan.problems() == [axle_problem(0, :drive, 2_999)]
+}
+
+test "an axle's problem names its own trailer, at each stop until the load is off" {
+  var plan = convoy()
+  load(edit plan, new_pallet(1, 9_400, vienna), spot(1, 0, 0))
+  load(edit plan, new_pallet(2, 9_500, sofia), spot(0, 0, 0))
+  plan.add_pallet(new_pallet(3))
+  expect plan.problems() == [
+    :on_dock(3),
+    axle_problem(0, :drive, 11_600),
+    axle_problem(0, :drive, 11_520, trailer: 1),
+    axle_problem(1, :drive, 11_520, trailer: 1),
+  ]
 }
 
 // Pallet 1 is for Vienna, in the middle lane of the divided trailer's third row.
