@@ -17,7 +17,7 @@ import ./src/pallet { Goods, Pallet, Stowed, Weight }
 import ./src/refusal { Refusal }
 import ./src/rules { Problem, has_no_repeats, is_problem_of, is_sound, problems_of }
 import ./src/spots { can_take_at, is_valid_spot, taking_is_placing, valid_spots_on }
-import ./src/trailer { Position, Spot, Trailer, position_in, trailer_refusal }
+import ./src/trailer { Position, Spot, Trailer, are_in_order, position_in, trailer_refusal }
 
 // A convoy's load plan.
 pub type Plan {
@@ -296,6 +296,8 @@ export fn Plan.valid_spots(self, pallet: Int) -> List<Spot> fails Refusal {
     }
   }
 
+  claim if succeeds { are_in_order(result) }
+
   goods = @entries[@index_of(pallet)].goods
   var spots = List<Spot>()
   for number, trailer in @trailers {
@@ -303,6 +305,8 @@ export fn Plan.valid_spots(self, pallet: Int) -> List<Spot> fails Refusal {
       spots.has(spot)
         == (spot.trailer < number and is_valid_spot(@route.size, @trailers, @entries, pallet, spot))
     }
+
+    invariant are_in_order(spots) and every spot in spots { spot.trailer < number }
 
     others = @load_of(number).filter(other => other.goods.id != pallet)
     prove every spot: Spot {

@@ -6,7 +6,7 @@ import ./pallet { Goods, Stowed }
 import ./rules {
   axle_problems, conflicts, is_sound, order_is_ignored, pair_problems, pallets_agree,
 }
-import ./trailer { Spot, Trailer, position_in }
+import ./trailer { Spot, Trailer, are_in_order, comes_before, position_in }
 
 // Returns the free spots where the goods would leave the trailer with no problems.
 pub fn valid_spots_on(
@@ -27,6 +27,8 @@ pub fn valid_spots_on(
     }
   }
 
+  claim are_in_order(result)
+
   // Another pallet can mend an axle's load, but never a conflict between two that are there.
   if not pair_problems(load).is_empty() { return [] }
 
@@ -36,6 +38,9 @@ pub fn valid_spots_on(
     invariant every done in positions[..index] {
       if can_take_at(trailer, stop_count, load, goods, done.spot) { spots.has(done.spot) }
     }
+
+    invariant are_in_order(spots)
+    invariant every spot in spots, later in positions[index..] { comes_before(spot, later.spot) }
 
     if fits(trailer, stop_count, load, Stowed { goods, position }) { spots.push(position.spot) }
   }

@@ -9,6 +9,16 @@ import ./refusal { Refusal }
 // A place for one pallet. Rows count from 0 at the front, and lanes from 0 at one side.
 pub data Spot { trailer: Int, row: Int, lane: Int }
 
+// Whether the spots are in order of trailer, row and lane, with none twice.
+pub spec fn are_in_order(spots: [Spot]) -> Bool {
+  every j in 0..spots.size, i in 0..j { comes_before(spots[i], spots[j]) }
+}
+
+pub spec fn comes_before(a: Spot, b: Spot) -> Bool {
+  a.trailer < b.trailer
+    or (a.trailer == b.trailer and (a.row < b.row or (a.row == b.row and a.lane < b.lane)))
+}
+
 // A spot that exists, with its compartment, and the distance from the front wall to its middle.
 pub data Position { spot: Spot, compartment: Size, middle_half_mm: HalfMillimeters }
 
@@ -113,6 +123,8 @@ pub fn Trailer.positions(self, number: Int) -> List<Position> {
     if spot.trailer == number and @position(spot) is some(position) { result.has(position) }
   }
 
+  claim are_in_order(result.map(position => position.spot))
+
   var positions = List<Position>()
   for row in 0..@floor.rows.size {
     invariant every r in 0..row, l in 0..@floor.lanes {
@@ -120,7 +132,15 @@ pub fn Trailer.positions(self, number: Int) -> List<Position> {
         and positions.has(position)
     }
 
+    invariant are_in_order(positions.map(position => position.spot))
+    invariant every done in positions { done.spot.trailer == number and done.spot.row < row }
+
     for lane in 0..@floor.lanes {
+      invariant are_in_order(positions.map(position => position.spot))
+      invariant every done in positions {
+        done.spot.trailer == number and comes_before(done.spot, Spot { trailer: number, row, lane })
+      }
+
       positions.push(@position(Spot { trailer: number, row, lane }) else never)
     }
   }
