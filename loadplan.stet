@@ -20,6 +20,10 @@ import ./src/spots { can_take_at, is_valid_spot, taking_is_placing, valid_spots_
 import ./src/trailer { Position, Spot, Trailer, are_in_order, position_in, trailer_refusal }
 
 // A convoy's load plan.
+//
+// The `every method` claims are proved, and also bind any method that's added later. But Stet's C
+// header files every claim of that form under "not proved". So each edit says the same in a claim
+// of its own, which the header of a release lists as proved.
 pub type Plan {
   route: List<Int>,
   trailers: List<Trailer> = [],
@@ -73,10 +77,12 @@ export fn Plan.add_trailer(edit self, body: Body, chassis: Chassis) -> Int fails
   claim if trailer_refusal(body, chassis) is some(refusal) { fails refusal } else { succeeds }
   claim if fails { identical(self, old self) }
   claim if succeeds {
-    @trailers == old @trailers + [Trailer.new(body, chassis)] and @entries == old @entries
+    identical(self, Plan { ..old self, trailers: @trailers, is_marked_ready: false })
   }
 
-  claim if succeeds { result == old @trailers.size }
+  claim if succeeds {
+    @trailers == old @trailers + [Trailer.new(body, chassis)] and result == old @trailers.size
+  }
 
   @trailers.push(Trailer.new(body, chassis))
   @is_marked_ready = false
@@ -94,7 +100,11 @@ export fn Plan.add_fruit(edit self, fruit: Fruit) fails Refusal {
   }
 
   claim if fails { identical(self, old self) }
-  claim if succeeds { @fruits.get(fruit.id) == fruit and @entries == old @entries }
+  claim if succeeds {
+    identical(self, Plan { ..old self, fruits: @fruits, is_marked_ready: false })
+  }
+
+  claim if succeeds { @fruits.get(fruit.id) == fruit }
   claim every other: Int {
     other == fruit.id or @fruits.get(other) == (old @fruits).get(other)
   }
@@ -116,6 +126,10 @@ export fn Plan.add_pallet(edit self, pallet: Pallet) fails Refusal {
 
   claim if fails { identical(self, old self) }
   claim if succeeds {
+    identical(self, Plan { ..old self, entries: @entries, is_marked_ready: false })
+  }
+
+  claim if succeeds {
     @entries == old @entries + [Entry { goods: @look_up(pallet) }]
   }
 
@@ -136,6 +150,10 @@ export fn Plan.update_pallet(edit self, pallet: Pallet) fails Refusal {
 
   claim if fails { identical(self, old self) }
   claim if succeeds {
+    identical(self, Plan { ..old self, entries: @entries, is_marked_ready: false })
+  }
+
+  claim if succeeds {
     @entries == (old @entries).map(entry => if entry.goods.id == pallet.id {
       Entry { ..entry, goods: @look_up(pallet) }
     } else {
@@ -152,6 +170,10 @@ export fn Plan.update_pallet(edit self, pallet: Pallet) fails Refusal {
 export fn Plan.remove_pallet(edit self, pallet: Int) fails Refusal {
   claim if old @has(pallet) { succeeds } else { fails :unknown_pallet }
   claim if fails { identical(self, old self) }
+  claim if succeeds {
+    identical(self, Plan { ..old self, entries: @entries, is_marked_ready: false })
+  }
+
   claim @entries == (old @entries).filter(entry => entry.goods.id != pallet)
 
   _ = @entries.remove(@index_of(pallet))
@@ -173,6 +195,10 @@ export fn Plan.place(edit self, pallet: Int, spot: Spot) fails Refusal {
 
   claim if fails { identical(self, old self) }
   claim if succeeds {
+    identical(self, Plan { ..old self, entries: @entries, is_marked_ready: false })
+  }
+
+  claim if succeeds {
     @entries == moved(old @entries, pallet, position_in(@trailers, spot))
   }
 
@@ -187,6 +213,10 @@ export fn Plan.place(edit self, pallet: Int, spot: Spot) fails Refusal {
 export fn Plan.unplace(edit self, pallet: Int) fails Refusal {
   claim if old @has(pallet) { succeeds } else { fails :unknown_pallet }
   claim if fails { identical(self, old self) }
+  claim if succeeds {
+    identical(self, Plan { ..old self, entries: @entries, is_marked_ready: false })
+  }
+
   claim @entries == moved(old @entries, pallet, none)
 
   index = @index_of(pallet)
@@ -198,6 +228,10 @@ export fn Plan.unplace(edit self, pallet: Int) fails Refusal {
 export fn Plan.swap(edit self, first: Int, second: Int) fails Refusal {
   claim if old (@has(first) and @has(second)) { succeeds } else { fails :unknown_pallet }
   claim if fails { identical(self, old self) }
+  claim if succeeds {
+    identical(self, Plan { ..old self, entries: @entries, is_marked_ready: false })
+  }
+
   claim if succeeds {
     before = old @entries
     first_was = before[@index_of(first)].position
@@ -418,6 +452,7 @@ export fn Plan.problems(self) -> List<Problem> {
 export fn Plan.mark_ready(edit self) fails Refusal {
   claim if can_leave(@route.size, @trailers, @entries) { succeeds } else { fails :has_problems }
   claim identical(self, Plan { ..old self, is_marked_ready: succeeds })
+  claim @is_ready() == succeeds
 
   if not @problems().is_empty() { fail :has_problems }
   @is_marked_ready = true
