@@ -1,11 +1,12 @@
-// Runs random edits on a plan and on a plain model of two tiny trucks. The model shares no logic
+// Runs random edits on a plan and on a plain model of three tiny trucks. The model shares no logic
 // with the library: it weighs in floating point, walks each pallet to the doors, and tries every
 // thermostat setting. Its distances are chosen so that the floats are exact.
 
 import /loadplan { Plan }
-import /src/axles { AxleLimits, Chassis }
+import /src/axles { Axle, AxleLimits, Chassis }
 import /src/floor { Body, Bulkhead }
 import /src/pallet { Pallet }
+import /src/rules { AxleProblem, Pair, Problem }
 import /src/trailer { Spot }
 import ./samples { new_fruit, spot }
 
@@ -14,9 +15,14 @@ const route = [30, 10, 20]
 // Each fruit's lowest and highest temperature. Fruit 1 names fruit 0 as a bad companion.
 const ranges = [(0, 4), (2, 3), (4, 7), (6, 9)]
 
-// Trailer 1 has a bulkhead behind its second row.
-const middles_mm = [[512.0, 1536.0, 2560.0, 3584.0], [512.0, 1536.0, 2688.0, 3712.0]]
-const compartments = [[0, 0, 0, 0], [0, 0, 1, 1]]
+// Trailer 1 has a bulkhead behind its second row. Trailer 2 has two, and spots of an odd length.
+const middles_mm = [
+  [512.0, 1536.0, 2560.0, 3584.0],
+  [512.0, 1536.0, 2688.0, 3712.0],
+  [512.5, 1632.5, 2657.5, 3712.5],
+]
+
+const compartments = [[0, 0, 0, 0], [0, 0, 1, 1], [0, 1, 1, 2]]
 
 const steer = AxleLimits { empty_kg: 1_000, min_kg: 940, max_kg: 1_500 }
 const drive = AxleLimits { empty_kg: 1_000, min_kg: 800, max_kg: 2_400 }
@@ -47,6 +53,11 @@ fn new_plan() -> Plan {
     Body { ..body, bulkheads: [Bulkhead { front_mm: 2_048, thickness_mm: 128 }] },
     chassis,
   )
+  walls = [
+    Bulkhead { front_mm: 1_100, thickness_mm: 20 },
+    Bulkhead { front_mm: 3_170, thickness_mm: 30 },
+  ]
+  _ = plan.add_trailer(Body { ..body, spot_length_mm: 1_025, bulkheads: walls }, chassis)
   for id, (low, high) in ranges {
     plan.add_fruit(new_fruit(id, low, high, if id == 1 { [0] } else { [99] }))
   }
@@ -60,7 +71,7 @@ data Model {
   is_ready: Bool = false,
 }
 
-fn all_spots() -> List<Spot> { List.filled_by(16, n => spot(n / 8, n / 2 % 4, n % 2)) }
+fn all_spots() -> List<Spot> { List.filled_by(24, n => spot(n / 8, n / 2 % 4, n % 2)) }
 
 fn Model.spot_of(self, id: Int) -> Spot? { all_spots().first_where(at => @grid.get(at) == id) }
 
@@ -89,32 +100,52 @@ fn Model.weigh(self, trailer: Int, stops_made: Int) -> [F64; 3] {
   [1000.0 + kingpin * 0.25, 1000.0 + kingpin * 0.75, 1000.0 + rear]
 }
 
-fn Model.axles_hold(self, trailer: Int) -> Bool {
+fn reading(exact: F64, limits: AxleLimits) -> Int {
+  rounded = if exact < F64(limits.min_kg) { exact.floor() } else { exact.ceil() }
+  rounded.to_int() else panic("a load is a number")
+}
+
+fn Model.bad_axles(self, trailer: Int) -> List<Problem> {
+  var found = List<Problem>()
   for stops_made in 0..=3 {
     kgs = @weigh(trailer, stops_made)
-    for axle, limits in [steer, drive, group] {
-      if not F64(limits.min_kg) <= kgs[axle] <= F64(limits.max_kg) { return false }
+    for index, (axle, limits) in [
+      (Axle.steer, steer),
+      (Axle.drive, drive),
+      (Axle.trailer_group, group),
+    ] {
+      if not F64(limits.min_kg) <= kgs[index] <= F64(limits.max_kg) {
+        found.push(:axle(AxleProblem {
+          trailer,
+          stops_made,
+          axle,
+          load_kg: reading(kgs[index], limits),
+        }))
+      }
     }
   }
 
-  true
+  found
 }
 
-fn Model.can_unload(self, trailer: Int) -> Bool {
+fn Model.blockages(self, trailer: Int) -> List<Problem> {
+  var found = List<Problem>()
   for index, stop in route {
     staying = @full(trailer, index + 1)
     for at in @full(trailer, index).filter(at => @pallet(at).stop == stop) {
       var needs_every_lane = false
       for row in at.row + 1..4 {
         if compartments[trailer][row] != compartments[trailer][row - 1] { needs_every_lane = true }
-        if staying.any(it => it.row == row and (needs_every_lane or it.lane == at.lane)) {
-          return false
+        for other in staying.filter(
+          it => it.row == row and (needs_every_lane or it.lane == at.lane)
+        ) {
+          found.push(:blocked(Pair { pallet: @grid[at], other: @grid[other] }))
         }
       }
     }
   }
 
-  true
+  found
 }
 
 fn Model.fruits(self, trailer: Int, compartment: Int) -> List<Int> {
@@ -128,12 +159,40 @@ fn settings(fruits: [Int]) -> List<Int> {
 }
 
 fn Model.is_sound(self, trailer: Int) -> Bool {
-  mixes = [@fruits(trailer, 0), @fruits(trailer, 1)]
-  @axles_hold(trailer)
-    and @can_unload(trailer)
+  mixes = [0, 1, 2].map(compartment => @fruits(trailer, compartment))
+  @bad_axles(trailer).is_empty()
+    and @blockages(trailer).is_empty()
     and mixes.all(
       fruits => not settings(fruits).is_empty() and not (fruits.has(0) and fruits.has(1))
     )
+}
+
+// Each pair has the pallet that joined the plan first, and then the other.
+fn Model.bad_mixes(self, trailer: Int) -> List<Problem> {
+  aboard = @pallets.keys().filter_map(id => @spot_of(id)).filter(at => at.trailer == trailer)
+  var found = List<Problem>()
+  for index, a in aboard {
+    for b in aboard[index + 1..] {
+      if compartments[trailer][a.row] != compartments[trailer][b.row] { continue }
+      ids = Pair { pallet: @grid[a], other: @grid[b] }
+      fruits = [@pallet(a).fruit, @pallet(b).fruit]
+      if settings(fruits).is_empty() { found.push(:temperature(ids)) }
+      if fruits.has(0) and fruits.has(1) { found.push(:bad_companions(ids)) }
+    }
+  }
+
+  found
+}
+
+// The problems on the dock, and then those of each trailer.
+fn Model.problem_groups(self) -> List<List<Problem>> {
+  var groups: List<List<Problem>> = []
+  groups.push(@pallets.keys().filter(id => @spot_of(id) is none).map(id => Problem.on_dock(id)))
+  for trailer in 0..3 {
+    groups.push(@bad_axles(trailer) + @blockages(trailer) + @bad_mixes(trailer))
+  }
+
+  groups
 }
 
 fn Model.valid_spots(self, id: Int) -> List<Spot> {
@@ -145,7 +204,7 @@ fn Model.valid_spots(self, id: Int) -> List<Spot> {
 }
 
 type Id = Int where 0 <= it < 6
-type SpotIndex = Int where 0 <= it < 16
+type SpotIndex = Int where 0 <= it < 24
 type Weight = Int where 1 <= it <= 1_500
 type StopIndex = Int where 0 <= it < 3
 type FruitId = Int where 0 <= it < 4
@@ -168,20 +227,25 @@ fn place(edit plan: Plan, edit model: Model, id: Int, at: Spot) {
   model.put(id, at)
 }
 
+fn load(edit plan: Plan, edit model: Model, pallet: Pallet, at: Int) {
+  if model.pallets.has(pallet.id) { plan.update_pallet(pallet) } else { plan.add_pallet(pallet) }
+  model.pallets[pallet.id] = pallet
+  model.is_ready = false
+  place(edit plan, edit model, pallet.id, all_spots()[at])
+}
+
+fn follow_advice(edit plan: Plan, edit model: Model, id: Int, choice: Int) {
+  spots = plan.valid_spots(id)
+  expect spots == model.valid_spots(id)
+  if not spots.is_empty() { place(edit plan, edit model, id, spots[choice % spots.size]) }
+}
+
 fn take_step(edit plan: Plan, edit model: Model, step: Step) {
   match step {
-    :load(id, weight_kg, stop, fruit, at) => {
-      pallet = Pallet { id, weight_kg, stop: route[stop], fruit }
-      if model.pallets.has(id) { plan.update_pallet(pallet) } else { plan.add_pallet(pallet) }
-      model.pallets[id] = pallet
-      model.is_ready = false
-      place(edit plan, edit model, id, all_spots()[at])
-    }
-    :follow_advice(id, choice) if model.pallets.has(id) => {
-      spots = plan.valid_spots(id)
-      expect spots == model.valid_spots(id)
-      if not spots.is_empty() { place(edit plan, edit model, id, spots[choice % spots.size]) }
-    }
+    :load(id, weight_kg, stop, fruit, at) =>
+      load(edit plan, edit model, Pallet { id, weight_kg, stop: route[stop], fruit }, at)
+    :follow_advice(id, choice) if model.pallets.has(id) =>
+      follow_advice(edit plan, edit model, id, choice)
     :swap(a, b) if model.pallets.has(a) and model.pallets.has(b) => {
       plan.swap(a, b)
       (a_was, b_was) = (model.spot_of(a), model.spot_of(b))
@@ -195,11 +259,11 @@ fn take_step(edit plan: Plan, edit model: Model, step: Step) {
     :remove(id) if model.pallets.has(id) => {
       plan.remove_pallet(id)
       model.put(id, none)
-      _ = model.pallets.swap_remove(id)
+      model.pallets.retain((other, _) => other != id)
     }
     :mark_ready => {
       model.is_ready =
-        model.grid.size == model.pallets.size and model.is_sound(0) and model.is_sound(1)
+        model.grid.size == model.pallets.size and [0, 1, 2].all(trailer => model.is_sound(trailer))
       if model.is_ready { plan.mark_ready() } else { expect plan.mark_ready() fails :has_problems }
     }
     :follow_advice(id, _) => expect plan.valid_spots(id) fails :unknown_pallet
@@ -214,21 +278,27 @@ fn compare(plan: Plan, model: Model) {
   for id, _ in model.pallets { expect plan.spot_of(id) == model.spot_of(id) }
   for at in all_spots() { expect plan.pallet_at(at) == model.grid.get(at) }
 
-  problems = plan.problems()
-  expect problems.any(it => it is :axle(_)) != (model.axles_hold(0) and model.axles_hold(1))
-  expect problems.any(it => it is :blocked(_)) != (model.can_unload(0) and model.can_unload(1))
+  // The order inside a group isn't promised.
+  var problems = plan.problems()
+  for expected in model.problem_groups() {
+    expect problems.size >= expected.size
+    rest = problems.split_off(expected.size)
+    expect Set.of(problems) == Set.of(expected)
+    problems = rest
+  }
 
-  for trailer in 0..2 {
+  expect problems == []
+
+  for trailer in 0..3 {
     for stops_made, loads in plan.axle_loads(trailer) {
       exact = model.weigh(trailer, stops_made)
       for axle, kg in [loads.steer_kg, loads.drive_kg, loads.trailer_group_kg] {
-        is_under = exact[axle] < F64([steer, drive, group][axle].min_kg)
-        expect F64(kg) == if is_under { exact[axle].floor() } else { exact[axle].ceil() }
+        expect kg == reading(exact[axle], [steer, drive, group][axle])
       }
     }
   }
 
-  for (trailer, compartment) in [(0, 0), (1, 0), (1, 1)] {
+  for (trailer, compartment) in [(0, 0), (1, 0), (1, 1), (2, 0), (2, 1), (2, 2)] {
     fruits = model.fruits(trailer, compartment)
     if fruits.is_empty() {
       expect plan.temperature(trailer, compartment) is none
@@ -252,18 +322,35 @@ test "a plan agrees with a plain model" (steps: List<Step>) {
 
 // Generated lists are mostly short, so this one makes sure that the trailers get crowded.
 test "they agree on crowded trailers" (
-  pallets: [(Weight, StopIndex, FruitId, SpotIndex); 6],
+  pallets: [(Weight, StopIndex, FruitId, SpotIndex); 9],
   choice: SpotIndex,
 ) {
   var plan = new_plan(), model = Model {}
   for id, (weight_kg, stop, fruit, at) in pallets {
-    for step in [
-      Step.load(id, weight_kg, stop, fruit, at),
-      :follow_advice(id, choice),
-      :mark_ready,
-    ] {
-      take_step(edit plan, edit model, step)
-      compare(plan, model)
-    }
+    load(edit plan, edit model, Pallet { id, weight_kg, stop: route[stop], fruit }, at)
+    compare(plan, model)
+    follow_advice(edit plan, edit model, id, choice)
+    compare(plan, model)
+    take_step(edit plan, edit model, :mark_ready)
+    compare(plan, model)
+  }
+}
+
+type Steps = List<Step> where it.size <= 12
+
+// Pallets 0 to 5, which the steps edit, have 14 others around them.
+test "they agree on a convoy that's nearly full" (
+  pallets: [(Weight, StopIndex, FruitId); 20],
+  steps: Steps,
+) {
+  var plan = new_plan(), model = Model {}
+  for id, (weight_kg, stop, fruit) in pallets {
+    load(edit plan, edit model, Pallet { id, weight_kg, stop: route[stop], fruit }, id * 7 % 24)
+  }
+
+  compare(plan, model)
+  for step in steps {
+    take_step(edit plan, edit model, step)
+    compare(plan, model)
   }
 }
