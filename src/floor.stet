@@ -99,6 +99,7 @@ spec fn fills(rows: [Row], body: Body, count: Int) -> Bool {
 
 // Fills each compartment with rows from its front wall, and leaves any spare length at its back.
 pub fn lay_out(body: Body) -> Floor fails Refusal {
+  claim terminates
   claim if not has_possible_sizes(body) {
     fails :bad_dimensions
   } else if not has_bulkheads_in_order(body, body.bulkheads.size) {
