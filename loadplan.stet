@@ -421,7 +421,6 @@ export fn Plan.problems(self) -> List<Problem> {
   var problems: List<Problem> =
     @entries.filter(entry => entry.position is none).map(entry => :on_dock(entry.goods.id))
   for number, trailer in @trailers {
-    invariant has_no_repeats(problems)
     invariant every problem: Problem {
       problems.has(problem) == is_problem(@route.size, @trailers[..number], @entries, problem)
     }

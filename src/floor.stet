@@ -152,11 +152,7 @@ fn add_rows(
 
   var front = start
   while front + spot_length <= end {
-    invariant rows.size >= old rows.size and rows[..old rows.size] == old rows
     invariant front == start + (rows.size - old rows.size) * spot_length and front <= end
-    invariant every n, row in rows[old rows.size..] {
-      row.compartment == compartment and row.front_mm == start + n * spot_length
-    }
 
     rows.push(Row { compartment, front_mm: front })
     front += spot_length

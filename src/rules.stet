@@ -160,12 +160,7 @@ pub fn axle_problems(
   claim has_no_repeats(result)
 
   var problems = List<Problem>()
-  for stops_made in 0..stop_count + 1 {
-    invariant has_no_repeats(problems)
-    invariant every problem: Problem {
-      problems.has(problem) == is_axle_problem(trailer, chassis, stops_made - 1, load, problem)
-    }
-
+  for stops_made in 0..=stop_count {
     cargo = cargo_after(load, stops_made)
     for index, axle in Axle.all {
       invariant has_no_repeats(problems)
@@ -192,15 +187,7 @@ pub fn pair_problems(load: [Stowed]) -> List<Problem> {
   claim if load.all_distinct(pallet => pallet.goods.id) { has_no_repeats(result) }
 
   var problems = List<Problem>()
-  for index, pallet in load {
-    invariant every problem: Problem {
-      problems.has(problem) == is_pair_problem(load[..index], problem)
-    }
-
-    invariant if load.all_distinct(each => each.goods.id) { has_no_repeats(problems) }
-
-    problems.append(conflicts(load[..index], pallet))
-  }
+  for index, pallet in load { problems.append(conflicts(load[..index], pallet)) }
 
   problems
 }
@@ -219,8 +206,6 @@ pub fn conflicts(load: [Stowed], pallet: Stowed) -> List<Problem> {
     invariant every problem: Problem {
       problems.has(problem) == any done in load[..index] { is_conflict(done, pallet, problem) }
     }
-
-    invariant if load.all_distinct(each => each.goods.id) { has_no_repeats(problems) }
 
     if other.goods.id == pallet.goods.id { continue }
     if pallet.is_blocked_by(other) { problems.push(:blocked(pair(pallet, other))) }

@@ -39,7 +39,6 @@ pub fn valid_spots_on(
       if can_take_at(trailer, stop_count, load, goods, done.spot) { spots.has(done.spot) }
     }
 
-    invariant are_in_order(spots)
     invariant every spot in spots, later in positions[index..] { comes_before(spot, later.spot) }
 
     if fits(trailer, stop_count, load, Stowed { goods, position }) { spots.push(position.spot) }
@@ -110,7 +109,6 @@ pub proof fn taking_is_placing(
 
   if trailer.position(spot) is some(position) {
     after = load_on(moved(entries, goods.id, position), spot.trailer)
-    prove entries.count(entry => entry.goods.id == goods.id) == 1
     load_after_move(entries, goods, position)
 
     // The two loads differ only in their order, which no rule looks at.

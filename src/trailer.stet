@@ -132,14 +132,10 @@ pub fn Trailer.positions(self, number: Int) -> List<Position> {
         and positions.has(position)
     }
 
-    invariant are_in_order(positions.map(position => position.spot))
     invariant every done in positions { done.spot.trailer == number and done.spot.row < row }
 
     for lane in 0..@floor.lanes {
       invariant are_in_order(positions.map(position => position.spot))
-      invariant every done in positions {
-        done.spot.trailer == number and comes_before(done.spot, Spot { trailer: number, row, lane })
-      }
 
       positions.push(@position(Spot { trailer: number, row, lane }) else never)
     }
