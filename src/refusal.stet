@@ -21,4 +21,7 @@ pub table Refusal       | reason: Str {
 }
 
 // Returns a sentence for the dispatcher. It's never freed, and has no zero byte after it.
-export fn Refusal.message(self) -> Str { @reason }
+// Any code is safe to pass, even the `failed` of a call that worked.
+export fn Refusal.message(code: u8) -> Str {
+  Refusal.all.get(code)?.reason else "that isn't the code of a refusal"
+}

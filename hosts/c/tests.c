@@ -162,10 +162,19 @@ static void test_wrong_numbers(loadplan_Plan *plan) {
     EXPECT_REFUSED(loadplan_Plan_place(plan, 1, &(loadplan_Spot){0, wrong[i], 0}), unknown_spot);
     EXPECT_REFUSED(loadplan_Plan_add_pallet(plan, &(loadplan_Pallet){2, wrong[i], SOFIA, KIWI}), bad_weight);
   }
+}
 
-  const char *expected = "there's no such pallet";
-  loadplan_Str message = loadplan_Refusal_message(loadplan_Refusal_unknown_pallet);
-  EXPECT(message.size == strlen(expected) && memcmp(message.data, expected, message.size) == 0);
+static bool has_message(loadplan_Refusal code, const char *expected) {
+  loadplan_Str message = loadplan_Refusal_message(code);
+  return message.size == strlen(expected) && memcmp(message.data, expected, message.size) == 0;
+}
+
+static void test_messages(void) {
+  EXPECT(has_message(loadplan_Refusal_bad_weight, "the pallet's weight is out of range"));
+  EXPECT(has_message(loadplan_Refusal_unknown_pallet, "there's no such pallet"));
+  for (int code = 0; code <= UINT8_MAX; code++) {
+    EXPECT(has_message(code, "that isn't the code of a refusal") == (code > loadplan_Refusal_unknown_trailer));
+  }
 }
 
 int main(void) {
@@ -183,4 +192,5 @@ int main(void) {
     tests[i](&plan);
     loadplan_drop_Plan(&plan);
   }
+  test_messages();
 }
