@@ -42,9 +42,12 @@ SPEC.md is silent on these. Each has the answer that the library uses today.
   temperature is taken to be one that the trailer can hold.
 - Two fruits are bad companions if either names the other. One that names itself can't have two
   pallets in a compartment.
+- Two pallets that can't share a compartment are listed once for each reason, with the one that
+  joined the plan first as `pallet`.
 - A spot is valid only if its whole trailer would then have no problems. So a trailer with a problem
   offers no spots, unless this pallet's move would mend it, and a spot isn't offered on the strength
   of a counterweight that's still to come.
 - Valid spots don't consider the trailer that a pallet would leave. If losing it upsets that one's
   balance, the plan's problems show it.
 - Every edit that isn't refused takes the ready mark off, even one that moves nothing.
+- Asking for the message of a code that isn't a refusal's gives a sentence that says so.

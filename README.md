@@ -78,22 +78,40 @@ NOTES.md has the open questions, such as what counts as blocking, and the smalle
 
 - A plan can be marked ready exactly when every pallet has a spot, every axle is within its limits
   at departure and after each stop, no pallet is blocked by one for a later stop, and each
-  compartment has a temperature that suits all of its fruits and holds no bad companions. Any change
-  takes the mark off. The list of problems is empty exactly when the plan can be marked.
-- Given where each spot is, the axle loads obey the laws of statics to within a kilogram, and
-  rounding never takes one across a limit.
+  compartment has a temperature that suits all of its fruits and holds no bad companions.
+  `is_ready` is then true, until an edit that isn't refused takes the mark off.
+- The spots follow from the dimensions that you gave. Each compartment has as many rows and lanes as
+  fit, starting at its front wall. Each spot has its true middle and compartment, and none overlaps
+  a wall, a bulkhead or another row.
+- The axle loads obey the laws of statics to within a kilogram, and rounding never takes one across
+  a limit. A pallet is counted until its own stop, on the route in the order that you gave.
+- `problems` lists every problem once, and nothing else, with the right trailer, stop, axle, load
+  and pallets. It's empty exactly when the plan can be marked.
 - The valid spots are exactly those that `place` would accept, and that would leave that spot's
-  trailer with no problems.
+  trailer with no problems. They come in order of trailer, row and lane, with none twice.
 - A compartment's range has exactly the temperatures that suit all of its fruits.
-- Moving and swapping never lose a pallet, double one or put two in one spot. A refused edit changes
-  nothing.
-- No number that's passed to a plan makes it panic.
+- An edit does what it says, and changes nothing else but the mark. Moving and swapping never lose a
+  pallet, double one or put two in one spot, and `spot_of` and `pallet_at` report where they are.
+- A call to a plan is refused only for a reason that applies, which is the one that it gives, and
+  is accepted otherwise. A refused edit changes nothing.
+- No number that's passed to the library makes it panic.
+
+out/loadplan.h lists the claims on each call. It files the plan's four `every method` claims under
+"not proved", as Stet's headers do with any claim of that form. They are proved, as
+`stet prove --list-claims` shows, and each edit repeats them in a claim that the header does list as
+proved. Read the header from `stet release`, since `stet build` proves nothing and says so throughout.
+
+## Where the proofs stop
+
+They're about the Stet source, and not the generated C or machine code. They take NOTES.md's rules
+as given, such as what counts as blocking, and that a pallet's weight acts at its spot's middle.
+They can't tell whether your weights and dimensions are true.
+
+The C program still has C's duties, such as passing true sizes. Running out of memory aborts it.
 
 ## What's only tested
 
-Working out where each spot is and which compartment it's in, from the trailer's dimensions. Which
-problems are listed, and which reason a refusal gives. That good trailers, fruits and pallets are
-accepted. The order of the valid spots, what `pallet_at` and `spot_of` report, and the C callers.
-Random edits are also compared with a plain model, in tests/model.tests.
-
-The C program still has C's duties, such as passing true sizes. Running out of memory aborts it.
+That `problems` has the dock first and then each trailer in turn. That `axle_loads` rounds up, or
+down under a minimum. The wording of some refusals, the C callers, and reading a plan from several
+threads. Random edits to plans of up to 20 pallets are also compared with a plain model, in
+tests/model.tests.
