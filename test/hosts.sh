@@ -18,3 +18,6 @@ diff hosts/c/dispatch.expected dist/dispatch.txt
 
 compile scale
 dist/scale
+
+compile memory
+dist/memory
