@@ -108,10 +108,13 @@ as given, such as what counts as blocking, and that a pallet's weight acts at it
 They can't tell whether your weights and dimensions are true.
 
 The C program still has C's duties, such as passing true sizes. Running out of memory aborts it.
+The hungriest call is `problems`, since each pair of pallets on a trailer can have three. That's a
+list of 63 KB for 33 pallets, but 150 MB on the largest trailer, and it takes a few times that to
+build. Each pallet also keeps its own copy of its fruit's bad companions.
 
 ## What's only tested
 
 That `problems` has the dock first and then each trailer in turn. That `axle_loads` rounds up, or
-down under a minimum. The wording of some refusals, the C callers, and reading a plan from several
-threads. Random edits to plans of up to 20 pallets are also compared with a plain model, in
+down under a minimum. The wording of some refusals, the C callers, reading a plan from several
+threads, and that no call needs much more memory than its answer. Random edits to plans of up to 20 pallets are also compared with a plain model, in
 tests/model.tests.

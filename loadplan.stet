@@ -15,7 +15,7 @@ import ./src/floor { Body, Floor, max_lanes, max_spots }
 import ./src/fruit { Fruit, TemperatureRange, ValidFruit, common_range, includes }
 import ./src/pallet { Goods, Pallet, Stowed, Weight }
 import ./src/refusal { Refusal }
-import ./src/rules { Problem, has_no_repeats, is_problem_of, is_sound, problems_of }
+import ./src/rules { Problem, has_no_repeats, has_problems, is_problem_of, is_sound, problems_of }
 import ./src/spots { can_take_at, is_valid_spot, taking_is_placing, valid_spots_on }
 import ./src/trailer { Position, Spot, Trailer, are_in_order, position_in, trailer_refusal }
 
@@ -453,7 +453,11 @@ export fn Plan.mark_ready(edit self) fails Refusal {
   claim identical(self, Plan { ..old self, is_marked_ready: succeeds })
   claim @is_ready() == succeeds
 
-  if not @problems().is_empty() { fail :has_problems }
+  if @entries.any(entry => entry.position is none) { fail :has_problems }
+  for number, trailer in @trailers {
+    if has_problems(number, trailer.chassis, @route.size, @load_of(number)) { fail :has_problems }
+  }
+
   @is_marked_ready = true
 }
 

@@ -127,6 +127,25 @@ pub spec fn has_no_repeats(problems: [Problem]) -> Bool {
   problems.all_distinct(problem => problem)
 }
 
+// Use this and `has_conflicts` where a yes or no will do. A list of problems can have a few for
+// every pair of pallets, which is millions on the largest trailer.
+pub fn has_problems(trailer: Int, chassis: ValidChassis, stop_count: Size, load: [Stowed]) -> Bool {
+  proved require load.size <= max_pallets
+  claim result == not is_sound(chassis, stop_count, load)
+
+  has_conflicts(load) or not axle_problems(trailer, chassis, stop_count, load).is_empty()
+}
+
+pub fn has_conflicts(load: [Stowed]) -> Bool {
+  claim result == not pallets_agree(load)
+
+  for index, pallet in load {
+    if not conflicts(load[..index], pallet).is_empty() { return true }
+  }
+
+  false
+}
+
 // Lists all that's wrong with one trailer.
 pub fn problems_of(
   trailer: Int,
@@ -181,7 +200,7 @@ pub fn axle_problems(
   problems
 }
 
-pub fn pair_problems(load: [Stowed]) -> List<Problem> {
+fn pair_problems(load: [Stowed]) -> List<Problem> {
   claim result.is_empty() == pallets_agree(load)
   claim every problem: Problem { result.has(problem) == is_pair_problem(load, problem) }
   claim if load.all_distinct(pallet => pallet.goods.id) { has_no_repeats(result) }

@@ -4,7 +4,7 @@ import ./entry { Entry, load_after_move, load_on, moved, others_on }
 import ./floor { max_spots }
 import ./pallet { Goods, Stowed }
 import ./rules {
-  axle_problems, conflicts, is_sound, order_is_ignored, pair_problems, pallets_agree,
+  axle_problems, conflicts, has_conflicts, is_sound, order_is_ignored, pallets_agree,
 }
 import ./trailer { Spot, Trailer, are_in_order, comes_before, position_in }
 
@@ -30,7 +30,7 @@ pub fn valid_spots_on(
   claim are_in_order(result)
 
   // Another pallet can mend an axle's load, but never a conflict between two that are there.
-  if not pair_problems(load).is_empty() { return [] }
+  if has_conflicts(load) { return [] }
 
   positions = trailer.positions(number)
   var spots = List<Spot>()
