@@ -83,8 +83,9 @@ NOTES.md has the open questions, such as what counts as blocking, and the smalle
 - The spots follow from the dimensions that you gave. Each compartment has as many rows and lanes as
   fit, starting at its front wall. Each spot has its true middle and compartment, and none overlaps
   a wall, a bulkhead or another row.
-- The axle loads obey the laws of statics to within a kilogram, and rounding never takes one across
-  a limit. A pallet is counted until its own stop, on the route in the order that you gave.
+- The axle loads obey the laws of statics. Each is rounded up to a kilogram, or down if it's under
+  its minimum, which never takes it across a limit. A pallet is counted until its own stop, on the
+  route in the order that you gave.
 - `problems` lists every problem once, and nothing else, with the right trailer, stop, axle, load
   and pallets. It's empty exactly when the plan can be marked.
 - The valid spots are exactly those that `place` would accept, and that would leave that spot's
@@ -114,7 +115,7 @@ build. Each pallet also keeps its own copy of its fruit's bad companions.
 
 ## What's only tested
 
-That `problems` has the dock first and then each trailer in turn. That `axle_loads` rounds up, or
-down under a minimum. The wording of some refusals, the C callers, reading a plan from several
-threads, and that no call needs much more memory than its answer. Random edits to plans of up to 20 pallets are also compared with a plain model, in
+That `problems` has the dock first and then each trailer in turn. The wording of some refusals, the
+C callers, reading a plan from several threads, and that no call needs much more memory than its
+answer. Random edits to plans of up to 20 pallets are also compared with a plain model, in
 tests/model.tests.

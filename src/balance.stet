@@ -1,6 +1,6 @@
 // Follows a trailer's axle loads along the route.
 
-import ./axles { Cargo, ValidChassis, is_fair_reading, load_kg, max_pallets }
+import ./axles { Cargo, ValidChassis, is_fair_reading, load_kg, max_pallets, reported_kg }
 import ./pallet { Stowed }
 
 // A truck's loads at one point on the route, including its own weight. Each is rounded up to a
@@ -39,6 +39,11 @@ pub fn loads_under(chassis: ValidChassis, cargo: Cargo) -> AxleLoads {
   claim is_fair_reading(chassis, :drive, cargo, result.drive_kg)
   claim is_fair_reading(chassis, :trailer_group, cargo, result.trailer_group_kg)
   claim result.cargo_kg == cargo.kg
+
+  // Each is rounded as in a problem, so the two never differ by a kilogram on the paperwork.
+  claim result.steer_kg == reported_kg(chassis, :steer, cargo.kg, cargo.moment)
+    and result.drive_kg == reported_kg(chassis, :drive, cargo.kg, cargo.moment)
+    and result.trailer_group_kg == reported_kg(chassis, :trailer_group, cargo.kg, cargo.moment)
 
   AxleLoads {
     steer_kg: load_kg(chassis, :steer, cargo),
