@@ -87,7 +87,8 @@ NOTES.md has the open questions, such as what counts as blocking, and the smalle
   its minimum, which never takes it across a limit. A pallet is counted until its own stop, on the
   route in the order that you gave.
 - `problems` lists every problem once, and nothing else, with the right trailer, stop, axle, load
-  and pallets. It's empty exactly when the plan can be marked.
+  and pallets. The dock's come first, and then each trailer's in turn. It's empty exactly when the
+  plan can be marked.
 - The valid spots are exactly those that `place` would accept, and that would leave that spot's
   trailer with no problems. They come in order of trailer, row and lane, with none twice.
 - A compartment's range has exactly the temperatures that suit all of its fruits.
@@ -115,7 +116,6 @@ build. Each pallet also keeps its own copy of its fruit's bad companions.
 
 ## What's only tested
 
-That `problems` has the dock first and then each trailer in turn. The wording of some refusals, the
-C callers, reading a plan from several threads, and that no call needs much more memory than its
-answer. Random edits to plans of up to 20 pallets are also compared with a plain model, in
-tests/model.tests.
+The wording of some refusals, the C callers, reading a plan from several threads, and that no call
+needs much more memory than its answer. Random edits to plans of up to 20 pallets are also compared
+with a plain model, in tests/model.tests.

@@ -418,12 +418,18 @@ export fn Plan.problems(self) -> List<Problem> {
 
   claim has_no_repeats(result)
 
+  // The dock's come first, and then each trailer's in turn.
+  claim is_grouped(@entries, result)
+
   var problems: List<Problem> =
     @entries.filter(entry => entry.position is none).map(entry => :on_dock(entry.goods.id))
   for number, trailer in @trailers {
     invariant every problem: Problem {
       problems.has(problem) == is_problem(@route.size, @trailers[..number], @entries, problem)
     }
+
+    invariant is_grouped(@entries, problems)
+    invariant every problem in problems { trailer_of(@entries, problem) < number }
 
     found = problems_of(number, trailer.chassis, @route.size, @load_of(number))
     prove every problem in found, earlier in 0..number {
@@ -439,6 +445,7 @@ export fn Plan.problems(self) -> List<Problem> {
     }
 
     prove every problem in found { not problems.has(problem) }
+    prove every problem in found { trailer_of(@entries, problem) == number }
 
     problems.append(found)
   }
@@ -504,6 +511,22 @@ spec fn is_problem(
 
   any number, trailer in trailers {
     is_problem_of(number, trailer.chassis, stop_count, load_on(entries, number), problem)
+  }
+}
+
+spec fn is_grouped(entries: [Entry], problems: [Problem]) -> Bool {
+  every j in 0..problems.size, i in 0..j {
+    trailer_of(entries, problems[i]) <= trailer_of(entries, problems[j])
+  }
+}
+
+// The trailer that a problem is on, or -1 for the dock.
+spec fn trailer_of(entries: [Entry], problem: Problem) -> Int {
+  match problem {
+    :on_dock(_) => -1
+    :axle(report) => report.trailer
+    :blocked(ids) | :temperature(ids) | :bad_companions(ids) =>
+      entries.first_where(entry => entry.goods.id == ids.pallet)?.position?.spot.trailer else -1
   }
 }
 
