@@ -96,7 +96,7 @@ NOTES.md has the open questions, such as what counts as blocking, and the smalle
   pallet, double one or put two in one spot, and `spot_of` and `pallet_at` report where they are.
 - A call to a plan is refused only for a reason that applies, which is the one that it gives, and
   is accepted otherwise. A refused edit changes nothing.
-- No number that's passed to the library makes it panic.
+- No number that's passed to the library makes it panic or loop forever.
 
 out/loadplan.h lists the claims on each call. It files the plan's four `every method` claims under
 "not proved", as Stet's headers do with any claim of that form. They are proved, as

@@ -4,6 +4,7 @@
 // program on a typing mistake, where a Refusal lets the dispatcher carry on.
 
 must not panic
+must terminate
 
 import ./src/axles { Chassis }
 import ./src/balance { AxleLoads, cargo_after, kg_after, loads_under }
