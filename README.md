@@ -116,6 +116,6 @@ build. Each pallet also keeps its own copy of its fruit's bad companions.
 
 ## What's only tested
 
-The wording of some refusals, the C callers, reading a plan from several threads, and that no call
+The wording of each refusal, the C callers, reading a plan from several threads, and that no call
 needs much more memory than its answer. Random edits to plans of up to 20 pallets are also compared
 with a plain model, in tests/model.tests.

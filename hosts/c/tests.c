@@ -170,10 +170,28 @@ static bool has_message(loadplan_Refusal code, const char *expected) {
 }
 
 static void test_messages(void) {
-  EXPECT(has_message(loadplan_Refusal_bad_weight, "the pallet's weight is out of range"));
-  EXPECT(has_message(loadplan_Refusal_unknown_pallet, "there's no such pallet"));
+  static const char *const messages[UINT8_MAX + 1] = {
+      [loadplan_Refusal_bad_dimensions] = "the trailer's or the spot's size is out of range, or the spot doesn't fit",
+      [loadplan_Refusal_bad_bulkhead] = "a bulkhead is outside the trailer, or isn't behind the one before it",
+      [loadplan_Refusal_bad_axle_positions] = "the kingpin, the fifth wheel or an axle is out of place",
+      [loadplan_Refusal_bad_axle_limits] = "an axle's limits are out of range, or the empty truck is outside them",
+      [loadplan_Refusal_bad_temperature] = "the fruit's lowest temperature is above its highest",
+      [loadplan_Refusal_bad_weight] = "the pallet's weight is out of range",
+      [loadplan_Refusal_duplicate_fruit] = "there's already a fruit with that id",
+      [loadplan_Refusal_duplicate_pallet] = "there's already a pallet with that id",
+      [loadplan_Refusal_duplicate_stop] = "two stops on the route have the same id",
+      [loadplan_Refusal_has_problems] = "the plan has problems, so it isn't ready",
+      [loadplan_Refusal_no_common_temperature] = "no temperature suits all the fruits in that compartment",
+      [loadplan_Refusal_spot_taken] = "another pallet is in that spot",
+      [loadplan_Refusal_unknown_compartment] = "the trailer has no such compartment",
+      [loadplan_Refusal_unknown_fruit] = "there's no such fruit",
+      [loadplan_Refusal_unknown_pallet] = "there's no such pallet",
+      [loadplan_Refusal_unknown_spot] = "the trailer has no such row or lane",
+      [loadplan_Refusal_unknown_stop] = "that stop isn't on the route",
+      [loadplan_Refusal_unknown_trailer] = "there's no such trailer",
+  };
   for (int code = 0; code <= UINT8_MAX; code++) {
-    EXPECT(has_message(code, "that isn't the code of a refusal") == (code > loadplan_Refusal_unknown_trailer));
+    EXPECT(has_message(code, messages[code] ? messages[code] : "that isn't the code of a refusal"));
   }
 }
 
