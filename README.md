@@ -64,9 +64,11 @@ int main(void) {
 | Sign off | `problems`, `mark_ready`, `is_ready` |
 
 - `place` and `swap` let you break a rule on the way to a better plan. `problems` lists what's wrong.
-- A bad number or an unknown id is refused, and `loadplan_Refusal_message` words the reason. A
-  trailer may be up to 30 m by 5 m, with spots of at least 300 mm a side. A pallet may weigh from
-  1 kg to 10 t, and an axle's limit may be up to 100 t.
+- A number that's out of range or an unknown id is refused, and `loadplan_Refusal_message` words the
+  reason. A trailer may be up to 30 m by 5 m, with spots of at least 300 mm a side. A pallet may
+  weigh from 1 kg to 10 t, and an axle's limit may be up to 100 t.
+- Check temperatures and the ids of bad companions yourself. Any temperature is accepted, and a
+  companion that isn't in the plan is ignored.
 - The plan copies what you pass it. Leave `capacity` 0 in your own lists, and free each list, floor
   and plan that you get with its `loadplan_drop_…`.
 - Several threads may read a plan at once, but an edit needs it to itself.
