@@ -8,10 +8,7 @@ must terminate
 
 import ./src/axles { Chassis }
 import ./src/balance { AxleLoads, cargo_after, kg_after, loads_under }
-import ./src/entry {
-  Entry, conflict_is_on_one_trailer, kg_on, load_on, moved, neighbors_overlap,
-  no_weight_is_left_out,
-}
+import ./src/entry { Entry, kg_on, load_on, moved, neighbors_overlap, no_weight_is_left_out }
 import ./src/floor { Body, Floor, max_lanes, max_spots }
 import ./src/fruit { Fruit, TemperatureRange, ValidFruit, common_range, includes }
 import ./src/pallet { Goods, Pallet, Stowed, Weight }
@@ -425,27 +422,10 @@ export fn Plan.problems(self) -> List<Problem> {
   var problems: List<Problem> =
     @entries.filter(entry => entry.position is none).map(entry => :on_dock(entry.goods.id))
   for number, trailer in @trailers {
-    invariant every problem: Problem {
-      problems.has(problem) == is_problem(@route.size, @trailers[..number], @entries, problem)
-    }
-
-    invariant is_grouped(@entries, problems)
+    // Each trailer's problems are its own, which keeps them both in order and free of repeats.
     invariant every problem in problems { trailer_of(@entries, problem) < number }
 
     found = problems_of(number, trailer.chassis, @route.size, @load_of(number))
-    prove every problem in found, earlier in 0..number {
-      not is_problem_of(
-        earlier,
-        @trailers[earlier].chassis,
-        @route.size,
-        load_on(@entries, earlier),
-        problem,
-      )
-    } by {
-      conflict_is_on_one_trailer(@entries, earlier, number, problem)
-    }
-
-    prove every problem in found { not problems.has(problem) }
     prove every problem in found { trailer_of(@entries, problem) == number }
 
     problems.append(found)

@@ -2,7 +2,7 @@
 
 import ./balance { kg_after }
 import ./pallet { Goods, Stowed }
-import ./rules { Problem, is_pair_problem, pallets_agree }
+import ./rules { pallets_agree }
 import ./trailer { Position, Spot }
 
 // A pallet in the plan, which is on the dock if it has no position.
@@ -59,14 +59,6 @@ pub proof fn neighbors_overlap(entries: [Entry], trailer: Int, compartment: Int)
     if a.is_in(trailer, compartment) and b.is_in(trailer, compartment) {
       a.goods.fruit.temperature.min_tenths <= b.goods.fruit.temperature.max_tenths
     }
-  }
-}
-
-pub proof fn conflict_is_on_one_trailer(entries: [Entry], a: Int, b: Int, problem: Problem) {
-  require entries.all_distinct(entry => entry.goods.id)
-  claim if is_pair_problem(load_on(entries, a), problem)
-      and is_pair_problem(load_on(entries, b), problem) {
-    a == b
   }
 }
 

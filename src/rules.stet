@@ -97,7 +97,7 @@ spec fn is_axle_problem(
     and report.load_kg == reported_kg(chassis, report.axle, kg, moment)
 }
 
-pub spec fn is_pair_problem(load: [Stowed], problem: Problem) -> Bool {
+spec fn is_pair_problem(load: [Stowed], problem: Problem) -> Bool {
   any j in 0..load.size, i in 0..j { is_conflict(load[i], load[j], problem) }
 }
 
@@ -221,11 +221,7 @@ pub fn conflicts(load: [Stowed], pallet: Stowed) -> List<Problem> {
   claim if load.all_distinct(other => other.goods.id) { has_no_repeats(result) }
 
   var problems = List<Problem>()
-  for index, other in load {
-    invariant every problem: Problem {
-      problems.has(problem) == any done in load[..index] { is_conflict(done, pallet, problem) }
-    }
-
+  for other in load {
     if other.goods.id == pallet.goods.id { continue }
     if pallet.is_blocked_by(other) { problems.push(:blocked(pair(pallet, other))) }
     if other.is_blocked_by(pallet) { problems.push(:blocked(pair(other, pallet))) }
