@@ -6,7 +6,7 @@
 must not panic
 must terminate
 
-import ./src/axles { Chassis }
+import ./src/axles { Chassis, empty_kg, max_gross_limit_kg }
 import ./src/balance { AxleLoads, cargo_after, kg_after, loads_under }
 import ./src/entry { Entry, kg_on, load_on, moved, neighbors_overlap, no_weight_is_left_out }
 import ./src/floor { Body, Floor, max_lanes, max_spots }
@@ -34,9 +34,11 @@ pub type Plan {
   claim every method except [mark_ready] {
     if @is_marked_ready { identical(self, old self) }
   }
-  // The route, the trailers and the fruits stay as they were given.
+  // The route, the trailers and the fruits stay as they were given, apart from a gross limit.
   claim every method { @route == old @route }
-  claim every method except [add_trailer] { @trailers == old @trailers }
+  claim every method except [add_trailer, set_gross_limit, remove_gross_limit] {
+    @trailers == old @trailers
+  }
   claim every method except [add_fruit] { identical(@fruits, old @fruits) }
   // No stop or pallet is in the plan twice.
   claim @route.all_distinct(stop => stop)
@@ -70,7 +72,7 @@ export fn Plan.new(route: [Int]) -> Plan fails Refusal {
   Plan { route }
 }
 
-// Adds an empty trailer, and returns its number. Trailers are numbered from 0.
+// Adds an empty trailer with no gross limit, and returns its number. Trailers are numbered from 0.
 export fn Plan.add_trailer(edit self, body: Body, chassis: Chassis) -> Int fails Refusal {
   claim if trailer_refusal(body, chassis) is some(refusal) { fails refusal } else { succeeds }
   claim if fails { identical(self, old self) }
@@ -85,6 +87,47 @@ export fn Plan.add_trailer(edit self, body: Body, chassis: Chassis) -> Int fails
   @trailers.push(Trailer.new(body, chassis))
   @is_marked_ready = false
   @trailers.size - 1
+}
+
+// Gives a truck a limit on its own weight plus its cargo's, or changes the one that it has. The
+// limit may be below the present load, which is then a problem, but not below the empty weight.
+export fn Plan.set_gross_limit(edit self, trailer: Int, limit_kg: Int) fails Refusal {
+  claim if gross_limit_refusal(old @trailers, trailer, limit_kg) is some(refusal) {
+    fails refusal
+  } else {
+    succeeds
+  }
+
+  claim if fails { identical(self, old self) }
+  claim if succeeds {
+    identical(self, Plan { ..old self, trailers: @trailers, is_marked_ready: false })
+  }
+
+  claim if succeeds {
+    differ_only_by_limit(old @trailers, @trailers, trailer, limit_kg)
+  }
+
+  lowest_kg = empty_kg(@trailer(trailer).chassis)
+  if not lowest_kg <= limit_kg <= max_gross_limit_kg { fail :bad_gross_limit }
+  @trailers[trailer].gross_limit_kg = limit_kg
+  @is_marked_ready = false
+}
+
+// Leaves a truck with no gross limit, whether or not it had one.
+export fn Plan.remove_gross_limit(edit self, trailer: Int) fails Refusal {
+  claim if 0 <= trailer < old @trailers.size { succeeds } else { fails :unknown_trailer }
+  claim if fails { identical(self, old self) }
+  claim if succeeds {
+    identical(self, Plan { ..old self, trailers: @trailers, is_marked_ready: false })
+  }
+
+  claim if succeeds {
+    differ_only_by_limit(old @trailers, @trailers, trailer, none)
+  }
+
+  if not 0 <= trailer < @trailers.size { fail :unknown_trailer }
+  @trailers[trailer].gross_limit_kg = none
+  @is_marked_ready = false
 }
 
 // Adds a kind of fruit, which pallets can then name.
@@ -306,6 +349,13 @@ export fn Plan.axle_loads(self, trailer: Int) -> List<AxleLoads> fails Refusal {
     }
   }
 
+  // Nor is one ever over its gross limit, anywhere on the route.
+  claim if succeeds and @is_marked_ready and @trailers[trailer].gross_limit_kg is some(limit_kg) {
+    truck = @trailers[trailer].chassis
+    own_kg = truck.steer.empty_kg + truck.drive.empty_kg + truck.trailer_group.empty_kg
+    every loads in result { own_kg + loads.cargo_kg <= limit_kg }
+  }
+
   chassis = @trailer(trailer).chassis
   load = @load_of(trailer)
   prove every stops_made in 0..=@route.size {
@@ -425,7 +475,7 @@ export fn Plan.problems(self) -> List<Problem> {
     // Each trailer's problems are its own, which keeps them both in order and free of repeats.
     invariant every problem in problems { trailer_of(@entries, problem) < number }
 
-    found = problems_of(number, trailer.chassis, @route.size, @load_of(number))
+    found = problems_of(number, trailer, @route.size, @load_of(number))
     prove every problem in found { trailer_of(@entries, problem) == number }
 
     problems.append(found)
@@ -443,7 +493,7 @@ export fn Plan.mark_ready(edit self) fails Refusal {
 
   if @entries.any(entry => entry.position is none) { fail :has_problems }
   for number, trailer in @trailers {
-    if has_problems(number, trailer.chassis, @route.size, @load_of(number)) { fail :has_problems }
+    if has_problems(number, trailer, @route.size, @load_of(number)) { fail :has_problems }
   }
 
   @is_marked_ready = true
@@ -476,7 +526,7 @@ export fn Plan.is_ready(self) -> Bool {
 
 spec fn can_leave(stop_count: Int, trailers: [Trailer], entries: [Entry]) -> Bool {
   entries.all(entry => entry.position is not none) and every number, trailer in trailers {
-    is_sound(trailer.chassis, stop_count, load_on(entries, number))
+    is_sound(trailer, stop_count, load_on(entries, number))
   }
 }
 
@@ -491,7 +541,7 @@ spec fn is_problem(
   }
 
   any number, trailer in trailers {
-    is_problem_of(number, trailer.chassis, stop_count, load_on(entries, number), problem)
+    is_problem_of(number, trailer, stop_count, load_on(entries, number), problem)
   }
 }
 
@@ -506,6 +556,7 @@ spec fn trailer_of(entries: [Entry], problem: Problem) -> Int {
   match problem {
     :on_dock(_) => -1
     :axle(report) => report.trailer
+    :gross(report) => report.trailer
     :blocked(ids) | :temperature(ids) | :bad_companions(ids) =>
       entries.first_where(entry => entry.goods.id == ids.pallet)?.position?.spot.trailer else -1
   }
@@ -515,6 +566,26 @@ spec fn pallet_refusal(route: [Int], fruits: Map<Int, ValidFruit>, pallet: Palle
   if not 1 <= pallet.weight_kg <= 10_000 { return :bad_weight }
   if not route.has(pallet.stop) { return :unknown_stop }
   if fruits.has(pallet.fruit) { none } else { :unknown_fruit }
+}
+
+spec fn gross_limit_refusal(trailers: [Trailer], trailer: Int, limit_kg: Int) -> Refusal? {
+  truck = trailers.get(trailer)?.chassis else return :unknown_trailer
+  lowest_kg = truck.steer.empty_kg + truck.drive.empty_kg + truck.trailer_group.empty_kg
+  if lowest_kg <= limit_kg <= 300_000 { none } else { :bad_gross_limit }
+}
+
+// Whether that trailer now has that gross limit, and all else is as it was.
+spec fn differ_only_by_limit(
+  before: [Trailer],
+  after: [Trailer],
+  trailer: Int,
+  limit_kg: Int?,
+) -> Bool {
+  after.size == before.size and every number, was in before {
+    now = after[number]
+    now == (Trailer { ..was, gross_limit_kg: now.gross_limit_kg })
+      and now.gross_limit_kg == if number == trailer { limit_kg } else { was.gross_limit_kg }
+  }
 }
 
 spec fn spot_refusal(trailers: [Trailer], spot: Spot) -> Refusal? {

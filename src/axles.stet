@@ -5,6 +5,7 @@ import ./floor { max_length_mm, max_spots }
 
 export const max_axle_kg = 100_000
 export const max_pallet_kg = 10_000
+export const max_gross_limit_kg = 300_000
 
 // The most that are ever weighed together: a full trailer, and one that's looking for a spot.
 pub const max_pallets = max_spots + 1
@@ -50,6 +51,10 @@ fn Chassis.has_valid_limits(self) -> Bool {
 }
 
 fn AxleLimits.allow_empty(self) -> Bool { 0 <= @min_kg <= @empty_kg <= @max_kg <= max_axle_kg }
+
+pub fn empty_kg(chassis: ValidChassis) -> Int {
+  chassis.steer.empty_kg + chassis.drive.empty_kg + chassis.trailer_group.empty_kg
+}
 
 pub table limits_of(chassis: Chassis, axle: Axle) -> AxleLimits {
   _ | :steer         => chassis.steer

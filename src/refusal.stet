@@ -1,4 +1,6 @@
 // Why a call was refused. A refused call changes nothing.
+//
+// A row's position is its code in C, so a new one goes last.
 pub table Refusal       | reason: Str {
   bad_dimensions        | "the trailer's or the spot's size is out of range, or the spot doesn't fit"
   bad_bulkhead          | "a bulkhead is outside the trailer, or isn't behind the one before it"
@@ -18,6 +20,7 @@ pub table Refusal       | reason: Str {
   unknown_spot          | "the trailer has no such row or lane"
   unknown_stop          | "that stop isn't on the route"
   unknown_trailer       | "there's no such trailer"
+  bad_gross_limit       | "the gross limit is below the truck's empty weight, or above 300,000 kg"
 }
 
 // Returns a sentence for the dispatcher. It's never freed, and has no zero byte after it.

@@ -2,11 +2,12 @@
 // stated as a spec function, apart from the code that's proved against it.
 
 import ./axles {
-  Axle, ValidChassis, is_within_limits, limits_of, load_kg, max_pallets, reported_kg,
+  Axle, ValidChassis, empty_kg, is_within_limits, limits_of, load_kg, max_pallets, reported_kg,
 }
 import ./balance { cargo_after, kg_after, moment_after }
 import ./fruit { Fruit }
 import ./pallet { Stowed }
+import ./trailer { Trailer }
 
 // An axle that's over its maximum or under its minimum.
 pub data AxleProblem {
@@ -17,10 +18,19 @@ pub data AxleProblem {
   load_kg: Int,
 }
 
+// A truck that's over its gross limit.
+pub data GrossProblem {
+  trailer: Int,
+  // The empty truck, and every pallet that's aboard at departure.
+  gross_kg: Int,
+}
+
 // The ids of two pallets.
 pub data Pair { pallet: Int, other: Int }
 
 // Something that keeps a plan from being ready.
+//
+// A case's position is its `kind` in C, so a new one goes last.
 pub type Problem =
   // The pallet with this id has no spot.
   | on_dock(Int)
@@ -31,9 +41,24 @@ pub type Problem =
   | temperature(Pair)
   // They share a compartment, and one's fruit is a bad companion of the other's.
   | bad_companions(Pair)
+  | gross(GrossProblem)
 
-pub spec fn is_sound(chassis: ValidChassis, stop_count: Int, load: [Stowed]) -> Bool {
-  axles_hold(chassis, stop_count, load) and pallets_agree(load)
+pub spec fn is_sound(trailer: Trailer, stop_count: Int, load: [Stowed]) -> Bool {
+  gross_holds(trailer, load)
+    and axles_hold(trailer.chassis, stop_count, load)
+    and pallets_agree(load)
+}
+
+pub spec fn gross_holds(trailer: Trailer, load: [Stowed]) -> Bool {
+  limit_kg = trailer.gross_limit_kg else return true
+  gross_kg(trailer.chassis, load) <= limit_kg
+}
+
+spec fn gross_kg(chassis: ValidChassis, load: [Stowed]) -> Int {
+  chassis.steer.empty_kg
+    + chassis.drive.empty_kg
+    + chassis.trailer_group.empty_kg
+    + kg_after(load, 0)
 }
 
 pub spec fn axles_hold(chassis: ValidChassis, stop_count: Int, load: [Stowed]) -> Bool {
@@ -73,13 +98,22 @@ spec fn tolerates(fruit: Fruit, other: Fruit) -> Bool {
 
 // Whether a problem is true of this trailer, in every field.
 pub spec fn is_problem_of(
-  trailer: Int,
-  chassis: ValidChassis,
+  number: Int,
+  trailer: Trailer,
   stop_count: Int,
   load: [Stowed],
   problem: Problem,
 ) -> Bool {
-  is_axle_problem(trailer, chassis, stop_count, load, problem) or is_pair_problem(load, problem)
+  is_gross_problem(number, trailer, load, problem)
+    or is_axle_problem(number, trailer.chassis, stop_count, load, problem)
+    or is_pair_problem(load, problem)
+}
+
+spec fn is_gross_problem(number: Int, trailer: Trailer, load: [Stowed], problem: Problem) -> Bool {
+  :gross(report) = problem else return false
+  report.trailer == number
+    and not gross_holds(trailer, load)
+    and report.gross_kg == gross_kg(trailer.chassis, load)
 }
 
 spec fn is_axle_problem(
@@ -115,7 +149,7 @@ spec fn is_conflict(older: Stowed, newer: Stowed, problem: Problem) -> Bool {
     :bad_companions(ids) => names(ids, older, newer)
       and are_together
       and (a.bad_companions.has(b.id) or b.bad_companions.has(a.id))
-    :on_dock(_) | :axle(_) => false
+    :on_dock(_) | :axle(_) | :gross(_) => false
   }
 }
 
@@ -129,11 +163,13 @@ pub spec fn has_no_repeats(problems: [Problem]) -> Bool {
 
 // Use this and `has_conflicts` where a yes or no will do. A list of problems can have a few for
 // every pair of pallets, which is millions on the largest trailer.
-pub fn has_problems(trailer: Int, chassis: ValidChassis, stop_count: Size, load: [Stowed]) -> Bool {
+pub fn has_problems(number: Int, trailer: Trailer, stop_count: Size, load: [Stowed]) -> Bool {
   proved require load.size <= max_pallets
-  claim result == not is_sound(chassis, stop_count, load)
+  claim result == not is_sound(trailer, stop_count, load)
 
-  has_conflicts(load) or not axle_problems(trailer, chassis, stop_count, load).is_empty()
+  has_conflicts(load)
+    or not gross_problems(number, trailer, load).is_empty()
+    or not axle_problems(number, trailer.chassis, stop_count, load).is_empty()
 }
 
 pub fn has_conflicts(load: [Stowed]) -> Bool {
@@ -148,20 +184,34 @@ pub fn has_conflicts(load: [Stowed]) -> Bool {
 
 // Lists all that's wrong with one trailer.
 pub fn problems_of(
-  trailer: Int,
-  chassis: ValidChassis,
+  number: Int,
+  trailer: Trailer,
   stop_count: Size,
   load: [Stowed],
 ) -> List<Problem> {
   proved require load.size <= max_pallets
-  claim result.is_empty() == is_sound(chassis, stop_count, load)
+  claim result.is_empty() == is_sound(trailer, stop_count, load)
   claim every problem: Problem {
-    result.has(problem) == is_problem_of(trailer, chassis, stop_count, load, problem)
+    result.has(problem) == is_problem_of(number, trailer, stop_count, load, problem)
   }
 
   claim if load.all_distinct(pallet => pallet.goods.id) { has_no_repeats(result) }
 
-  axle_problems(trailer, chassis, stop_count, load) + pair_problems(load)
+  gross_problems(number, trailer, load)
+    + axle_problems(number, trailer.chassis, stop_count, load)
+    + pair_problems(load)
+}
+
+fn gross_problems(number: Int, trailer: Trailer, load: [Stowed]) -> List<Problem> {
+  proved require load.size <= max_pallets
+  claim result.size == if gross_holds(trailer, load) { 0 } else { 1 }
+  claim every problem: Problem {
+    result.has(problem) == is_gross_problem(number, trailer, load, problem)
+  }
+
+  cargo_kg = cargo_after(load, 0).kg
+  if trailer.can_carry(cargo_kg) { return [] }
+  [:gross(GrossProblem { trailer: number, gross_kg: empty_kg(trailer.chassis) + cargo_kg })]
 }
 
 pub fn axle_problems(
@@ -243,9 +293,9 @@ fn pair(pallet: Stowed, other: Stowed) -> Pair {
   Pair { pallet: pallet.goods.id, other: other.goods.id }
 }
 
-pub proof fn order_is_ignored(chassis: ValidChassis, stop_count: Int, a: [Stowed], b: [Stowed]) {
+pub proof fn order_is_ignored(trailer: Trailer, stop_count: Int, a: [Stowed], b: [Stowed]) {
   require is_permutation(a, b)
-  claim is_sound(chassis, stop_count, a) == is_sound(chassis, stop_count, b)
+  claim is_sound(trailer, stop_count, a) == is_sound(trailer, stop_count, b)
 
   prove every n in 0..=stop_count {
     kg_after(a, n) == kg_after(b, n) and moment_after(a, n) == moment_after(b, n)

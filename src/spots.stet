@@ -1,10 +1,11 @@
 // Finds where on a trailer one more pallet can go.
 
+import ./balance { cargo_after }
 import ./entry { Entry, load_after_move, load_on, moved, others_on }
 import ./floor { max_spots }
 import ./pallet { Goods, Stowed }
 import ./rules {
-  axle_problems, conflicts, has_conflicts, is_sound, order_is_ignored, pallets_agree,
+  axle_problems, conflicts, gross_holds, has_conflicts, is_sound, order_is_ignored, pallets_agree,
 }
 import ./trailer { Spot, Trailer, are_in_order, comes_before, position_in }
 
@@ -31,6 +32,7 @@ pub fn valid_spots_on(
 
   // Another pallet can mend an axle's load, but never a conflict between two that are there.
   if has_conflicts(load) { return [] }
+  if not trailer.can_carry(cargo_after(load, 0).kg + goods.weight_kg) { return [] }
 
   positions = trailer.positions(number)
   var spots = List<Spot>()
@@ -60,11 +62,12 @@ pub spec fn can_take_at(
 
 pub spec fn can_take(trailer: Trailer, stop_count: Int, load: [Stowed], pallet: Stowed) -> Bool {
   load.all(other => other.position.spot != pallet.position.spot)
-    and is_sound(trailer.chassis, stop_count, load + [pallet])
+    and is_sound(trailer, stop_count, load + [pallet])
 }
 
 fn fits(trailer: Trailer, stop_count: Size, load: [Stowed], pallet: Stowed) -> Bool {
   proved require load.size <= max_spots and pallets_agree(load)
+  proved require gross_holds(trailer, load + [pallet])
   claim result == can_take(trailer, stop_count, load, pallet)
 
   spot = pallet.position.spot
@@ -84,7 +87,7 @@ pub spec fn is_valid_spot(
   position_in(trailers, spot) is some(position)
     and entries.all(entry => entry.spot() != spot or entry.goods.id == pallet)
     and is_sound(
-      trailers[spot.trailer].chassis,
+      trailers[spot.trailer],
       stop_count,
       load_on(moved(entries, pallet, position), spot.trailer),
     )
@@ -113,7 +116,7 @@ pub proof fn taking_is_placing(
 
     // The two loads differ only in their order, which no rule looks at.
     prove is_permutation(after, others + [Stowed { goods, position }])
-    order_is_ignored(trailer.chassis, stop_count, after, others + [Stowed { goods, position }])
+    order_is_ignored(trailer, stop_count, after, others + [Stowed { goods, position }])
     prove others.all(other => other.position.spot != spot)
       == entries.all(entry => entry.spot() != spot or entry.goods.id == goods.id)
   }

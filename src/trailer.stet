@@ -1,6 +1,6 @@
 // One trailer of the convoy, with its tractor.
 
-import ./axles { Chassis, ValidChassis }
+import ./axles { Chassis, ValidChassis, empty_kg, max_gross_limit_kg }
 import ./floor {
   Body, Floor, has_bulkheads_in_order, has_possible_sizes, is_floor_of, lay_out, max_length_mm,
 }
@@ -24,7 +24,9 @@ pub data Position { spot: Spot, compartment: Size, middle_half_mm: HalfMillimete
 
 pub type HalfMillimeters = Int where 0 <= it <= 3 * max_length_mm
 
-pub data Trailer { floor: Floor, chassis: ValidChassis }
+pub data Trailer { floor: Floor, chassis: ValidChassis, gross_limit_kg: GrossLimit? = none }
+
+pub type GrossLimit = Int where 0 <= it <= max_gross_limit_kg
 
 // Why a trailer has to be refused, or none if it has to be accepted.
 pub spec fn trailer_refusal(body: Body, chassis: Chassis) -> Refusal? {
@@ -65,7 +67,7 @@ pub spec fn is_between_its_walls(position: Position, body: Body) -> Bool {
 pub fn Trailer.new(body: Body, chassis: Chassis) -> Trailer fails Refusal {
   claim if trailer_refusal(body, chassis) is some(refusal) { fails refusal } else { succeeds }
   claim if succeeds {
-    is_floor_of(result.floor, body) and result.chassis == chassis
+    is_floor_of(result.floor, body) and result.chassis == chassis and result.gross_limit_kg is none
   }
 
   // The rules only see positions. So these hold each one to the walls that the dispatcher gave.
@@ -92,6 +94,12 @@ pub fn Trailer.new(body: Body, chassis: Chassis) -> Trailer fails Refusal {
   }
 
   Trailer { floor, chassis: ValidChassis.of(chassis) else fail :bad_axle_limits }
+}
+
+// Whether the truck is within its gross limit, with this much cargo.
+pub fn Trailer.can_carry(self, cargo_kg: Int) -> Bool {
+  limit_kg = @gross_limit_kg else return true
+  cargo_kg <= limit_kg - empty_kg(@chassis)
 }
 
 pub fn Trailer.position(self, spot: Spot) -> Position? {

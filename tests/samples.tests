@@ -70,6 +70,31 @@ pub fn convoy() -> Plan {
   plan
 }
 
+// README.md's truck, which weighs 15,000 kg when it's empty.
+pub fn readme_truck() -> Chassis {
+  Chassis {
+    kingpin_mm: 1_500,
+    trailer_group_mm: 9_200,
+    wheelbase_mm: 3_700,
+    fifth_wheel_mm: 600,
+    steer: AxleLimits { empty_kg: 5_400, min_kg: 4_000, max_kg: 7_500 },
+    drive: AxleLimits { empty_kg: 3_500, min_kg: 3_000, max_kg: 11_500 },
+    trailer_group: AxleLimits { empty_kg: 6_100, min_kg: 0, max_kg: 24_000 },
+  }
+}
+
+// One of those, filled row by row from the front with apples, whose ids count from 0.
+pub fn readme_plan(pallets: Int = 0, weight_kg: Int = 800, route: [Int] = [munich]) -> Plan {
+  var plan = Plan.new(route)
+  _ = plan.add_trailer(reefer(), readme_truck())
+  plan.add_fruit(new_fruit(apple, 0, 40))
+  for id in 0..pallets {
+    load(edit plan, new_pallet(id, weight_kg), spot(0, id / 3, id % 3))
+  }
+
+  plan
+}
+
 pub fn load(edit plan: Plan, pallet: Pallet, at: Spot) {
   plan.add_pallet(pallet)
   plan.place(pallet.id, at)

@@ -47,7 +47,7 @@ static const struct { int pallets, weight_kg, stop, fruit; } orders[] = {
 // The dispatcher's own paperwork, indexed by a pallet's id.
 static loadplan_Pallet pallets[100];
 
-enum { TRAILER_COUNT = 2 };
+enum { TRAILER_COUNT = 2, BORDER_LIMIT_KG = 40000 };
 
 static void add_trailers(loadplan_Plan *plan) {
   loadplan_Chassis chassis = {
@@ -62,6 +62,10 @@ static void add_trailers(loadplan_Plan *plan) {
   loadplan_Bulkhead bulkhead = {.front_mm = 6000, .thickness_mm = 100};
   body.bulkheads = (loadplan_BulkheadList){.data = &bulkhead, .size = 1};
   CHECKED(loadplan_Plan_add_trailer(plan, &body, &chassis));
+
+  for (int64_t trailer = 0; trailer < TRAILER_COUNT; trailer++) {
+    CHECKED(loadplan_Plan_set_gross_limit(plan, trailer, BORDER_LIMIT_KG));
+  }
 }
 
 // Puts each pallet in the first spot that's offered. One that has none stays on the dock. The gaps
@@ -157,6 +161,10 @@ static void print_problem(loadplan_Problem problem) {
       break;
     case loadplan_Problem_bad_companions:
       print_pair(problem.bad_companions, "is a bad companion for");
+      break;
+    case loadplan_Problem_gross:
+      printf("  Trailer %" PRId64 " is over its gross limit, at %" PRId64 " kg.\n", problem.gross.trailer,
+             problem.gross.gross_kg);
       break;
   }
 }

@@ -131,6 +131,22 @@ static void test_every_kind_of_problem(loadplan_Plan *plan) {
   loadplan_drop_ProblemList(&problems);
 }
 
+static void test_gross_limit(loadplan_Plan *plan) {
+  EXPECT_OK(loadplan_Plan_set_gross_limit(plan, 0, 15999));
+  EXPECT_REFUSED(loadplan_Plan_mark_ready(plan), has_problems);
+
+  loadplan_ProblemList problems = loadplan_Plan_problems(plan);
+  const loadplan_Problem *p = problems.data;
+  EXPECT(problems.size == 1 && p[0].kind == loadplan_Problem_gross);
+  EXPECT(p[0].gross.trailer == 0 && p[0].gross.gross_kg == 16000);
+  loadplan_drop_ProblemList(&problems);
+
+  EXPECT_OK(loadplan_Plan_remove_gross_limit(plan, 0));
+  EXPECT_OK(loadplan_Plan_mark_ready(plan));
+  EXPECT_OK(loadplan_Plan_set_gross_limit(plan, 0, loadplan_max_gross_limit_kg));
+  EXPECT(!loadplan_Plan_is_ready(plan));
+}
+
 // Kiwis can only go behind the bulkhead, away from the apples.
 static void *ask_for_kiwi_spots(void *plan) {
   for (int i = 0; i < 200; i++) {
@@ -155,6 +171,9 @@ static void test_wrong_numbers(loadplan_Plan *plan) {
     loadplan_Body body = reefer;
     body.length_mm = wrong[i];
     EXPECT_REFUSED(loadplan_Plan_add_trailer(plan, &body, &truck), bad_dimensions);
+    EXPECT_REFUSED(loadplan_Plan_set_gross_limit(plan, 0, wrong[i]), bad_gross_limit);
+    EXPECT_REFUSED(loadplan_Plan_set_gross_limit(plan, wrong[i], 40000), unknown_trailer);
+    EXPECT_REFUSED(loadplan_Plan_remove_gross_limit(plan, wrong[i]), unknown_trailer);
     EXPECT_REFUSED(loadplan_Plan_floor(plan, wrong[i]), unknown_trailer);
     EXPECT_REFUSED(loadplan_Plan_axle_loads(plan, wrong[i]), unknown_trailer);
     EXPECT_REFUSED(loadplan_Plan_temperature(plan, 0, wrong[i]), unknown_compartment);
@@ -189,11 +208,16 @@ static void test_messages(void) {
       [loadplan_Refusal_unknown_spot] = "the trailer has no such row or lane",
       [loadplan_Refusal_unknown_stop] = "that stop isn't on the route",
       [loadplan_Refusal_unknown_trailer] = "there's no such trailer",
+      [loadplan_Refusal_bad_gross_limit] = "the gross limit is below the truck's empty weight, or above 300,000 kg",
   };
   for (int code = 0; code <= UINT8_MAX; code++) {
     EXPECT(has_message(code, messages[code] ? messages[code] : "that isn't the code of a refusal"));
   }
 }
+
+// A dispatcher may have stored these codes, so a new one mustn't push the old ones along.
+_Static_assert(loadplan_Refusal_bad_dimensions == 0 && loadplan_Refusal_unknown_trailer == 17, "a refusal moved");
+_Static_assert(loadplan_Problem_on_dock == 0 && loadplan_Problem_bad_companions == 4, "a problem moved");
 
 int main(void) {
   void (*tests[])(loadplan_Plan *) = {
@@ -201,6 +225,7 @@ int main(void) {
       test_axle_loads,
       test_reshuffling,
       test_every_kind_of_problem,
+      test_gross_limit,
       test_valid_spots_from_several_threads,
       test_wrong_numbers,
   };
