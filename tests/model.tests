@@ -6,7 +6,7 @@ import /loadplan { Plan }
 import /src/axles { Axle, AxleLimits, Chassis }
 import /src/floor { Body, Bulkhead }
 import /src/pallet { Pallet }
-import /src/rules { AxleProblem, Pair, Problem }
+import /src/rules { AxleProblem, GrossProblem, Pair, Problem }
 import /src/trailer { Spot }
 import ./samples { new_fruit, spot }
 
@@ -68,6 +68,7 @@ fn new_plan() -> Plan {
 data Model {
   pallets: Map<Int, Pallet> = Map(),
   grid: Map<Spot, Int> = Map(),
+  gross_limits: [Int?; 3] = [none, none, none],
   is_ready: Bool = false,
 }
 
@@ -128,6 +129,14 @@ fn Model.bad_axles(self, trailer: Int) -> List<Problem> {
   found
 }
 
+// A weighbridge adds up the three axles.
+fn Model.overweight(self, trailer: Int) -> List<Problem> {
+  limit_kg = @gross_limits[trailer] else return []
+  kgs = @weigh(trailer, 0)
+  gross_kg = (kgs[0] + kgs[1] + kgs[2]).to_int() else panic("a load is a number")
+  if gross_kg > limit_kg { [:gross(GrossProblem { trailer, gross_kg })] } else { [] }
+}
+
 fn Model.blockages(self, trailer: Int) -> List<Problem> {
   var found = List<Problem>()
   for index, stop in route {
@@ -161,6 +170,7 @@ fn settings(fruits: [Int]) -> List<Int> {
 fn Model.is_sound(self, trailer: Int) -> Bool {
   mixes = [0, 1, 2].map(compartment => @fruits(trailer, compartment))
   @bad_axles(trailer).is_empty()
+    and @overweight(trailer).is_empty()
     and @blockages(trailer).is_empty()
     and mixes.all(
       fruits => not settings(fruits).is_empty() and not (fruits.has(0) and fruits.has(1))
@@ -189,7 +199,9 @@ fn Model.problem_groups(self) -> List<List<Problem>> {
   var groups: List<List<Problem>> = []
   groups.push(@pallets.keys().filter(id => @spot_of(id) is none).map(id => Problem.on_dock(id)))
   for trailer in 0..3 {
-    groups.push(@bad_axles(trailer) + @blockages(trailer) + @bad_mixes(trailer))
+    groups.push(
+      @overweight(trailer) + @bad_axles(trailer) + @blockages(trailer) + @bad_mixes(trailer)
+    )
   }
 
   groups
@@ -208,6 +220,10 @@ type SpotIndex = Int where 0 <= it < 24
 type Weight = Int where 1 <= it <= 1_500
 type StopIndex = Int where 0 <= it < 3
 type FruitId = Int where 0 <= it < 4
+type TrailerNumber = Int where 0 <= it < 3
+
+// An empty truck weighs 3,000 kg, and its axles can take 6,700.
+type LimitKg = Int where 2_900 <= it <= 7_000
 
 type Step =
   | load(Id, Weight, StopIndex, FruitId, SpotIndex)
@@ -215,6 +231,7 @@ type Step =
   | swap(Id, Id)
   | unplace(Id)
   | remove(Id)
+  | limit(TrailerNumber, LimitKg?)
   | mark_ready
 
 fn place(edit plan: Plan, edit model: Model, id: Int, at: Spot) {
@@ -232,6 +249,20 @@ fn load(edit plan: Plan, edit model: Model, pallet: Pallet, at: Int) {
   model.pallets[pallet.id] = pallet
   model.is_ready = false
   place(edit plan, edit model, pallet.id, all_spots()[at])
+}
+
+fn limit(edit plan: Plan, edit model: Model, trailer: Int, limit_kg: Int?) {
+  match limit_kg {
+    some(kg) if kg < 3_000 => {
+      expect plan.set_gross_limit(trailer, kg) fails :bad_gross_limit
+      return
+    }
+    some(kg) => plan.set_gross_limit(trailer, kg)
+    none => plan.remove_gross_limit(trailer)
+  }
+
+  model.gross_limits[trailer] = limit_kg
+  model.is_ready = false
 }
 
 fn follow_advice(edit plan: Plan, edit model: Model, id: Int, choice: Int) {
@@ -261,6 +292,7 @@ fn take_step(edit plan: Plan, edit model: Model, step: Step) {
       model.put(id, none)
       model.pallets.retain((other, _) => other != id)
     }
+    :limit(trailer, limit_kg) => limit(edit plan, edit model, trailer, limit_kg)
     :mark_ready => {
       model.is_ready =
         model.grid.size == model.pallets.size and [0, 1, 2].all(trailer => model.is_sound(trailer))
@@ -324,8 +356,11 @@ test "a plan agrees with a plain model" (steps: List<Step>) {
 test "they agree on crowded trailers" (
   pallets: [(Weight, StopIndex, FruitId, SpotIndex); 9],
   choice: SpotIndex,
+  limits: [LimitKg?; 3],
 ) {
   var plan = new_plan(), model = Model {}
+  for trailer, limit_kg in limits { limit(edit plan, edit model, trailer, limit_kg) }
+
   for id, (weight_kg, stop, fruit, at) in pallets {
     load(edit plan, edit model, Pallet { id, weight_kg, stop: route[stop], fruit }, at)
     compare(plan, model)

@@ -10,7 +10,10 @@
 enum { TRAILERS = 2, STOPS = 200, ROWS = 100, LANES = 16, SPOTS = ROWS * LANES, SPARE_BYTES = 1 << 20 };
 
 // Each of these is a bit, and gives a plan as many problems of one kind as it can.
-enum { ON_DOCK = 1, TOO_HEAVY = 2, BLOCKED = 4, NO_TEMPERATURE = 8, BAD_COMPANIONS = 16, ALL_FAULTS = 31 };
+enum {
+  ON_DOCK = 1, TOO_HEAVY = 2, BLOCKED = 4, NO_TEMPERATURE = 8, BAD_COMPANIONS = 16, OVER_GROSS = 32,
+  ALL_FAULTS = 63,
+};
 
 // loadplan_TRY is built on setjmp, which is why these aren't local variables.
 static loadplan_Heap heap;
@@ -72,6 +75,9 @@ static void load_plan(void) {
     assert(LEAN(loadplan_Plan_add_pallet(&plan, &pallet)).kind == 0);
     assert(LEAN(loadplan_Plan_place(&plan, id, &spot)).kind == 0);
   }
+  for (id = 0; id < TRAILERS && faults & OVER_GROSS; id++) {
+    assert(LEAN(loadplan_Plan_set_gross_limit(&plan, id, SPOTS - 1)).kind == 0);
+  }
   if (faults & ON_DOCK) assert(LEAN(loadplan_Plan_unplace(&plan, 0)).kind == 0);
 }
 
@@ -92,6 +98,7 @@ static void make_every_call(void) {
   assert(LEAN(loadplan_Plan_update_pallet(&plan, &pallet)).kind == 0);
   assert(LEAN(loadplan_Plan_swap(&plan, 1, 3)).kind == 0);
   assert(LEAN(loadplan_Plan_remove_pallet(&plan, 2)).kind == 0);
+  assert(LEAN(loadplan_Plan_remove_gross_limit(&plan, 0)).kind == 0);
 
   // This answer is large by nature. Its lists double as they grow, and are copied as they're joined.
   static size_t count;
@@ -101,7 +108,7 @@ static void make_every_call(void) {
 }
 
 int main(void) {
-  static const int cases[] = {0, ON_DOCK, TOO_HEAVY, BLOCKED, NO_TEMPERATURE, BAD_COMPANIONS, ALL_FAULTS};
+  static const int cases[] = {0, ON_DOCK, TOO_HEAVY, BLOCKED, NO_TEMPERATURE, BAD_COMPANIONS, OVER_GROSS, ALL_FAULTS};
   for (size_t i = 0; i < sizeof cases / sizeof *cases; i++) {
     faults = cases[i];
     load_plan();
