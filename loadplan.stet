@@ -14,7 +14,10 @@ import ./src/fruit { Fruit, TemperatureRange, ValidFruit, common_range, includes
 import ./src/pallet { Goods, Pallet, Stowed, Weight }
 import ./src/refusal { Refusal }
 import ./src/rules { Problem, has_no_repeats, has_problems, is_problem_of, is_sound, problems_of }
-import ./src/spots { can_take_at, is_valid_spot, taking_is_placing, valid_spots_on }
+import ./src/spots {
+  PossibleSpot, can_take_at, has_true_figure, is_possible_spot, is_valid_spot, possible_spots_on,
+  spots_of, taking_is_placing, valid_spots_on,
+}
 import ./src/trailer { Position, Spot, Trailer, are_in_order, position_in, trailer_refusal }
 
 // A convoy's load plan.
@@ -404,6 +407,45 @@ export fn Plan.valid_spots(self, pallet: Int) -> List<Spot> fails Refusal {
   }
 
   spots
+}
+
+// Returns each spot that's free or the pallet's own, where it would block none, be blocked by none
+// and suit the others in its compartment, on a truck that would be within its gross limit. They're
+// in order of trailer, row and lane, and each says how far that trailer's axles would then be out.
+// Neither the axles nor a conflict between two other pallets hides one.
+export fn Plan.possible_spots(self, pallet: Int) -> List<PossibleSpot> fails Refusal {
+  claim if @has(pallet) { succeeds } else { fails :unknown_pallet }
+  claim if succeeds {
+    every spot: Spot {
+      spots_of(result).has(spot) == is_possible_spot(@trailers, @entries, pallet, spot)
+    }
+  }
+
+  claim if succeeds {
+    every offer in result {
+      has_true_figure(@route.size, @trailers, @entries, pallet, offer)
+    }
+  }
+
+  claim if succeeds { are_in_order(spots_of(result)) }
+
+  // The dispatcher loses no advice by asking for these in place of the valid spots.
+  claim if succeeds {
+    every spot: Spot {
+      if is_valid_spot(@route.size, @trailers, @entries, pallet, spot) {
+        result.has(PossibleSpot { spot, out_kg: 0 })
+      }
+    }
+  }
+
+  goods = @entries[@index_of(pallet)].goods
+  var offers = List<PossibleSpot>()
+  for number, trailer in @trailers {
+    others = @load_of(number).filter(other => other.goods.id != pallet)
+    offers.append(possible_spots_on(number, trailer, @route.size, others, goods))
+  }
+
+  offers
 }
 
 // Returns the temperatures that suit every fruit in a compartment, or none if it's empty.

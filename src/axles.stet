@@ -169,3 +169,22 @@ fn rounded(numerator: Int, denominator: Int, low: Int) -> Int {
 }
 
 pub fn AxleLimits.allow(self, load_kg: Int) -> Bool { @min_kg <= load_kg <= @max_kg }
+
+// How far an axle's exact load is over its maximum or under its minimum, rounded up, or else 0.
+pub spec fn kg_outside(chassis: ValidChassis, axle: Axle, kg: Int, moment: Int) -> Int {
+  limits = limits_of(chassis, axle)
+  (exact, parts) = (exact_share(chassis, axle, kg, moment), parts_per_kg(chassis))
+  over = exact - (limits.max_kg - limits.empty_kg) * parts
+  under = (limits.min_kg - limits.empty_kg) * parts - exact
+  if over > 0 { over.ceil_div(parts) } else if under > 0 { under.ceil_div(parts) } else { 0 }
+}
+
+// A load that's outside its limits is rounded away from them, so its distance is rounded up.
+pub fn axle_out_kg(chassis: ValidChassis, axle: Axle, cargo: Cargo) -> Int {
+  claim result == kg_outside(chassis, axle, cargo.kg, cargo.moment)
+  claim result >= 0 and (result == 0) == is_within_limits(chassis, axle, cargo.kg, cargo.moment)
+
+  limits = limits_of(chassis, axle)
+  kg = load_kg(chassis, axle, cargo)
+  max(0, max(kg - limits.max_kg, limits.min_kg - kg))
+}

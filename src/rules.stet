@@ -2,7 +2,8 @@
 // stated as a spec function, apart from the code that's proved against it.
 
 import ./axles {
-  Axle, ValidChassis, empty_kg, is_within_limits, limits_of, load_kg, max_pallets, reported_kg,
+  Axle, ValidChassis, axle_out_kg, empty_kg, is_within_limits, kg_outside, limits_of, load_kg,
+  max_pallets, reported_kg,
 }
 import ./balance { cargo_after, kg_after, moment_after }
 import ./fruit { Fruit }
@@ -67,11 +68,22 @@ pub spec fn axles_hold(chassis: ValidChassis, stop_count: Int, load: [Stowed]) -
   }
 }
 
+// Whether that's the most by which any axle is outside its limits, anywhere on the route.
+pub spec fn is_out_by(chassis: ValidChassis, stop_count: Int, load: [Stowed], out_kg: Int) -> Bool {
+  (every stops_made in 0..=stop_count, axle in Axle.all {
+    kg_outside(chassis, axle, kg_after(load, stops_made), moment_after(load, stops_made)) <= out_kg
+  })
+    and any stops_made in 0..=stop_count, axle in Axle.all {
+      kg_outside(chassis, axle, kg_after(load, stops_made), moment_after(load, stops_made))
+        == out_kg
+    }
+}
+
 pub spec fn pallets_agree(load: [Stowed]) -> Bool {
   every a in load, b in load { agree(a, b) }
 }
 
-spec fn agree(a: Stowed, b: Stowed) -> Bool {
+pub spec fn agree(a: Stowed, b: Stowed) -> Bool {
   a.goods.id == b.goods.id or (leaves_way_out(a, b) and leaves_way_out(b, a) and may_share(a, b))
 }
 
@@ -248,6 +260,21 @@ pub fn axle_problems(
   }
 
   problems
+}
+
+// Returns how far the worst axle is outside its limits, at departure or after any stop.
+pub fn worst_out_kg(chassis: ValidChassis, stop_count: Size, load: [Stowed]) -> Int {
+  proved require load.size <= max_pallets
+  claim is_out_by(chassis, stop_count, load, result)
+  claim (result == 0) == axles_hold(chassis, stop_count, load)
+
+  var worst_kg = 0
+  for stops_made in 0..=stop_count {
+    cargo = cargo_after(load, stops_made)
+    for axle in Axle.all { worst_kg = max(worst_kg, axle_out_kg(chassis, axle, cargo)) }
+  }
+
+  worst_kg
 }
 
 fn pair_problems(load: [Stowed]) -> List<Problem> {

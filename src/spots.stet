@@ -5,9 +5,19 @@ import ./entry { Entry, load_after_move, load_on, moved, others_on }
 import ./floor { max_spots }
 import ./pallet { Goods, Stowed }
 import ./rules {
-  axle_problems, conflicts, gross_holds, has_conflicts, is_sound, order_is_ignored, pallets_agree,
+  agree, axle_problems, axles_hold, conflicts, gross_holds, has_conflicts, is_out_by, is_sound,
+  order_is_ignored, pallets_agree, worst_out_kg,
 }
 import ./trailer { Spot, Trailer, are_in_order, comes_before, position_in }
+
+// A spot that suits a pallet in every way, except perhaps for the axle loads.
+pub data PossibleSpot {
+  spot: Spot,
+  // With the pallet there, the most by which any of that trailer's axles would be over its maximum
+  // or under its minimum, at departure or after any stop. It's rounded up, so it's 0 only if they
+  // would all hold.
+  out_kg: Int,
+}
 
 // Returns the free spots where the goods would leave the trailer with no problems.
 pub fn valid_spots_on(
@@ -70,10 +80,15 @@ fn fits(trailer: Trailer, stop_count: Size, load: [Stowed], pallet: Stowed) -> B
   proved require gross_holds(trailer, load + [pallet])
   claim result == can_take(trailer, stop_count, load, pallet)
 
-  spot = pallet.position.spot
-  load.all(other => other.position.spot != spot)
+  number = pallet.position.spot.trailer
+  has_room_for(load, pallet)
+    and axle_problems(number, trailer.chassis, stop_count, load + [pallet]).is_empty()
+}
+
+// Whether the pallet's spot is free, and it would be in no conflict there.
+fn has_room_for(load: [Stowed], pallet: Stowed) -> Bool {
+  load.all(other => other.position.spot != pallet.position.spot)
     and conflicts(load, pallet).is_empty()
-    and axle_problems(spot.trailer, trailer.chassis, stop_count, load + [pallet]).is_empty()
 }
 
 // Whether `place` would accept the spot, and leave that trailer sound.
@@ -120,4 +135,95 @@ pub proof fn taking_is_placing(
     prove others.all(other => other.position.spot != spot)
       == entries.all(entry => entry.spot() != spot or entry.goods.id == goods.id)
   }
+}
+
+// Returns the free spots where the goods would be in no conflict, if the truck can carry them.
+pub fn possible_spots_on(
+  number: Int,
+  trailer: Trailer,
+  stop_count: Size,
+  load: [Stowed],
+  goods: Goods,
+) -> List<PossibleSpot> {
+  proved require load.size <= max_spots
+  claim every offer in result {
+    offer.spot.trailer == number
+      and suits_at(trailer, load, goods, offer.spot)
+      and is_true_beside(trailer, stop_count, load, goods, offer)
+  }
+
+  claim every spot: Spot {
+    if spot.trailer == number and suits_at(trailer, load, goods, spot) {
+      spots_of(result).has(spot)
+    }
+  }
+
+  claim are_in_order(spots_of(result))
+
+  if not trailer.can_carry(cargo_after(load, 0).kg + goods.weight_kg) { return [] }
+
+  positions = trailer.positions(number)
+  var offers = List<PossibleSpot>()
+  for position in positions {
+    pallet = Stowed { goods, position }
+    if has_room_for(load, pallet) {
+      out_kg = worst_out_kg(trailer.chassis, stop_count, load + [pallet])
+      offers.push(PossibleSpot { spot: position.spot, out_kg })
+    }
+  }
+
+  offers
+}
+
+pub spec fn spots_of(offers: [PossibleSpot]) -> [Spot] { offers.map(offer => offer.spot) }
+
+pub spec fn suits_at(trailer: Trailer, load: [Stowed], goods: Goods, spot: Spot) -> Bool {
+  position = trailer.position(spot) else return false
+  pallet = Stowed { goods, position }
+  load.all(other => other.position.spot != spot and agree(pallet, other))
+    and gross_holds(trailer, load + [pallet])
+}
+
+pub spec fn is_true_beside(
+  trailer: Trailer,
+  stop_count: Int,
+  load: [Stowed],
+  goods: Goods,
+  offer: PossibleSpot,
+) -> Bool {
+  position = trailer.position(offer.spot) else return false
+  is_true_figure(trailer, stop_count, load + [Stowed { goods, position }], offer.out_kg)
+}
+
+spec fn is_true_figure(trailer: Trailer, stop_count: Int, load: [Stowed], out_kg: Int) -> Bool {
+  is_out_by(trailer.chassis, stop_count, load, out_kg)
+    and (out_kg == 0) == axles_hold(trailer.chassis, stop_count, load)
+}
+
+// Whether `place` would accept the spot, and leave the pallet in no conflict, on a truck that's
+// within its gross limit.
+pub spec fn is_possible_spot(
+  trailers: [Trailer],
+  entries: [Entry],
+  pallet: Int,
+  spot: Spot,
+) -> Bool {
+  position = position_in(trailers, spot) else return false
+  after = load_on(moved(entries, pallet, position), spot.trailer)
+  entries.all(entry => entry.spot() != spot or entry.goods.id == pallet)
+    and gross_holds(trailers[spot.trailer], after)
+    and every mover in after, other in after { mover.goods.id != pallet or agree(mover, other) }
+}
+
+// Whether the offer's figure is how far its trailer would be out, once the pallet was placed there.
+pub spec fn has_true_figure(
+  stop_count: Int,
+  trailers: [Trailer],
+  entries: [Entry],
+  pallet: Int,
+  offer: PossibleSpot,
+) -> Bool {
+  position = position_in(trailers, offer.spot) else return false
+  after = load_on(moved(entries, pallet, position), offer.spot.trailer)
+  is_true_figure(trailers[offer.spot.trailer], stop_count, after, offer.out_kg)
 }

@@ -147,6 +147,19 @@ static void test_gross_limit(loadplan_Plan *plan) {
   EXPECT(!loadplan_Plan_is_ready(plan));
 }
 
+// Beside pallet 1, this one puts 12,800 kg on the drive axle. At the doors, it leaves 2,716.7 kg there.
+static void test_possible_spots(loadplan_Plan *plan) {
+  EXPECT_OK(loadplan_Plan_add_pallet(plan, &(loadplan_Pallet){2, 10000, VIENNA, APPLE}));
+  loadplan_PossibleSpotListOrRefusal offers = loadplan_Plan_possible_spots(plan, 2);
+  EXPECT_OK(offers);
+  EXPECT(offers.ok.size == 32);
+
+  loadplan_PossibleSpot first = {{0, 0, 1}, 1300}, last = {{0, 10, 2}, 284};
+  EXPECT(memcmp(&offers.ok.data[0], &first, sizeof first) == 0);
+  EXPECT(memcmp(&offers.ok.data[31], &last, sizeof last) == 0);
+  loadplan_drop_PossibleSpotList(&offers.ok);
+}
+
 // Kiwis can only go behind the bulkhead, away from the apples.
 static void *ask_for_kiwi_spots(void *plan) {
   for (int i = 0; i < 200; i++) {
@@ -154,11 +167,16 @@ static void *ask_for_kiwi_spots(void *plan) {
     EXPECT_OK(spots);
     EXPECT(spots.ok.size == 18 && spots.ok.data[0].row == 5 && spots.ok.data[17].lane == 2);
     loadplan_drop_SpotList(&spots.ok);
+
+    loadplan_PossibleSpotListOrRefusal offers = loadplan_Plan_possible_spots(plan, 2);
+    EXPECT_OK(offers);
+    EXPECT(offers.ok.size == 18 && offers.ok.data[0].spot.row == 5 && offers.ok.data[17].out_kg == 0);
+    loadplan_drop_PossibleSpotList(&offers.ok);
   }
   return NULL;
 }
 
-static void test_valid_spots_from_several_threads(loadplan_Plan *plan) {
+static void test_spots_from_several_threads(loadplan_Plan *plan) {
   EXPECT_OK(loadplan_Plan_add_pallet(plan, &(loadplan_Pallet){2, 800, SOFIA, KIWI}));
   pthread_t threads[4];
   for (size_t i = 0; i < 4; i++) EXPECT(pthread_create(&threads[i], NULL, ask_for_kiwi_spots, plan) == 0);
@@ -178,6 +196,7 @@ static void test_wrong_numbers(loadplan_Plan *plan) {
     EXPECT_REFUSED(loadplan_Plan_axle_loads(plan, wrong[i]), unknown_trailer);
     EXPECT_REFUSED(loadplan_Plan_temperature(plan, 0, wrong[i]), unknown_compartment);
     EXPECT_REFUSED(loadplan_Plan_valid_spots(plan, wrong[i]), unknown_pallet);
+    EXPECT_REFUSED(loadplan_Plan_possible_spots(plan, wrong[i]), unknown_pallet);
     EXPECT_REFUSED(loadplan_Plan_place(plan, 1, &(loadplan_Spot){0, wrong[i], 0}), unknown_spot);
     EXPECT_REFUSED(loadplan_Plan_add_pallet(plan, &(loadplan_Pallet){2, wrong[i], SOFIA, KIWI}), bad_weight);
   }
@@ -226,7 +245,8 @@ int main(void) {
       test_reshuffling,
       test_every_kind_of_problem,
       test_gross_limit,
-      test_valid_spots_from_several_threads,
+      test_possible_spots,
+      test_spots_from_several_threads,
       test_wrong_numbers,
   };
 
