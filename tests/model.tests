@@ -7,6 +7,7 @@ import /src/axles { Axle, AxleLimits, Chassis }
 import /src/floor { Body, Bulkhead }
 import /src/pallet { Pallet }
 import /src/rules { AxleProblem, GrossProblem, Pair, Problem }
+import /src/spots { PossibleSpot }
 import /src/trailer { Spot }
 import ./samples { new_fruit, spot }
 
@@ -215,6 +216,38 @@ fn Model.valid_spots(self, id: Int) -> List<Spot> {
   })
 }
 
+fn Model.out_kg(self, trailer: Int) -> Int {
+  var worst = 0.0
+  for stops_made in 0..=3 {
+    kgs = @weigh(trailer, stops_made)
+    for index, limits in [steer, drive, group] {
+      worst = max(worst, max(kgs[index] - F64(limits.max_kg), F64(limits.min_kg) - kgs[index]))
+    }
+  }
+
+  worst.ceil().to_int() else panic("a load is a number")
+}
+
+fn Model.is_in_conflict(self, id: Int, trailer: Int) -> Bool {
+  (@blockages(trailer) + @bad_mixes(trailer)).any(problem => match problem {
+    :blocked(ids) | :temperature(ids) | :bad_companions(ids) => ids.pallet == id or ids.other == id
+    else => false
+  })
+}
+
+fn Model.possible_spots(self, id: Int) -> List<PossibleSpot> {
+  var found = List<PossibleSpot>()
+  for at in all_spots().filter(it => (@grid.get(it) else id) == id) {
+    var trial = copy self
+    trial.put(id, at)
+    if trial.overweight(at.trailer).is_empty() and not trial.is_in_conflict(id, at.trailer) {
+      found.push(PossibleSpot { spot: at, out_kg: trial.out_kg(at.trailer) })
+    }
+  }
+
+  found
+}
+
 type Id = Int where 0 <= it < 6
 type SpotIndex = Int where 0 <= it < 24
 type Weight = Int where 1 <= it <= 1_500
@@ -268,6 +301,11 @@ fn limit(edit plan: Plan, edit model: Model, trailer: Int, limit_kg: Int?) {
 fn follow_advice(edit plan: Plan, edit model: Model, id: Int, choice: Int) {
   spots = plan.valid_spots(id)
   expect spots == model.valid_spots(id)
+
+  offers = plan.possible_spots(id)
+  expect offers == model.possible_spots(id)
+  expect spots.all(at => offers.has(PossibleSpot { spot: at, out_kg: 0 }))
+
   if not spots.is_empty() { place(edit plan, edit model, id, spots[choice % spots.size]) }
 }
 
@@ -298,7 +336,10 @@ fn take_step(edit plan: Plan, edit model: Model, step: Step) {
         model.grid.size == model.pallets.size and [0, 1, 2].all(trailer => model.is_sound(trailer))
       if model.is_ready { plan.mark_ready() } else { expect plan.mark_ready() fails :has_problems }
     }
-    :follow_advice(id, _) => expect plan.valid_spots(id) fails :unknown_pallet
+    :follow_advice(id, _) => {
+      expect plan.valid_spots(id) fails :unknown_pallet
+      expect plan.possible_spots(id) fails :unknown_pallet
+    }
     :swap(a, b) => expect plan.swap(a, b) fails :unknown_pallet
     :unplace(id) => expect plan.unplace(id) fails :unknown_pallet
     :remove(id) => expect plan.remove_pallet(id) fails :unknown_pallet

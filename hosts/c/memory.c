@@ -85,6 +85,8 @@ static void make_every_call(void) {
   // Only the spot that pallet 0 came from can be free.
   loadplan_SpotListOrRefusal spots = LEAN(loadplan_Plan_valid_spots(&plan, 0));
   assert(spots.kind == 0 && spots.ok.size == (faults & ~ON_DOCK ? 0 : 1));
+  loadplan_PossibleSpotListOrRefusal offers = LEAN(loadplan_Plan_possible_spots(&plan, 0));
+  assert(offers.kind == 0 && offers.ok.size == (faults & ~(ON_DOCK | TOO_HEAVY) ? 0 : 1));
   assert((LEAN(loadplan_Plan_mark_ready(&plan)).kind == 0) == (faults == 0));
   assert(LEAN(loadplan_Plan_is_ready(&plan)) == (faults == 0));
 

@@ -34,7 +34,7 @@ static void run(int64_t stops, int64_t trailers, loadplan_Body body, int64_t wei
   int64_t per_trailer = rows * lanes, count = trailers * per_trailer;
   loadplan_Plan plan = new_plan(stops, trailers, body);
 
-  double slowest_search = 0;
+  double slowest_search = 0, slowest_offer = 0;
   for (int64_t id = 0; id < count; id++) {
     int64_t index = id / trailers;
     loadplan_Spot spot = {.trailer = id % trailers, .row = index / lanes, .lane = index % lanes};
@@ -48,14 +48,21 @@ static void run(int64_t stops, int64_t trailers, loadplan_Body body, int64_t wei
       if (took > slowest_search) slowest_search = took;
       assert(spots.kind == 0 && spots.ok.size == (size_t)(count - id));
       loadplan_drop_SpotList(&spots.ok);
+
+      start = now_ms();
+      loadplan_PossibleSpotListOrRefusal offers = loadplan_Plan_possible_spots(&plan, id);
+      took = now_ms() - start;
+      if (took > slowest_offer) slowest_offer = took;
+      assert(offers.kind == 0 && offers.ok.size == (size_t)(count - id));
+      loadplan_drop_PossibleSpotList(&offers.ok);
     }
     assert(loadplan_Plan_place(&plan, id, &spot).kind == 0);
   }
 
   double start = now_ms();
   assert(loadplan_Plan_mark_ready(&plan).kind == 0);
-  printf("%5d pallets, %3d trailers, %3d stops: valid_spots %.2f ms, mark_ready %.2f ms\n", (int)count,
-         (int)trailers, (int)stops, slowest_search, now_ms() - start);
+  printf("%5d pallets, %3d trailers, %3d stops: valid_spots %.2f ms, possible_spots %.2f ms, mark_ready %.2f ms\n",
+         (int)count, (int)trailers, (int)stops, slowest_search, slowest_offer, now_ms() - start);
 
   // The heaviest pallets still add up exactly, and overload the first trailer.
   for (int64_t id = 0; id < count; id += trailers) {
@@ -67,6 +74,17 @@ static void run(int64_t stops, int64_t trailers, loadplan_Body body, int64_t wei
   assert(loads.ok.data[0].drive_kg == 20000 + cargo_kg / 2);
   assert(loadplan_Plan_mark_ready(&plan).kind != 0);
 
+  // Pallet 0 can only stay where it is. The drive axle and the axle group are equally far over.
+  loadplan_PossibleSpotListOrRefusal offers = loadplan_Plan_possible_spots(&plan, 0);
+  assert(offers.kind == 0 && offers.ok.size == 1);
+  assert(offers.ok.data[0].out_kg == 20000 + cargo_kg / 2 - loadplan_max_axle_kg);
+
+  assert(loadplan_Plan_set_gross_limit(&plan, 0, loadplan_max_gross_limit_kg).kind == 0);
+  loadplan_ProblemList problems = loadplan_Plan_problems(&plan);
+  assert(problems.data[0].kind == loadplan_Problem_gross && problems.data[0].gross.gross_kg == 60000 + cargo_kg);
+
+  loadplan_drop_ProblemList(&problems);
+  loadplan_drop_PossibleSpotList(&offers.ok);
   loadplan_drop_AxleLoadsList(&loads.ok);
   loadplan_drop_Plan(&plan);
 }
