@@ -16,7 +16,7 @@ import ./src/refusal { Refusal }
 import ./src/rules { Problem, has_no_repeats, has_problems, is_problem_of, is_sound, problems_of }
 import ./src/spots {
   PossibleSpot, can_take_at, has_true_figure, is_possible_spot, is_valid_spot, possible_spots_on,
-  spots_of, taking_is_placing, valid_spots_on,
+  spots_of, suiting_is_placing, suits_at, is_true_beside, taking_is_placing, valid_spots_on,
 }
 import ./src/trailer { Position, Spot, Trailer, are_in_order, position_in, trailer_refusal }
 
@@ -441,8 +441,37 @@ export fn Plan.possible_spots(self, pallet: Int) -> List<PossibleSpot> fails Ref
   goods = @entries[@index_of(pallet)].goods
   var offers = List<PossibleSpot>()
   for number, trailer in @trailers {
+    invariant every spot: Spot {
+      spots_of(offers).has(spot)
+        == (spot.trailer < number and is_possible_spot(@trailers, @entries, pallet, spot))
+    }
+
+    invariant every offer in offers {
+      offer.spot.trailer < number
+        and has_true_figure(@route.size, @trailers, @entries, pallet, offer)
+    }
+
+    invariant are_in_order(spots_of(offers))
+
     others = @load_of(number).filter(other => other.goods.id != pallet)
-    offers.append(possible_spots_on(number, trailer, @route.size, others, goods))
+    prove every spot: Spot {
+      if spot.trailer == number {
+        suits_at(trailer, others, goods, spot)
+          == is_possible_spot(@trailers, @entries, pallet, spot)
+      }
+    } by {
+      suiting_is_placing(@route.size, @trailers, @entries, goods, spot)
+    }
+
+    found = possible_spots_on(number, trailer, @route.size, others, goods)
+    prove every offer in found {
+      has_true_figure(@route.size, @trailers, @entries, pallet, offer)
+    } by {
+      suiting_is_placing(@route.size, @trailers, @entries, goods, offer.spot)
+    }
+
+    prove spots_of(offers + found) == spots_of(offers) + spots_of(found)
+    offers.append(found)
   }
 
   offers

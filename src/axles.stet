@@ -186,5 +186,24 @@ pub fn axle_out_kg(chassis: ValidChassis, axle: Axle, cargo: Cargo) -> Int {
 
   limits = limits_of(chassis, axle)
   kg = load_kg(chassis, axle, cargo)
+  spec exact = exact_share(chassis, axle, cargo.kg, cargo.moment)
+  proof whole_numbers_survive_rounding(
+    exact,
+    parts_per_kg(chassis),
+    limits.max_kg - limits.empty_kg,
+  )
+  proof whole_numbers_survive_rounding(
+    exact,
+    parts_per_kg(chassis),
+    limits.min_kg - limits.empty_kg,
+  )
   max(0, max(kg - limits.max_kg, limits.min_kg - kg))
+}
+
+proof fn whole_numbers_survive_rounding(numerator: Int, denominator: Int, whole: Int) {
+  require denominator > 0
+  claim (numerator - whole * denominator).ceil_div(denominator)
+    == numerator.ceil_div(denominator) - whole
+  claim (whole * denominator - numerator).ceil_div(denominator)
+    == whole - numerator.floor_div(denominator)
 }

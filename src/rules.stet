@@ -70,13 +70,16 @@ pub spec fn axles_hold(chassis: ValidChassis, stop_count: Int, load: [Stowed]) -
 
 // Whether that's the most by which any axle is outside its limits, anywhere on the route.
 pub spec fn is_out_by(chassis: ValidChassis, stop_count: Int, load: [Stowed], out_kg: Int) -> Bool {
-  (every stops_made in 0..=stop_count, axle in Axle.all {
-    kg_outside(chassis, axle, kg_after(load, stops_made), moment_after(load, stops_made)) <= out_kg
-  })
-    and any stops_made in 0..=stop_count, axle in Axle.all {
-      kg_outside(chassis, axle, kg_after(load, stops_made), moment_after(load, stops_made))
-        == out_kg
-    }
+  (every stops_made in 0..=stop_count { worst_after(chassis, load, stops_made) <= out_kg })
+    and any stops_made in 0..=stop_count { worst_after(chassis, load, stops_made) == out_kg }
+}
+
+spec fn worst_after(chassis: ValidChassis, load: [Stowed], stops_made: Int) -> Int {
+  (kg, moment) = (kg_after(load, stops_made), moment_after(load, stops_made))
+  max(
+    kg_outside(chassis, :steer, kg, moment),
+    max(kg_outside(chassis, :drive, kg, moment), kg_outside(chassis, :trailer_group, kg, moment)),
+  )
 }
 
 pub spec fn pallets_agree(load: [Stowed]) -> Bool {
@@ -268,13 +271,29 @@ pub fn worst_out_kg(chassis: ValidChassis, stop_count: Size, load: [Stowed]) -> 
   claim is_out_by(chassis, stop_count, load, result)
   claim (result == 0) == axles_hold(chassis, stop_count, load)
 
-  var worst_kg = 0
-  for stops_made in 0..=stop_count {
-    cargo = cargo_after(load, stops_made)
-    for axle in Axle.all { worst_kg = max(worst_kg, axle_out_kg(chassis, axle, cargo)) }
+  var worst_kg = out_kg_after(chassis, load, 0)
+  for stop in 0..stop_count {
+    invariant worst_kg >= 0 and is_out_by(chassis, stop, load, worst_kg)
+    invariant (worst_kg == 0) == axles_hold(chassis, stop, load)
+
+    worst_kg = max(worst_kg, out_kg_after(chassis, load, stop + 1))
   }
 
   worst_kg
+}
+
+fn out_kg_after(chassis: ValidChassis, load: [Stowed], stops_made: Int) -> Int {
+  proved require load.size <= max_pallets
+  claim result == worst_after(chassis, load, stops_made) and result >= 0
+  claim (result == 0) == every axle in Axle.all {
+    is_within_limits(chassis, axle, kg_after(load, stops_made), moment_after(load, stops_made))
+  }
+
+  cargo = cargo_after(load, stops_made)
+  max(
+    axle_out_kg(chassis, :steer, cargo),
+    max(axle_out_kg(chassis, :drive, cargo), axle_out_kg(chassis, :trailer_group, cargo)),
+  )
 }
 
 fn pair_problems(load: [Stowed]) -> List<Problem> {
@@ -323,6 +342,12 @@ fn pair(pallet: Stowed, other: Stowed) -> Pair {
 pub proof fn order_is_ignored(trailer: Trailer, stop_count: Int, a: [Stowed], b: [Stowed]) {
   require is_permutation(a, b)
   claim is_sound(trailer, stop_count, a) == is_sound(trailer, stop_count, b)
+  claim gross_holds(trailer, a) == gross_holds(trailer, b)
+  claim axles_hold(trailer.chassis, stop_count, a) == axles_hold(trailer.chassis, stop_count, b)
+  claim every out_kg: Int {
+    is_out_by(trailer.chassis, stop_count, a, out_kg)
+      == is_out_by(trailer.chassis, stop_count, b, out_kg)
+  }
 
   prove every n in 0..=stop_count {
     kg_after(a, n) == kg_after(b, n) and moment_after(a, n) == moment_after(b, n)

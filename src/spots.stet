@@ -164,7 +164,17 @@ pub fn possible_spots_on(
 
   positions = trailer.positions(number)
   var offers = List<PossibleSpot>()
-  for position in positions {
+  for index, position in positions {
+    invariant every done in positions[..index] {
+      if suits_at(trailer, load, goods, done.spot) { spots_of(offers).has(done.spot) }
+    }
+
+    invariant every offer in offers, later in positions[index..] {
+      comes_before(offer.spot, later.spot)
+    }
+
+    invariant are_in_order(spots_of(offers))
+
     pallet = Stowed { goods, position }
     if has_room_for(load, pallet) {
       out_kg = worst_out_kg(trailer.chassis, stop_count, load + [pallet])
@@ -226,4 +236,40 @@ pub spec fn has_true_figure(
   position = position_in(trailers, offer.spot) else return false
   after = load_on(moved(entries, pallet, position), offer.spot.trailer)
   is_true_figure(trailers[offer.spot.trailer], stop_count, after, offer.out_kg)
+}
+
+// As with valid spots, trying a pallet beside the others is as good as really moving it.
+pub proof fn suiting_is_placing(
+  stop_count: Int,
+  trailers: [Trailer],
+  entries: [Entry],
+  goods: Goods,
+  spot: Spot,
+) {
+  require 0 <= spot.trailer < trailers.size
+  require entries.all_distinct(entry => entry.goods.id)
+    and entries.any(entry => entry.goods == goods)
+
+  spec trailer = trailers[spot.trailer]
+  spec others = others_on(entries, spot.trailer, goods.id)
+  claim suits_at(trailer, others, goods, spot)
+    == is_possible_spot(trailers, entries, goods.id, spot)
+  claim every offer: PossibleSpot {
+    if offer.spot == spot and is_true_beside(trailer, stop_count, others, goods, offer) {
+      has_true_figure(stop_count, trailers, entries, goods.id, offer)
+    }
+  }
+
+  if trailer.position(spot) is some(position) {
+    pallet = Stowed { goods, position }
+    after = load_on(moved(entries, goods.id, position), spot.trailer)
+    load_after_move(entries, goods, position)
+    prove is_permutation(after, others + [pallet])
+    order_is_ignored(trailer, stop_count, after, others + [pallet])
+    prove others.all(other => other.position.spot != spot)
+      == entries.all(entry => entry.spot() != spot or entry.goods.id == goods.id)
+    prove after.has(pallet)
+    prove others.all(other => agree(pallet, other))
+      == every mover in after, other in after { mover.goods.id != goods.id or agree(mover, other) }
+  }
 }
