@@ -391,8 +391,6 @@ export fn Plan.valid_spots(self, pallet: Int) -> List<Spot> fails Refusal {
         == (spot.trailer < number and is_valid_spot(@route.size, @trailers, @entries, pallet, spot))
     }
 
-    invariant are_in_order(spots) and every spot in spots { spot.trailer < number }
-
     others = @load_of(number).filter(other => other.goods.id != pallet)
     prove every spot: Spot {
       if spot.trailer == number {
@@ -445,13 +443,6 @@ export fn Plan.possible_spots(self, pallet: Int) -> List<PossibleSpot> fails Ref
       spots_of(offers).has(spot)
         == (spot.trailer < number and is_possible_spot(@trailers, @entries, pallet, spot))
     }
-
-    invariant every offer in offers {
-      offer.spot.trailer < number
-        and has_true_figure(@route.size, @trailers, @entries, pallet, offer)
-    }
-
-    invariant are_in_order(spots_of(offers))
 
     others = @load_of(number).filter(other => other.goods.id != pallet)
     prove every spot: Spot {

@@ -273,9 +273,6 @@ pub fn worst_out_kg(chassis: ValidChassis, stop_count: Size, load: [Stowed]) -> 
 
   var worst_kg = out_kg_after(chassis, load, 0)
   for stop in 0..stop_count {
-    invariant worst_kg >= 0 and is_out_by(chassis, stop, load, worst_kg)
-    invariant (worst_kg == 0) == axles_hold(chassis, stop, load)
-
     worst_kg = max(worst_kg, out_kg_after(chassis, load, stop + 1))
   }
 

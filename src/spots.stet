@@ -264,6 +264,8 @@ pub proof fn suiting_is_placing(
     pallet = Stowed { goods, position }
     after = load_on(moved(entries, goods.id, position), spot.trailer)
     load_after_move(entries, goods, position)
+
+    // Again the two loads differ only in their order.
     prove is_permutation(after, others + [pallet])
     order_is_ignored(trailer, stop_count, after, others + [pallet])
     prove others.all(other => other.position.spot != spot)
