@@ -1,9 +1,13 @@
 # loadplan
 
 A library for C programs that keeps an editable plan of pallets across a convoy's refrigerated
-trailers. It gives the valid spots for another pallet, the axle loads at departure and after every
-stop, and each compartment's temperature. It only marks a plan as ready if the axle limits hold all
-the way, no pallet is blocked, and fruits that travel together suit each other.
+trailers. It gives the valid and the possible spots for another pallet, the axle loads at departure
+and after every stop, and each compartment's temperature. It only marks a plan as ready if the axle
+limits hold all the way, no truck is over its gross limit, no pallet is blocked, and fruits that
+travel together suit each other.
+
+Side-to-side balance is the loader's job. The library doesn't check it, and will mark a truck as
+ready with all of its cargo along one wall.
 
 ## Build it and run the demo
 
@@ -58,12 +62,20 @@ int main(void) {
 | To | Call `loadplan_Plan_…` |
 |-|-|
 | Set up | `new`, `add_trailer`, `add_fruit` |
+| Limit a truck's gross weight | `set_gross_limit`, `remove_gross_limit` |
 | Change what's shipped | `add_pallet`, `update_pallet`, `remove_pallet` |
-| Reshuffle | `valid_spots`, `place`, `swap`, `unplace` |
+| Reshuffle | `valid_spots`, `possible_spots`, `place`, `swap`, `unplace` |
 | Draw and print | `floor`, `pallet_at`, `spot_of`, `axle_loads`, `temperature` |
 | Sign off | `problems`, `mark_ready`, `is_ready` |
 
 - `place` and `swap` let you break a rule on the way to a better plan. `problems` lists what's wrong.
+- A **valid** spot leaves its trailer with no problems, so a half-loaded truck may have none. A
+  **possible** spot is one that's free or the pallet's own, where it's in no conflict and the truck is
+  within its gross limit. Its `out_kg` says how far the worst axle would then be outside its limits,
+  anywhere on the route. With 16 pallets of 800 kg at the front of the truck above, a 17th has no
+  valid spot, but has 17 possible ones, from 549 kg out in row 5 to 26 kg in row 10.
+- A truck has no gross limit until you set one, from its empty weight up to 300 t. If it's over,
+  `problems` has a `loadplan_Problem_gross` with its trailer and gross weight.
 - A number that's out of range or an unknown id is refused, and `loadplan_Refusal_message` words the
   reason. A trailer may be up to 30 m by 5 m, with spots of at least 300 mm a side. A pallet may
   weigh from 1 kg to 10 t, and an axle's limit may be up to 100 t.
@@ -72,15 +84,17 @@ int main(void) {
 - The plan copies what you pass it. Leave `capacity` 0 in your own lists, and free each list, floor
   and plan that you get with its `loadplan_drop_…`.
 - Several threads may read a plan at once, but an edit needs it to itself.
-- With 20 full trucks and 10 stops, `valid_spots` and `mark_ready` each take under a millisecond.
+- With 20 full trucks and 10 stops, `valid_spots`, `possible_spots` and `mark_ready` each take under
+  a millisecond.
 
-NOTES.md has the open questions, such as what counts as blocking, and the smaller rules.
+NOTES.md has the smaller rules, such as what counts as blocking.
 
 ## What's proved
 
 - A plan can be marked ready exactly when every pallet has a spot, every axle is within its limits
-  at departure and after each stop, no pallet is blocked by one for a later stop, and each
-  compartment has a temperature that suits all of its fruits and holds no bad companions.
+  at departure and after each stop, no truck is over its gross limit, no pallet is blocked by one
+  for a later stop, and each compartment has a temperature that suits all of its fruits and holds no
+  bad companions.
   `is_ready` is then true, until an edit that isn't refused takes the mark off.
 - The spots follow from the dimensions that you gave. Each compartment has as many rows and lanes as
   fit, starting at its front wall. Each spot has its true middle and compartment, and none overlaps
@@ -88,11 +102,17 @@ NOTES.md has the open questions, such as what counts as blocking, and the smalle
 - The axle loads obey the laws of statics. Each is rounded up to a kilogram, or down if it's under
   its minimum, which never takes it across a limit. A pallet is counted until its own stop, on the
   route in the order that you gave.
-- `problems` lists every problem once, and nothing else, with the right trailer, stop, axle, load
-  and pallets. The dock's come first, and then each trailer's in turn. It's empty exactly when the
-  plan can be marked.
+- `problems` lists every problem once, and nothing else, with the right trailer, stop, axle, load,
+  gross weight and pallets. The dock's come first, and then each trailer's in turn. It's empty
+  exactly when the plan can be marked.
 - The valid spots are exactly those that `place` would accept, and that would leave that spot's
   trailer with no problems. They come in order of trailer, row and lane, with none twice.
+- The possible spots are exactly those that `place` would accept, and that would leave the pallet in
+  no conflict, on a truck that's within its gross limit. They come in the same order, with none
+  twice. Each figure is the most by which an axle's exact load would be outside its limits, at
+  departure or after any stop, rounded up, and is 0 exactly when the axles would all hold. Every
+  valid spot is among them, out by 0.
+- A truck starts with no gross limit, and only setting or removing its own changes that.
 - A compartment's range has exactly the temperatures that suit all of its fruits.
 - An edit does what it says, and changes nothing else but the mark. Moving and swapping never lose a
   pallet, double one or put two in one spot, and `spot_of` and `pallet_at` report where they are.

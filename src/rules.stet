@@ -42,6 +42,7 @@ pub type Problem =
   | temperature(Pair)
   // They share a compartment, and one's fruit is a bad companion of the other's.
   | bad_companions(Pair)
+  // The truck is over its gross limit.
   | gross(GrossProblem)
 
 pub spec fn is_sound(trailer: Trailer, stop_count: Int, load: [Stowed]) -> Bool {
