@@ -8,14 +8,18 @@ None.
 2. In a ready plan, no pallet is blocked by one for a later stop.
 3. In a ready plan, each compartment has a temperature that suits all of its fruits, and holds no
    bad companions.
-4. A plan that's changed isn't ready until it's checked again.
+4. A plan that's changed, other than by pinning or unpinning, isn't ready until it's checked again.
 5. Reshuffling never loses a pallet, doubles one, or puts two in one spot, and an edit that's
    refused changes nothing.
-6. A pallet's valid spots are just those where its trailer would keep rules 1 to 3, and 8.
+6. An unpinned pallet's valid spots are just those where its trailer would keep rules 1 to 3, and 8.
 7. A number that's out of range is refused, and no number crashes or hangs the dispatcher's program.
 8. No truck in a ready plan is over its gross limit.
-9. A pallet's possible spots are just those described below, each with its true figure, and every
-   valid spot is among them, out by 0.
+9. An unpinned pallet's possible spots are just those described below, each with its true figure,
+   and every valid spot is among them, out by 0.
+10. A pinned pallet never leaves its spot, so it has no valid or possible spots.
+11. After arranging, no truck has a problem, both loading rules were kept, and no pallet was lost,
+    doubled or altered.
+12. The moves are exactly the difference between the plan before and after arranging.
 
 ## Other rules
 
@@ -44,11 +48,31 @@ None.
 - Neither list considers the trailer that a pallet would leave. If losing it upsets that one's
   balance, the plan's problems show it.
 
+### Pins
+- Only a pallet that has a spot can be pinned. Unpinning one that isn't pinned is harmless, even on
+  the dock.
+- Placing a pinned pallet is refused as pinned, whatever the spot, even its own. So is swapping it
+  with itself. If the other pallet of a swap is unknown, that's the reason given.
+- Correcting a pinned pallet's weight, stop or fruit leaves it pinned.
+
+### Arranging
+- README.md gives the two loading rules, reach and sides, and what arranging promises.
+- An unpinned pallet that's out of reach stays where it is, but isn't one of the pinned pallets whose
+  difference the sides rule allows for. Only pinned pallets put a spot out of reach.
+- A truck is changed if a pallet moves onto it, off it or within it. Its heaviest pallet is the
+  heaviest that's aboard afterwards, in any lane, pinned or not.
+- "As many as it can" counts pallets, whatever their weight, stop or fruit. If any truck had a
+  problem, a pallet from any truck may end on the dock.
+- One truck that can't be cleared has the whole call refused. The refusal doesn't say which.
+- The moves needn't be the fewest, and their order isn't one to carry them out in: a pallet's new
+  spot may be one that a later move frees.
+
 ### Trucks, fruits and the route
 - Trailers unload by the rear doors. A pallet for a later stop blocks one that's ahead of it in the
   same lane, and any that's in a compartment further forward, since the bulkhead can't be opened
   past it.
-- Side-to-side balance is the loader's job, so "balance" means the loads on the axles.
+- Apart from arranging's sides rule, side-to-side balance is the loader's job, so "balance" means the
+  loads on the axles.
 - Each trailer has one size of spot. A pallet takes one spot, and nothing is stacked.
 - A ready plan leaves nothing on the dock. A pallet that isn't going has to be removed from the
   plan, but a trailer may leave empty.
@@ -72,6 +96,7 @@ None.
   joined the plan first as `pallet`.
 
 ### Calls
-- Every edit that isn't refused takes the ready mark off, even one that moves nothing.
+- Every edit that isn't refused takes the ready mark off, even one that moves nothing. Arranging is
+  such an edit. Pinning and unpinning leave the mark as it is.
 - Asking for the message of a code that isn't a refusal's gives a sentence that says so.
 - A new refusal or kind of problem gets the next code, so the codes that C programs know stay the same.
