@@ -8,7 +8,9 @@ must terminate
 
 import ./src/axles { Chassis, empty_kg, max_gross_limit_kg }
 import ./src/balance { AxleLoads, cargo_after, kg_after, loads_under }
-import ./src/entry { Entry, kg_on, load_on, moved, neighbors_overlap, no_weight_is_left_out }
+import ./src/entry {
+  Entry, has_pin, kg_on, load_on, moved, neighbors_overlap, no_weight_is_left_out, with_pin,
+}
 import ./src/floor { Body, Floor, max_lanes, max_spots }
 import ./src/fruit { Fruit, TemperatureRange, ValidFruit, common_range, includes }
 import ./src/pallet { Goods, Pallet, Stowed, Weight }
@@ -32,9 +34,9 @@ pub type Plan {
   entries: List<Entry> = [],
   is_marked_ready: Bool = false,
 }
-  // A ready plan keeps every rule, and any change takes the mark off.
+  // A ready plan keeps every rule, and any change but to a pin takes the mark off.
   claim if @is_marked_ready { can_leave(@route.size, @trailers, @entries) }
-  claim every method except [mark_ready] {
+  claim every method except [mark_ready, pin, unpin] {
     if @is_marked_ready { identical(self, old self) }
   }
   // The route, the trailers and the fruits stay as they were given, apart from a gross limit.
@@ -59,6 +61,11 @@ pub type Plan {
   claim every entry in @entries {
     if entry.position is some(position) { position_in(@trailers, position.spot) == position }
   }
+  // A pinned pallet has a spot, and stays pinned to it until it's unpinned.
+  claim every entry in @entries {
+    if entry.is_pinned { entry.position is not none }
+  }
+  claim every method except [unpin] { keeps_pins(old @entries, @entries) }
 
 // Starts an empty plan. The route has your own id for each stop, in the order that they're visited.
 export fn Plan.new(route: [Int]) -> Plan fails Refusal {
@@ -212,23 +219,25 @@ export fn Plan.update_pallet(edit self, pallet: Pallet) fails Refusal {
 
 // Takes a pallet out of the plan altogether.
 export fn Plan.remove_pallet(edit self, pallet: Int) fails Refusal {
-  claim if old @has(pallet) { succeeds } else { fails :unknown_pallet }
+  claim if move_refusal(old @entries, pallet) is some(refusal) { fails refusal } else { succeeds }
   claim if fails { identical(self, old self) }
   claim if succeeds {
     identical(self, Plan { ..old self, entries: @entries, is_marked_ready: false })
   }
 
-  claim @entries == (old @entries).filter(entry => entry.goods.id != pallet)
+  claim if succeeds {
+    @entries == (old @entries).filter(entry => entry.goods.id != pallet)
+  }
 
-  _ = @entries.remove(@index_of(pallet))
+  _ = @entries.remove(@index_of_unpinned(pallet))
   @is_marked_ready = false
 }
 
 // Puts a pallet in a free spot, from the dock or from another spot. That may break a rule for now,
 // since reshuffling often has to.
 export fn Plan.place(edit self, pallet: Int, spot: Spot) fails Refusal {
-  claim if not old @has(pallet) {
-    fails :unknown_pallet
+  claim if move_refusal(old @entries, pallet) is some(refusal) {
+    fails refusal
   } else if spot_refusal(@trailers, spot) is some(refusal) {
     fails refusal
   } else if (old @entries).all(entry => entry.spot() != spot or entry.goods.id == pallet) {
@@ -246,7 +255,7 @@ export fn Plan.place(edit self, pallet: Int, spot: Spot) fails Refusal {
     @entries == moved(old @entries, pallet, position_in(@trailers, spot))
   }
 
-  index = @index_of(pallet)
+  index = @index_of_unpinned(pallet)
   position = @position(spot)
   if @entries.any(entry => entry.spot() == spot and entry.goods.id != pallet) { fail :spot_taken }
   @entries[index].position = position
@@ -255,22 +264,29 @@ export fn Plan.place(edit self, pallet: Int, spot: Spot) fails Refusal {
 
 // Puts a pallet back on the dock.
 export fn Plan.unplace(edit self, pallet: Int) fails Refusal {
-  claim if old @has(pallet) { succeeds } else { fails :unknown_pallet }
+  claim if move_refusal(old @entries, pallet) is some(refusal) { fails refusal } else { succeeds }
   claim if fails { identical(self, old self) }
   claim if succeeds {
     identical(self, Plan { ..old self, entries: @entries, is_marked_ready: false })
   }
 
-  claim @entries == moved(old @entries, pallet, none)
+  claim if succeeds { @entries == moved(old @entries, pallet, none) }
 
-  index = @index_of(pallet)
+  index = @index_of_unpinned(pallet)
   @entries[index].position = none
   @is_marked_ready = false
 }
 
 // Has two pallets change places. They may be on different trailers, or on the dock.
 export fn Plan.swap(edit self, first: Int, second: Int) fails Refusal {
-  claim if old (@has(first) and @has(second)) { succeeds } else { fails :unknown_pallet }
+  claim if not old (@has(first) and @has(second)) {
+    fails :unknown_pallet
+  } else if has_pin(old @entries, first) or has_pin(old @entries, second) {
+    fails :pallet_pinned
+  } else {
+    succeeds
+  }
+
   claim if fails { identical(self, old self) }
   claim if succeeds {
     identical(self, Plan { ..old self, entries: @entries, is_marked_ready: false })
@@ -284,8 +300,51 @@ export fn Plan.swap(edit self, first: Int, second: Int) fails Refusal {
   }
 
   (i, j) = (@index_of(first), @index_of(second))
+  if @entries[i].is_pinned or @entries[j].is_pinned { fail :pallet_pinned }
   (@entries[i].position, @entries[j].position) = (@entries[j].position, @entries[i].position)
   @is_marked_ready = false
+}
+
+// Pins a pallet that's physically aboard to its spot, so that nothing can move or remove it. The
+// ready mark stays as it is.
+export fn Plan.pin(edit self, pallet: Int) fails Refusal {
+  claim if not old @has(pallet) {
+    fails :unknown_pallet
+  } else if (old @entries).any(entry => entry.goods.id == pallet and entry.position is none) {
+    fails :pallet_on_dock
+  } else {
+    succeeds
+  }
+
+  claim if fails { identical(self, old self) }
+  claim identical(self, Plan { ..old self, entries: @entries })
+  claim if succeeds { @entries == with_pin(old @entries, pallet, true) }
+
+  index = @index_of(pallet)
+  if @entries[index].position is none { fail :pallet_on_dock }
+  @entries[index].is_pinned = true
+}
+
+// Leaves a pallet unpinned, whether or not it was pinned. The ready mark stays as it is.
+export fn Plan.unpin(edit self, pallet: Int) fails Refusal {
+  claim if old @has(pallet) { succeeds } else { fails :unknown_pallet }
+  claim if fails { identical(self, old self) }
+  claim identical(self, Plan { ..old self, entries: @entries })
+  claim @entries == with_pin(old @entries, pallet, false)
+
+  index = @index_of(pallet)
+  @entries[index].is_pinned = false
+}
+
+// Returns whether a pallet is pinned. None starts pinned.
+export fn Plan.is_pinned(self, pallet: Int) -> Bool fails Refusal {
+  claim if @has(pallet) {
+    succeeds and result == has_pin(@entries, pallet)
+  } else {
+    fails :unknown_pallet
+  }
+
+  @entries[@index_of(pallet)].is_pinned
 }
 
 // Returns the spot that a pallet is in, or none if it's on the dock.
@@ -372,7 +431,7 @@ export fn Plan.axle_loads(self, trailer: Int) -> List<AxleLoads> fails Refusal {
 
 // Returns each spot where you could place a pallet and leave that spot's trailer with no problems,
 // in order of trailer, row and lane. A pallet that's already aboard is first imagined off, so its
-// own spot may be among them.
+// own spot may be among them. A pinned pallet has none.
 export fn Plan.valid_spots(self, pallet: Int) -> List<Spot> fails Refusal {
   claim if @has(pallet) { succeeds } else { fails :unknown_pallet }
   claim if succeeds {
@@ -382,6 +441,8 @@ export fn Plan.valid_spots(self, pallet: Int) -> List<Spot> fails Refusal {
   }
 
   claim if succeeds { are_in_order(result) }
+
+  if @is_pinned(pallet) { return [] }
 
   goods = @entries[@index_of(pallet)].goods
   var spots = List<Spot>()
@@ -410,7 +471,7 @@ export fn Plan.valid_spots(self, pallet: Int) -> List<Spot> fails Refusal {
 // Returns each spot that's free or the pallet's own, where it would block none, be blocked by none
 // and suit the others in its compartment, on a truck that would be within its gross limit. They're
 // in order of trailer, row and lane, and each says how far that trailer's axles would then be out.
-// Neither the axles nor a conflict between two other pallets hides one.
+// Neither the axles nor a conflict between two other pallets hides one. A pinned pallet has none.
 export fn Plan.possible_spots(self, pallet: Int) -> List<PossibleSpot> fails Refusal {
   claim if @has(pallet) { succeeds } else { fails :unknown_pallet }
   claim if succeeds {
@@ -435,6 +496,8 @@ export fn Plan.possible_spots(self, pallet: Int) -> List<PossibleSpot> fails Ref
       }
     }
   }
+
+  if @is_pinned(pallet) { return [] }
 
   goods = @entries[@index_of(pallet)].goods
   var offers = List<PossibleSpot>()
@@ -624,6 +687,21 @@ spec fn trailer_of(entries: [Entry], problem: Problem) -> Int {
   }
 }
 
+spec fn keeps_pins(before: [Entry], after: [Entry]) -> Bool {
+  every was in before {
+    if was.is_pinned {
+      any now in after {
+        now.goods.id == was.goods.id and now.position == was.position and now.is_pinned
+      }
+    }
+  }
+}
+
+spec fn move_refusal(entries: [Entry], pallet: Int) -> Refusal? {
+  if not entries.any(entry => entry.goods.id == pallet) { return :unknown_pallet }
+  if has_pin(entries, pallet) { :pallet_pinned } else { none }
+}
+
 spec fn pallet_refusal(route: [Int], fruits: Map<Int, ValidFruit>, pallet: Pallet) -> Refusal? {
   if not 1 <= pallet.weight_kg <= 10_000 { return :bad_weight }
   if not route.has(pallet.stop) { return :unknown_stop }
@@ -689,6 +767,12 @@ fn Plan.index_of(self, pallet: Int) -> Size fails Refusal {
   }
 
   @entries.find_where(entry => entry.goods.id == pallet) else fail :unknown_pallet
+}
+
+fn Plan.index_of_unpinned(self, pallet: Int) -> Size fails Refusal {
+  index = @index_of(pallet)
+  if @entries[index].is_pinned { fail :pallet_pinned }
+  index
 }
 
 fn Plan.look_up(self, pallet: Pallet) -> Goods fails Refusal {

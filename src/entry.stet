@@ -6,7 +6,7 @@ import ./rules { pallets_agree }
 import ./trailer { Position, Spot }
 
 // A pallet in the plan, which is on the dock if it has no position.
-pub data Entry { goods: Goods, position: Position? = none }
+pub data Entry { goods: Goods, position: Position? = none, is_pinned: Bool = false }
 
 // The plan's claims use these three, so each has a claim that doesn't depend on its code.
 pub fn Entry.spot(self) -> Spot? {
@@ -65,6 +65,15 @@ pub proof fn neighbors_overlap(entries: [Entry], trailer: Int, compartment: Int)
 // The same pallets, with only this one somewhere else.
 pub spec fn moved(entries: [Entry], pallet: Int, position: Position?) -> [Entry] {
   entries.map(entry => if entry.goods.id == pallet { Entry { ..entry, position } } else { entry })
+}
+
+pub spec fn has_pin(entries: [Entry], pallet: Int) -> Bool {
+  any entry in entries { entry.goods.id == pallet and entry.is_pinned }
+}
+
+// The same pallets, with only this one pinned or unpinned.
+pub spec fn with_pin(entries: [Entry], pallet: Int, is_pinned: Bool) -> [Entry] {
+  entries.map(entry => if entry.goods.id == pallet { Entry { ..entry, is_pinned } } else { entry })
 }
 
 pub spec fn others_on(entries: [Entry], trailer: Int, pallet: Int) -> [Stowed] {

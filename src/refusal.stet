@@ -21,6 +21,8 @@ pub table Refusal       | reason: Str {
   unknown_stop          | "that stop isn't on the route"
   unknown_trailer       | "there's no such trailer"
   bad_gross_limit       | "the gross limit is below the truck's empty weight, or above 300,000 kg"
+  pallet_on_dock        | "the pallet is on the dock, so it can't be pinned"
+  pallet_pinned         | "the pallet is pinned to its spot"
 }
 
 // Returns a sentence for the dispatcher. It's never freed, and has no zero byte after it.

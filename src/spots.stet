@@ -1,7 +1,7 @@
 // Finds where on a trailer one more pallet can go.
 
 import ./balance { cargo_after }
-import ./entry { Entry, load_after_move, load_on, moved, others_on }
+import ./entry { Entry, has_pin, load_after_move, load_on, moved, others_on }
 import ./floor { max_spots }
 import ./pallet { Goods, Stowed }
 import ./rules {
@@ -100,6 +100,7 @@ pub spec fn is_valid_spot(
   spot: Spot,
 ) -> Bool {
   position_in(trailers, spot) is some(position)
+    and not has_pin(entries, pallet)
     and entries.all(entry => entry.spot() != spot or entry.goods.id == pallet)
     and is_sound(
       trailers[spot.trailer],
@@ -119,6 +120,7 @@ pub proof fn taking_is_placing(
   require 0 <= spot.trailer < trailers.size
   require entries.all_distinct(entry => entry.goods.id)
     and entries.any(entry => entry.goods == goods)
+    and not has_pin(entries, goods.id)
 
   spec trailer = trailers[spot.trailer]
   spec others = others_on(entries, spot.trailer, goods.id)
@@ -220,7 +222,8 @@ pub spec fn is_possible_spot(
 ) -> Bool {
   position = position_in(trailers, spot) else return false
   after = load_on(moved(entries, pallet, position), spot.trailer)
-  entries.all(entry => entry.spot() != spot or entry.goods.id == pallet)
+  not has_pin(entries, pallet)
+    and entries.all(entry => entry.spot() != spot or entry.goods.id == pallet)
     and gross_holds(trailers[spot.trailer], after)
     and every mover in after, other in after { mover.goods.id != pallet or agree(mover, other) }
 }
@@ -249,6 +252,7 @@ pub proof fn suiting_is_placing(
   require 0 <= spot.trailer < trailers.size
   require entries.all_distinct(entry => entry.goods.id)
     and entries.any(entry => entry.goods == goods)
+    and not has_pin(entries, goods.id)
 
   spec trailer = trailers[spot.trailer]
   spec others = others_on(entries, spot.trailer, goods.id)

@@ -70,6 +70,7 @@ data Model {
   pallets: Map<Int, Pallet> = Map(),
   grid: Map<Spot, Int> = Map(),
   gross_limits: [Int?; 3] = [none, none, none],
+  pins: Set<Int> = Set(),
   is_ready: Bool = false,
 }
 
@@ -209,6 +210,7 @@ fn Model.problem_groups(self) -> List<List<Problem>> {
 }
 
 fn Model.valid_spots(self, id: Int) -> List<Spot> {
+  if @pins.has(id) { return [] }
   all_spots().filter(at => {
     var trial = copy self
     trial.put(id, at)
@@ -236,6 +238,7 @@ fn Model.is_in_conflict(self, id: Int, trailer: Int) -> Bool {
 }
 
 fn Model.possible_spots(self, id: Int) -> List<PossibleSpot> {
+  if @pins.has(id) { return [] }
   var found = List<PossibleSpot>()
   for at in all_spots().filter(it => (@grid.get(it) else id) == id) {
     var trial = copy self
@@ -264,10 +267,17 @@ type Step =
   | swap(Id, Id)
   | unplace(Id)
   | remove(Id)
+  | pin(Id)
+  | unpin(Id)
   | limit(TrailerNumber, LimitKg?)
   | mark_ready
 
 fn place(edit plan: Plan, edit model: Model, id: Int, at: Spot) {
+  if model.pins.has(id) {
+    expect plan.place(id, at) fails :pallet_pinned
+    return
+  }
+
   if (model.grid.get(at) else id) != id {
     expect plan.place(id, at) fails :spot_taken
     return
@@ -298,6 +308,16 @@ fn limit(edit plan: Plan, edit model: Model, trailer: Int, limit_kg: Int?) {
   model.is_ready = false
 }
 
+fn pin(edit plan: Plan, edit model: Model, id: Int) {
+  if model.spot_of(id) is none {
+    expect plan.pin(id) fails :pallet_on_dock
+    return
+  }
+
+  plan.pin(id)
+  model.pins.add(id)
+}
+
 fn follow_advice(edit plan: Plan, edit model: Model, id: Int, choice: Int) {
   spots = plan.valid_spots(id)
   expect spots == model.valid_spots(id)
@@ -316,11 +336,18 @@ fn take_step(edit plan: Plan, edit model: Model, step: Step) {
     :follow_advice(id, choice) if model.pallets.has(id) =>
       follow_advice(edit plan, edit model, id, choice)
     :swap(a, b) if model.pallets.has(a) and model.pallets.has(b) => {
+      if model.pins.has(a) or model.pins.has(b) {
+        expect plan.swap(a, b) fails :pallet_pinned
+        return
+      }
+
       plan.swap(a, b)
       (a_was, b_was) = (model.spot_of(a), model.spot_of(b))
       model.put(a, b_was)
       model.put(b, a_was)
     }
+    :unplace(id) if model.pins.has(id) => expect plan.unplace(id) fails :pallet_pinned
+    :remove(id) if model.pins.has(id) => expect plan.remove_pallet(id) fails :pallet_pinned
     :unplace(id) if model.pallets.has(id) => {
       plan.unplace(id)
       model.put(id, none)
@@ -329,6 +356,11 @@ fn take_step(edit plan: Plan, edit model: Model, step: Step) {
       plan.remove_pallet(id)
       model.put(id, none)
       model.pallets.retain((other, _) => other != id)
+    }
+    :pin(id) if model.pallets.has(id) => pin(edit plan, edit model, id)
+    :unpin(id) if model.pallets.has(id) => {
+      plan.unpin(id)
+      model.pins.retain(other => other != id)
     }
     :limit(trailer, limit_kg) => limit(edit plan, edit model, trailer, limit_kg)
     :mark_ready => {
@@ -343,12 +375,15 @@ fn take_step(edit plan: Plan, edit model: Model, step: Step) {
     :swap(a, b) => expect plan.swap(a, b) fails :unknown_pallet
     :unplace(id) => expect plan.unplace(id) fails :unknown_pallet
     :remove(id) => expect plan.remove_pallet(id) fails :unknown_pallet
+    :pin(id) => expect plan.pin(id) fails :unknown_pallet
+    :unpin(id) => expect plan.unpin(id) fails :unknown_pallet
   }
 }
 
 fn compare(plan: Plan, model: Model) {
   expect plan.is_ready() == model.is_ready
   for id, _ in model.pallets { expect plan.spot_of(id) == model.spot_of(id) }
+  for id, _ in model.pallets { expect plan.is_pinned(id) == model.pins.has(id) }
   for at in all_spots() { expect plan.pallet_at(at) == model.grid.get(at) }
 
   // The order inside a group isn't promised.

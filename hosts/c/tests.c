@@ -160,6 +160,17 @@ static void test_possible_spots(loadplan_Plan *plan) {
   loadplan_drop_PossibleSpotList(&offers.ok);
 }
 
+static void test_pins(loadplan_Plan *plan) {
+  EXPECT_OK(loadplan_Plan_pin(plan, 1));
+  EXPECT(loadplan_Plan_is_pinned(plan, 1).ok);
+  EXPECT_REFUSED(loadplan_Plan_unplace(plan, 1), pallet_pinned);
+
+  EXPECT_OK(loadplan_Plan_unpin(plan, 1));
+  EXPECT(!loadplan_Plan_is_pinned(plan, 1).ok);
+  EXPECT_OK(loadplan_Plan_unplace(plan, 1));
+  EXPECT_REFUSED(loadplan_Plan_pin(plan, 1), pallet_on_dock);
+}
+
 // Kiwis can only go behind the bulkhead, away from the apples.
 static void *ask_for_kiwi_spots(void *plan) {
   for (int i = 0; i < 200; i++) {
@@ -197,6 +208,9 @@ static void test_wrong_numbers(loadplan_Plan *plan) {
     EXPECT_REFUSED(loadplan_Plan_temperature(plan, 0, wrong[i]), unknown_compartment);
     EXPECT_REFUSED(loadplan_Plan_valid_spots(plan, wrong[i]), unknown_pallet);
     EXPECT_REFUSED(loadplan_Plan_possible_spots(plan, wrong[i]), unknown_pallet);
+    EXPECT_REFUSED(loadplan_Plan_pin(plan, wrong[i]), unknown_pallet);
+    EXPECT_REFUSED(loadplan_Plan_unpin(plan, wrong[i]), unknown_pallet);
+    EXPECT_REFUSED(loadplan_Plan_is_pinned(plan, wrong[i]), unknown_pallet);
     EXPECT_REFUSED(loadplan_Plan_place(plan, 1, &(loadplan_Spot){0, wrong[i], 0}), unknown_spot);
     EXPECT_REFUSED(loadplan_Plan_add_pallet(plan, &(loadplan_Pallet){2, wrong[i], SOFIA, KIWI}), bad_weight);
   }
@@ -228,6 +242,8 @@ static void test_messages(void) {
       [loadplan_Refusal_unknown_stop] = "that stop isn't on the route",
       [loadplan_Refusal_unknown_trailer] = "there's no such trailer",
       [loadplan_Refusal_bad_gross_limit] = "the gross limit is below the truck's empty weight, or above 300,000 kg",
+      [loadplan_Refusal_pallet_on_dock] = "the pallet is on the dock, so it can't be pinned",
+      [loadplan_Refusal_pallet_pinned] = "the pallet is pinned to its spot",
   };
   for (int code = 0; code <= UINT8_MAX; code++) {
     EXPECT(has_message(code, messages[code] ? messages[code] : "that isn't the code of a refusal"));
@@ -246,6 +262,7 @@ int main(void) {
       test_every_kind_of_problem,
       test_gross_limit,
       test_possible_spots,
+      test_pins,
       test_spots_from_several_threads,
       test_wrong_numbers,
   };
