@@ -23,11 +23,6 @@ pub data Goods { id: Int, weight_kg: Weight, stop_index: Size, fruit: ValidFruit
 // A pallet on a trailer. A trailer's load is a list of these.
 pub data Stowed { goods: read Goods, position: Position }
 
-// A pallet leaves by the rear doors, straight down its lane. A bulkhead spans every lane, and can
-// only be opened once all that's behind it is out.
 pub fn Stowed.is_blocked_by(self, other: Stowed) -> Bool {
-  if other.goods.stop_index <= @goods.stop_index { return false }
-  other.position.compartment > @position.compartment
-    or (other.position.spot.lane == @position.spot.lane
-      and other.position.spot.row > @position.spot.row)
+  other.goods.stop_index > @goods.stop_index and other.position.is_in_way_of(@position)
 }

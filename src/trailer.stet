@@ -24,6 +24,12 @@ pub data Position { spot: Spot, compartment: Size, middle_half_mm: HalfMillimete
 
 pub type HalfMillimeters = Int where 0 <= it <= 3 * max_length_mm
 
+// A pallet comes and goes by the rear doors, straight along its lane. A bulkhead spans every lane,
+// and can only be opened while there's nothing behind it.
+pub fn Position.is_in_way_of(self, other: Position) -> Bool {
+  @compartment > other.compartment or (@spot.lane == other.spot.lane and @spot.row > other.spot.row)
+}
+
 pub data Trailer { floor: Floor, chassis: ValidChassis, gross_limit_kg: GrossLimit? = none }
 
 pub type GrossLimit = Int where 0 <= it <= max_gross_limit_kg
