@@ -6,6 +6,7 @@
 must not panic
 must terminate
 
+import ./src/arrange { arranged }
 import ./src/axles { Chassis, empty_kg, max_gross_limit_kg }
 import ./src/balance { AxleLoads, cargo_after, kg_after, loads_under }
 import ./src/entry {
@@ -13,6 +14,7 @@ import ./src/entry {
 }
 import ./src/floor { Body, Floor, max_lanes, max_spots }
 import ./src/fruit { Fruit, TemperatureRange, ValidFruit, common_range, includes }
+import ./src/moves { Move, are_moves_between, moves_between }
 import ./src/pallet { Goods, Pallet, Stowed, Weight }
 import ./src/refusal { Refusal }
 import ./src/rules { Problem, has_no_repeats, has_problems, is_problem_of, is_sound, problems_of }
@@ -345,6 +347,20 @@ export fn Plan.is_pinned(self, pallet: Int) -> Bool fails Refusal {
   }
 
   @entries[@index_of(pallet)].is_pinned
+}
+
+// Moves unpinned pallets among the trucks and the dock, so that no truck has a problem and as many
+// are loaded as it can find room for. It moves none into or out of a spot that a pin puts out of
+// reach, and evens out the sides of each truck that it changes.
+//
+// Returns each pallet whose place changed, in order of new trailer, row and lane. Those sent to the
+// dock come last, in the order that they joined the plan.
+export fn Plan.arrange(edit self) -> List<Move> fails Refusal {
+  after = arranged(@route.size, @trailers, @entries) else fail :no_arrangement
+  moves = moves_between(@entries, after)
+  @entries = after
+  @is_marked_ready = false
+  moves
 }
 
 // Returns the spot that a pallet is in, or none if it's on the dock.

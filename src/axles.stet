@@ -135,6 +135,16 @@ pub fn load_kg(chassis: ValidChassis, axle: Axle, cargo: Cargo) -> Int {
   claim is_fair_reading(chassis, axle, cargo, result)
   claim result == reported_kg(chassis, axle, cargo.kg, cargo.moment)
 
+  (share, parts) = share_of(chassis, axle, cargo)
+  limits = limits_of(chassis, axle)
+  limits.empty_kg + rounded(share, parts, limits.min_kg - limits.empty_kg)
+}
+
+// Returns the kilograms that the cargo puts on an axle, as a numerator and a denominator.
+fn share_of(chassis: ValidChassis, axle: Axle, cargo: Cargo) -> (Int, Int) {
+  claim result.0 == exact_share(chassis, axle, cargo.kg, cargo.moment)
+    and result.1 == parts_per_kg(chassis)
+
   span = 2 * (chassis.trailer_group_mm - chassis.kingpin_mm)
   on_group = cargo.moment - 2 * chassis.kingpin_mm * cargo.kg
   on_kingpin = span * cargo.kg - on_group
@@ -144,11 +154,7 @@ pub fn load_kg(chassis: ValidChassis, axle: Axle, cargo: Cargo) -> Int {
     :trailer_group => on_group * chassis.wheelbase_mm
   }
 
-  parts = span * chassis.wheelbase_mm
-  limits = limits_of(chassis, axle)
-  prove share == exact_share(chassis, axle, cargo.kg, cargo.moment)
-    and parts == parts_per_kg(chassis)
-  limits.empty_kg + rounded(share, parts, limits.min_kg - limits.empty_kg)
+  (share, span * chassis.wheelbase_mm)
 }
 
 // Rounds a fraction up, or down if it's under `low`.
@@ -169,6 +175,23 @@ fn rounded(numerator: Int, denominator: Int, low: Int) -> Int {
 }
 
 pub fn AxleLimits.allow(self, load_kg: Int) -> Bool { @min_kg <= load_kg <= @max_kg }
+
+// Whether all three axles are within their limits. It's quicker than working out their loads.
+pub fn can_bear(chassis: ValidChassis, cargo: Cargo) -> Bool {
+  claim result == every axle in Axle.all { is_within_limits(chassis, axle, cargo.kg, cargo.moment) }
+
+  bears(chassis, :steer, cargo)
+    and bears(chassis, :drive, cargo)
+    and bears(chassis, :trailer_group, cargo)
+}
+
+fn bears(chassis: ValidChassis, axle: Axle, cargo: Cargo) -> Bool {
+  claim result == is_within_limits(chassis, axle, cargo.kg, cargo.moment)
+
+  (share, parts) = share_of(chassis, axle, cargo)
+  limits = limits_of(chassis, axle)
+  (limits.min_kg - limits.empty_kg) * parts <= share <= (limits.max_kg - limits.empty_kg) * parts
+}
 
 // How far an axle's exact load is over its maximum or under its minimum, rounded up, or else 0.
 pub spec fn kg_outside(chassis: ValidChassis, axle: Axle, kg: Int, moment: Int) -> Int {

@@ -1,9 +1,10 @@
 // The plan's record of each pallet, and where it is.
 
 import ./balance { kg_after }
+import ./floor { max_lanes, max_spots }
 import ./pallet { Goods, Stowed }
 import ./rules { pallets_agree }
-import ./trailer { Position, Spot }
+import ./trailer { Position, Spot, Trailer, position_in }
 
 // A pallet in the plan, which is on the dock if it has no position.
 pub data Entry { goods: Goods, position: Position? = none, is_pinned: Bool = false }
@@ -33,6 +34,32 @@ pub fn Entry.stowed_on(self, trailer: Int) -> Stowed? {
 
 pub spec fn load_on(entries: [Entry], trailer: Int) -> [Stowed] {
   entries.filter_map(entry => entry.stowed_on(trailer))
+}
+
+pub fn load_of(entries: [Entry], trailer: Int) -> List<Stowed> {
+  claim result == load_on(entries, trailer)
+
+  entries.filter_map(entry => entry.stowed_on(trailer))
+}
+
+pub spec fn pins_on(entries: [Entry], trailer: Int) -> [Stowed] {
+  entries.filter_map(entry => if entry.is_pinned { entry.stowed_on(trailer) } else { none })
+}
+
+pub fn pins_of(entries: [Entry], trailer: Int) -> List<Stowed> {
+  claim result == pins_on(entries, trailer)
+
+  entries.filter_map(entry => if entry.is_pinned { entry.stowed_on(trailer) } else { none })
+}
+
+// Whether each pallet that's aboard is in a spot that exists, and has it to itself.
+pub spec fn is_well_placed(trailers: [Trailer], entries: [Entry]) -> Bool {
+  (every entry in entries {
+    if entry.position is some(position) { position_in(trailers, position.spot) == position }
+  })
+    and every i in 0..entries.size, j in 0..entries.size {
+      if i != j and entries[i].spot() is some(spot) { entries[j].spot() != spot }
+    }
 }
 
 pub spec fn kg_on(entries: [Entry], trailer: Int, stops_made: Int) -> Int {

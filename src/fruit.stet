@@ -35,3 +35,7 @@ pub fn Fruit.shares_temperature_with(self, other: Fruit) -> Bool {
 pub fn Fruit.clashes_with(self, other: Fruit) -> Bool {
   @bad_companions.has(other.id) or other.bad_companions.has(@id)
 }
+
+pub fn Fruit.can_travel_with(self, other: Fruit) -> Bool {
+  @shares_temperature_with(other) and not @clashes_with(other)
+}

@@ -86,6 +86,13 @@ pub fn Sides.excess_kg(self, pinned: Sides) -> LoadKg {
   max(0, (@left_kg - @right_kg).abs() - @heaviest_kg - (pinned.left_kg - pinned.right_kg).abs())
 }
 
+pub fn has_even_sides(lanes: Lanes, pins: [Stowed], load: [Stowed]) -> Bool {
+  proved require pins.size <= max_pallets and load.size <= max_pallets
+  claim result == sides_hold(lanes, pins, load)
+
+  sides_of(lanes, load).excess_kg(sides_of(lanes, pins)) == 0
+}
+
 pub proof fn no_excess_means_sides_hold(
   lanes: Int,
   pins: [Stowed],

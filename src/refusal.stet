@@ -23,6 +23,7 @@ pub table Refusal       | reason: Str {
   bad_gross_limit       | "the gross limit is below the truck's empty weight, or above 300,000 kg"
   pallet_on_dock        | "the pallet is on the dock, so it can't be pinned"
   pallet_pinned         | "the pallet is pinned to its spot"
+  no_arrangement        | "no way was found to clear a truck's problems around its pinned pallets"
 }
 
 // Returns a sentence for the dispatcher. It's never freed, and has no zero byte after it.

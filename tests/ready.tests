@@ -26,7 +26,7 @@ test "a plan is only marked ready while it has no problems" {
 
 test "every edit takes the mark off, even a harmless one" {
   var plan = ready_plan()
-  match each(0..10) {
+  match each(0..11) {
     0 => _ = plan.add_trailer(reefer(), truck())
     1 => plan.add_fruit(new_fruit(9, 0, 0))
     2 => plan.add_pallet(new_pallet(3))
@@ -36,6 +36,7 @@ test "every edit takes the mark off, even a harmless one" {
     6 => plan.unplace(2)
     7 => plan.set_gross_limit(0, 40_000)
     8 => plan.remove_gross_limit(0)
+    9 => _ = plan.arrange()
     else => plan.swap(1, 1)
   }
 

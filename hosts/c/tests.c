@@ -171,6 +171,26 @@ static void test_pins(loadplan_Plan *plan) {
   EXPECT_REFUSED(loadplan_Plan_pin(plan, 1), pallet_on_dock);
 }
 
+static void test_arranging(loadplan_Plan *plan) {
+  EXPECT_OK(loadplan_Plan_pin(plan, 1));
+  EXPECT_OK(loadplan_Plan_add_pallet(plan, &(loadplan_Pallet){2, 800, SOFIA, KIWI}));
+  loadplan_MoveListOrRefusal moves = loadplan_Plan_arrange(plan);
+  EXPECT_OK(moves);
+  const loadplan_Move *move = moves.ok.data;
+  EXPECT(moves.ok.size == 1 && move->pallet == 2 && !move->from.is_some && move->to.value.row == 5);
+  loadplan_drop_MoveList(&moves.ok);
+
+  EXPECT_OK(loadplan_Plan_set_gross_limit(plan, 0, 15999));
+  EXPECT_REFUSED(loadplan_Plan_arrange(plan), no_arrangement);
+
+  EXPECT_OK(loadplan_Plan_set_gross_limit(plan, 0, 16000));
+  moves = loadplan_Plan_arrange(plan);
+  EXPECT_OK(moves);
+  move = moves.ok.data;
+  EXPECT(moves.ok.size == 1 && move->pallet == 2 && move->from.value.row == 5 && !move->to.is_some);
+  loadplan_drop_MoveList(&moves.ok);
+}
+
 // Kiwis can only go behind the bulkhead, away from the apples.
 static void *ask_for_kiwi_spots(void *plan) {
   for (int i = 0; i < 200; i++) {
@@ -244,6 +264,7 @@ static void test_messages(void) {
       [loadplan_Refusal_bad_gross_limit] = "the gross limit is below the truck's empty weight, or above 300,000 kg",
       [loadplan_Refusal_pallet_on_dock] = "the pallet is on the dock, so it can't be pinned",
       [loadplan_Refusal_pallet_pinned] = "the pallet is pinned to its spot",
+      [loadplan_Refusal_no_arrangement] = "no way was found to clear a truck's problems around its pinned pallets",
   };
   for (int code = 0; code <= UINT8_MAX; code++) {
     EXPECT(has_message(code, messages[code] ? messages[code] : "that isn't the code of a refusal"));
@@ -263,6 +284,7 @@ int main(void) {
       test_gross_limit,
       test_possible_spots,
       test_pins,
+      test_arranging,
       test_spots_from_several_threads,
       test_wrong_numbers,
   };
