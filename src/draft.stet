@@ -54,8 +54,11 @@ pub type Draft {
 
 pub fn Draft.new(truck: Truck) -> Draft { Draft { truck } }
 
-pub fn Draft.piece_at(self, position: Position) -> Piece? {
-  @load.first_where(placed => placed.position.spot == position.spot)?.piece
+// Returns the index in the load of any piece that's at the position.
+pub fn Draft.find(self, position: Position) -> Size? {
+  claim if result is some(index) { index < @load.size }
+
+  @load.find_where(placed => placed.position.spot == position.spot)
 }
 
 // Returns a draft that has this piece, or nothing, in place of whatever is at the position. It's
@@ -98,7 +101,7 @@ pub fn Draft.suits(self, compartment: Size, goods: Goods) -> Bool {
 }
 
 fn Draft.lift(edit self, position: Position) -> Piece? {
-  index = try @load.find_where(placed => placed.position.spot == position.spot)
+  index = try @find(position)
   @load.remove(index).piece
 }
 

@@ -20,7 +20,8 @@ test "a piece for a later stop moves up its lane, but not past one that stays pu
   draft = started.replaced(back, Piece { goods: late, freedom: :free })
   expect (draft is none) == (freedom == :stays_put)
   if draft is some(both) {
-    expect both.piece_at(front)?.goods.id == 2 and both.piece_at(back)?.goods.id == 1
+    expect both.load.map(placed => (placed.piece.goods.id, placed.position))
+      == [(2, front), (1, back)]
   }
 }
 
