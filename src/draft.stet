@@ -26,6 +26,7 @@ pub data Truck {
 }
 
 pub fn Truck.new(number: Int, trailer: Trailer, pins: [Stowed], had_problems: Bool) -> Truck {
+  from trailer
   proved require pins.size <= max_spots
 
   open = trailer.positions(number)

@@ -1,10 +1,15 @@
 import /loadplan { Plan }
 import /src/moves { Move }
-import ./samples { load, new_pallet, readme_plan, spot }
+import ./samples {
+  apple, divided_reefer, lemon, load, new_fruit, new_pallet, readme_plan, readme_truck, reefer,
+  spot,
+}
 
 fn add_to_dock(edit plan: Plan, first_id: Int, count: Int, weight_kg: Int) {
   for id in first_id..first_id + count { plan.add_pallet(new_pallet(id, weight_kg)) }
 }
+
+fn mixed_kg(id: Int) -> Int { 600 + 37 * id % 251 }
 
 // Expects that no truck has a problem.
 fn left_on_dock(plan: Plan) -> Int {
@@ -55,4 +60,74 @@ test "nothing is taken from ahead of a pinned pallet, even to clear a problem" {
     Move { pallet: 1, from: spot(0, 0, 1), to: none },
     Move { pallet: 2, from: spot(0, 0, 2), to: none },
   ]
+}
+
+test "a full truck for three stops is loaded in one call, and a second moves nothing" {
+  var plan = readme_plan(route: [0, 1, 2])
+  for id in 0..33 { plan.add_pallet(new_pallet(id, mixed_kg(id), id % 3)) }
+
+  moves = plan.arrange()
+  expect moves.size == 33
+  for n, move in moves {
+    expect move.from is none and move.to == spot(0, n / 3, n % 3)
+  }
+
+  kgs = [0, 2].map(
+    lane => moves.filter(move => move.to?.lane == lane).sum(move => mixed_kg(move.pallet))
+  )
+  expect (kgs[0] - kgs[1]).abs() <= 846
+
+  expect not plan.is_ready()
+  plan.mark_ready()
+  expect plan.arrange() == [] and not plan.is_ready()
+}
+
+test "a light load is shared between the sides" {
+  var plan = readme_plan()
+  add_to_dock(edit plan, 0, 11, 1_100)
+  lanes = plan.arrange().filter_map(move => move.to?.lane)
+  expect lanes.size == 11
+  expect (lanes.count(lane => lane == 0) - lanes.count(lane => lane == 2)).abs() <= 1
+}
+
+test "what the floor or the gross limit can't take is left on the dock" {
+  var plan = readme_plan()
+  add_to_dock(edit plan, 0, 34, 800)
+  expect plan.arrange().size == 33 and left_on_dock(plan) == 1
+
+  plan.set_gross_limit(0, 40_000)
+  moves = plan.arrange()
+  expect left_on_dock(plan) == 3
+  expect moves.size >= 2 and moves.last_items(2).all(move => move.to is none)
+}
+
+test "a truck whose pins leave it out of balance is refused until it can be finished" {
+  var plan = readme_plan(18)
+  for id in 0..18 { plan.pin(id) }
+  before = copy plan
+  expect plan.axle_loads(0)[0].drive_kg == 12_275
+  expect plan.arrange() fails :no_arrangement
+  expect plan == before
+
+  add_to_dock(edit plan, 18, 15, 800)
+  expect plan.arrange().filter_map(move => move.to)
+    == List.filled_by(15, n => spot(0, 6 + n / 3, n % 3))
+  plan.mark_ready()
+}
+
+test "a convoy of 21 trucks takes 660 pallets of three fruits that can't mix" {
+  cherry = 7
+  var plan = Plan.new(List.filled_by(10, stop => Int(stop)))
+  for _ in 0..21 {
+    plan.set_gross_limit(plan.add_trailer(reefer(), readme_truck()), 40_000)
+  }
+
+  fruits = [new_fruit(cherry, 0, 40), new_fruit(apple, 0, 40, [cherry]), new_fruit(lemon, 100, 130)]
+  for fruit in fruits { plan.add_fruit(fruit) }
+  for id in 0..660 {
+    plan.add_pallet(new_pallet(id, mixed_kg(id), id % 10, fruits[id % 3].id))
+  }
+
+  expect plan.arrange().size == 660
+  plan.mark_ready()
 }
