@@ -174,6 +174,12 @@ fn rounded(numerator: Int, denominator: Int, low: Int) -> Int {
   if down < low { down } else { numerator.ceil_div(denominator) }
 }
 
+pub fn AxleLimits.room_kg(self) -> Int {
+  require @allow_empty()
+
+  @max_kg - @empty_kg
+}
+
 pub fn AxleLimits.allow(self, load_kg: Int) -> Bool { @min_kg <= load_kg <= @max_kg }
 
 // Whether all three axles are within their limits. It's quicker than working out their loads.

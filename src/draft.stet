@@ -2,6 +2,7 @@
 // may be out of balance or overweight, and knows by how much.
 
 import ./axles { Cargo, ValidChassis, axle_out_kg, can_bear, empty_kg, max_pallet_kg }
+import ./effort { Effort }
 import ./floor { max_length_mm, max_spots }
 import ./loading { LoadKg, Sides, can_reach, sides_of }
 import ./pallet { Goods, Stowed }
@@ -37,8 +38,15 @@ pub fn Truck.new(number: Int, trailer: Trailer, pins: [Stowed], had_problems: Bo
 // No load that's heavier than this can be arranged.
 pub fn Truck.capacity_kg(self) -> Int {
   chassis = @trailer.chassis
-  axles_kg = chassis.steer.max_kg + chassis.drive.max_kg + chassis.trailer_group.max_kg
-  min(axles_kg, @trailer.gross_limit_kg else axles_kg) - empty_kg(chassis)
+  (wheelbase_mm, ahead_mm) = (chassis.wheelbase_mm, chassis.fifth_wheel_mm)
+  var kingpin_kg = chassis.drive.room_kg() * wheelbase_mm / (wheelbase_mm - ahead_mm)
+  if ahead_mm > 0 {
+    kingpin_kg = min(kingpin_kg, chassis.steer.room_kg() * wheelbase_mm / ahead_mm)
+  }
+
+  axles_kg = kingpin_kg + chassis.trailer_group.room_kg()
+  limit_kg = @trailer.gross_limit_kg else return axles_kg
+  min(axles_kg, limit_kg - empty_kg(chassis))
 }
 
 // The kilograms by which a load breaks its limits, added up over the gross weight, the sides, and
@@ -55,6 +63,13 @@ pub type Draft {
 
 pub fn Draft.new(truck: Truck) -> Draft { Draft { truck } }
 
+// A truck that had no problems may have a strain too, from its sides, so long as it's left alone.
+pub fn Draft.is_troubled(self) -> Bool { @truck.had_problems and @strain > 0 }
+
+pub fn Draft.has_free_spot(self) -> Bool {
+  @load.count(placed => placed.piece.freedom != :stays_put) < @truck.open.size
+}
+
 // Returns the index in the load of any piece that's at the position.
 pub fn Draft.find(self, position: Position) -> Size? {
   claim if result is some(index) { index < @load.size }
@@ -64,18 +79,25 @@ pub fn Draft.find(self, position: Position) -> Size? {
 
 // Returns a draft that has this piece, or nothing, in place of whatever is at the position. It's
 // none if that would leave a conflict.
-pub fn Draft.replaced(take self, position: Position, take piece: Piece?) -> Draft? {
+pub fn Draft.replaced(
+  take self,
+  position: Position,
+  take piece: Piece?,
+  edit effort: Effort,
+) -> Draft? {
+  @count_edit(edit effort)
   _ = @lift(position)
-  if not @put(position, piece) { return none }
+  if not @put(position, piece, edit effort) { return none }
   @weigh()
   self
 }
 
 // The same, for two of its own positions that exchange whatever they have.
-pub fn Draft.swapped(take self, a: Position, b: Position) -> Draft? {
+pub fn Draft.swapped(take self, a: Position, b: Position, edit effort: Effort) -> Draft? {
+  @count_edit(edit effort)
   from_a = @lift(a)
   from_b = @lift(b)
-  if not (@put(b, from_a) and @put(a, from_b)) { return none }
+  if not (@put(b, from_a, edit effort) and @put(a, from_b, edit effort)) { return none }
   @weigh()
   self
 }
@@ -89,17 +111,24 @@ pub fn Draft.unload(edit self, is_chosen: pure fn(Position) -> Bool) -> List<Pie
 }
 
 // Whether the goods can travel with all that's in the compartment.
-pub fn Draft.suits(self, compartment: Size, goods: Goods) -> Bool {
+pub fn Draft.suits(self, compartment: Size, goods: Goods, edit effort: Effort) -> Bool {
+  effort.count_pass(@load.size)
   var checked_fruit: Int? = none
   for other in @load {
     fruit = other.piece.goods.fruit
     if other.position.compartment != compartment or fruit.id == checked_fruit { continue }
+
+    effort.count_pass(max(fruit.bad_companions.size, goods.fruit.bad_companions.size))
     if not fruit.can_travel_with(goods.fruit) { return false }
     checked_fruit = fruit.id
   }
 
   true
 }
+
+// Copying, searching and weighing the load take about as long as four plain passes, and an
+// allocation.
+fn Draft.count_edit(self, edit effort: Effort) { effort.count_pass(4 * @load.size + 60) }
 
 fn Draft.lift(edit self, position: Position) -> Piece? {
   index = try @find(position)
@@ -109,33 +138,34 @@ fn Draft.lift(edit self, position: Position) -> Piece? {
 // Puts any piece in a free position, and then has it change places with each that it blocks or is
 // blocked by. The same positions end up full, but in unloading order. If this returns false, the
 // draft has to be thrown away.
-fn Draft.put(edit self, position: Position, take piece: Piece?) -> Bool {
+fn Draft.put(edit self, position: Position, take piece: Piece?, edit effort: Effort) -> Bool {
   var mover = Placed { piece: piece else return true, position }
   if @load.size == max_spots { return false }
 
+  effort.count_pass(@load.size)
   rank =
     @load.partition_point(other => other.piece.goods.stop_index >= mover.piece.goods.stop_index)
   for index in 0..rank {
     if mover.stowed().is_blocked_by(@load[index].stowed())
-        and not @trade(index, edit mover.position) {
+        and not @trade(index, edit mover.position, edit effort) {
       return false
     }
   }
 
   for index in reverse rank..@load.size {
     if @load[index].stowed().is_blocked_by(mover.stowed())
-        and not @trade(index, edit mover.position) {
+        and not @trade(index, edit mover.position, edit effort) {
       return false
     }
   }
 
-  if not @suits(mover.position.compartment, mover.piece.goods) { return false }
+  if not @suits(mover.position.compartment, mover.piece.goods, edit effort) { return false }
   @load.insert(rank, mover)
   true
 }
 
 // Moves a piece into the gap if it may go there, so that the gap is then where the piece was.
-fn Draft.trade(edit self, index: Size, edit gap: Position) -> Bool {
+fn Draft.trade(edit self, index: Size, edit gap: Position, edit effort: Effort) -> Bool {
   from constants
   require index < @load.size
   claim @load.size == old @load.size
@@ -143,7 +173,7 @@ fn Draft.trade(edit self, index: Size, edit gap: Position) -> Bool {
   placed = @load[index]
   if placed.piece.freedom == :stays_put { return false }
   if gap.compartment != placed.position.compartment
-      and not @suits(gap.compartment, placed.piece.goods) {
+      and not @suits(gap.compartment, placed.piece.goods, edit effort) {
     return false
   }
 

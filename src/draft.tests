@@ -15,9 +15,10 @@ test "a piece for a later stop moves up its lane, but not past one that stays pu
   (front, back) = (truck.open[1], truck.open[31])
   freedom = each(Freedom.free, Freedom.stays_put)
 
-  started =
-    Draft.new(truck).replaced(front, Piece { goods: early, freedom }) else panic("it's empty")
-  draft = started.replaced(back, Piece { goods: late, freedom: :free })
+  var effort = Effort.new(0)
+  started = Draft.new(truck).replaced(front, Piece { goods: early, freedom }, edit effort)
+    else panic("it's empty")
+  draft = started.replaced(back, Piece { goods: late, freedom: :free }, edit effort)
   expect (draft is none) == (freedom == :stays_put)
   if draft is some(both) {
     expect both.load.map(placed => (placed.piece.goods.id, placed.position))
@@ -36,10 +37,11 @@ test "a draft has no conflicts, and has a strain just when it breaks another rul
   truck = Truck.new(0, trailer, [], false)
   goods = List.filled_by(steps.size, id => new_goods(id, steps[id].0, steps[id].1, steps[id].2))
 
-  var draft = Draft.new(truck)
+  var draft = Draft.new(truck), effort = Effort.new(0)
   for id, (_, _, _, a, b) in steps {
-    draft = draft.replaced(truck.open[a], Piece { goods: goods[id], freedom: :free }) else draft
-    draft = draft.swapped(truck.open[a], truck.open[b]) else draft
+    draft = draft.replaced(truck.open[a], Piece { goods: goods[id], freedom: :free }, edit effort)
+      else draft
+    draft = draft.swapped(truck.open[a], truck.open[b], edit effort) else draft
 
     load = draft.load.map(placed => placed.stowed())
     expect not has_conflicts(load)

@@ -4,12 +4,17 @@
 import random
 
 // A unit of work is about what it takes to look at one pallet.
-pub type Effort { rng: random.Rng, pub readonly work: Int = 0 }
+pub type Effort { rng: random.Rng, pub work_left: Size }
 
-pub fn Effort.new() -> Effort { Effort { rng: random.new(0) } }
+pub fn Effort.new(work: Size) -> Effort { Effort { rng: random.new(0), work_left: work } }
 
-// Counts a pass over this many pallets, and what it costs to begin one.
-pub fn Effort.count_pass(edit self, pallets: Size) { @work = @work.saturating_add(pallets + 10) }
+// Counts a pass over this many items, and what it costs to begin one.
+pub fn Effort.count_pass(edit self, items: Size) { @work_left = max(0, @work_left - items - 10) }
+
+// Counts a sort, or a pass that's as slow as one.
+pub fn Effort.count_sort(edit self, items: Size) {
+  for _ in 0..10 { @count_pass(items) }
+}
 
 pub fn Effort.below(edit self, count: Size) -> Size {
   require count > 0
@@ -22,6 +27,12 @@ pub fn Effort.one_in(edit self, count: Size) -> Bool {
   require count > 0
 
   @below(count) == 0
+}
+
+pub fn Effort.one_of<T: Plain>(edit self, choices: [T]) -> T {
+  require choices.size > 0
+
+  choices[@below(choices.size)]
 }
 
 pub fn Effort.index_in<T>(edit self, items: [T]) -> Size? {

@@ -22,7 +22,7 @@ pub data Filling {
 pub fn fill(edit draft: Draft, edit queue: List<Piece>, filling: Filling, edit effort: Effort) {
   taken = Set.of(draft.load.map(placed => placed.position.spot))
   free = draft.truck.open.filter(position => not taken.has(position.spot))
-  effort.count_pass(draft.truck.open.size)
+  effort.count_sort(draft.truck.open.size)
 
   for compartment in free.chunks_by(position => position.compartment) {
     var positions = copy compartment
@@ -53,14 +53,23 @@ fn load_from(
 ) {
   if free.is_empty() { return }
 
-  effort.count_pass(queue.size)
+  effort.count_sort(queue.size)
   capacity_kg = draft.truck.capacity_kg()
+  var unsuited_fruits = Set<Int>()
   for piece in take replace(edit queue, []) {
+    fruit = piece.goods.fruit.id
     needed_kg = if filling.may_overload { 0 } else { piece.goods.weight_kg }
-    is_loaded = (only_fruit is none or only_fruit == piece.goods.fruit.id)
-      and draft.cargo_kg + needed_kg <= capacity_kg
-      and load_one(piece, edit draft, edit free, edit effort)
-    if not is_loaded { queue.push(piece) }
+    has_room = not free.is_empty() and draft.cargo_kg + needed_kg <= capacity_kg
+    is_wanted = (only_fruit is none or only_fruit == fruit) and not unsuited_fruits.has(fruit)
+    if has_room and is_wanted and effort.work_left > 0 {
+      if not draft.suits(free[0].compartment, piece.goods, edit effort) {
+        unsuited_fruits.add(fruit)
+      } else if load_one(piece, edit draft, edit free, edit effort) {
+        continue
+      }
+    }
+
+    queue.push(piece)
   }
 }
 
@@ -71,13 +80,10 @@ fn load_one(
   edit free: List<Position>,
   edit effort: Effort,
 ) -> Bool {
-  if free.is_empty() or not draft.suits(free[0].compartment, piece.goods) { return false }
-
   var tried_lanes = List<Int>()
   for index in 0..free.size {
     if tried_lanes.has(free[index].spot.lane) { continue }
-    effort.count_pass(draft.load.size)
-    if (copy draft).replaced(free[index], piece) is some(next) {
+    if (copy draft).replaced(free[index], piece, edit effort) is some(next) {
       draft = next
       _ = free.remove(index)
       return true

@@ -4,28 +4,36 @@
 import ./draft { Draft, Freedom, Piece, Truck }
 import ./effort { Effort }
 import ./entry { Entry, load_of }
-import ./fill { Filling, fill }
+import ./round { Round, opening_rounds, random_round }
 import ./trailer { Position }
-import ./yard { Patience, Yard }
+import ./yard { Yard }
 
 // Returns a position for the id of each pallet that it loaded, or none if it couldn't clear a
 // truck.
 pub fn search(trucks: [Truck], entries: [Entry]) -> Map<Int, Position>? {
-  var convoy = try convoy_of(trucks, entries), effort = Effort.new()
-  load_each_truck(edit convoy, edit effort)
-  if convoy.drafts.any(is_troubled) { return none }
+  var effort = Effort.new(0)
+  var convoy = try convoy_of(trucks, entries, edit effort)
+  for round in opening_rounds { play_on_each_truck(edit convoy, round, edit effort) }
+
+  effort.work_left = work_for(min(entries.size, trucks.flat_map(truck => truck.open).size))
+  best = improved(convoy, edit effort)
+  if best.drafts.any(draft => draft.is_troubled()) { return none }
 
   Map.of(
-    convoy.drafts.flat_map(draft => draft.load),
+    best.drafts.flat_map(draft => draft.load),
     placed => (placed.piece.goods.id, placed.position),
   )
 }
 
-// A truck that had no problems may have a strain too, from its sides, so long as it's left alone.
-fn is_troubled(draft: Draft) -> Bool { draft.truck.had_problems and draft.strain > 0 }
+// The work to spend on this many pallets. It's about a fifth of a second for a truck, a second and
+// a half for 20 trucks, three seconds for the largest trailer, and never much more than ten.
+fn work_for(pallets: Size) -> u32 {
+  size = min(pallets, 5_000) + 3
+  u32(min(70_000 * size * size, 150_000_000 + 700_000 * size))
+}
 
 // Drafts the plan as it stands, but for its conflicts. It's none if two that stay put have one.
-fn convoy_of(trucks: [Truck], entries: [Entry]) -> Yard? {
+fn convoy_of(trucks: [Truck], entries: [Entry], edit effort: Effort) -> Yard? {
   var convoy = Yard { drafts: [], dock: [] }
   for entry in entries {
     if entry.position is none {
@@ -38,13 +46,16 @@ fn convoy_of(trucks: [Truck], entries: [Entry]) -> Yard? {
     load = load_of(entries, number)
     var draft = Draft.new(truck)
     for pallet in load.filter(it => not truck.open.has(it.position)) {
-      draft =
-        try draft.replaced(pallet.position, Piece { goods: pallet.goods, freedom: :stays_put })
+      draft = try draft.replaced(
+        pallet.position,
+        Piece { goods: pallet.goods, freedom: :stays_put },
+        edit effort,
+      )
     }
 
     for pallet in load.filter(it => truck.open.has(it.position)) {
       piece = Piece { goods: pallet.goods, freedom }
-      if (copy draft).replaced(pallet.position, piece) is some(next) {
+      if (copy draft).replaced(pallet.position, piece, edit effort) is some(next) {
         draft = next
       } else {
         convoy.dock.push(piece)
@@ -57,34 +68,83 @@ fn convoy_of(trucks: [Truck], entries: [Entry]) -> Yard? {
   convoy
 }
 
-// Trucks that have problems get the first pick of the dock, and then those with the fewest choices.
-fn load_each_truck(edit convoy: Yard, edit effort: Effort) {
-  var turns = List.filled_by(
-    convoy.drafts.size,
-    number => (
-      not is_troubled(convoy.drafts[number]),
-      convoy.drafts[number].truck.open.size,
-      number,
-    ),
-  )
-  turns.sort()
-  for (_, spots, number) in turns {
-    var yard = Yard { drafts: [convoy.drafts[number]], dock: convoy.dock }
-    yard.dock.sort_by(piece => -piece.goods.stop_index)
-    fill(edit yard.drafts[0], edit yard.dock, Filling {}, edit effort)
+// Trucks that have problems get the first pick of the dock, and then those with the fewest spots.
+fn play_on_each_truck(edit convoy: Yard, round: Round, edit effort: Effort) {
+  numbers = numbers_where(convoy, _ => true).sorted_by(number => {
+    draft = convoy.drafts[number]
+    (not draft.is_troubled(), draft.truck.open.size)
+  })
 
-    was_troubled = is_troubled(convoy.drafts[number])
-    most_left = if was_troubled { Int.max_value() } else { convoy.dock.size - 1 }
-    if yard.dock.size <= most_left
-        and yard.settle(
-          Patience { tries: u32(1_000 + 4 * spots), tolerance: 0 },
-          most_left,
-          edit effort,
-        ) {
-      convoy.drafts[number] = yard.drafts[0]
-      convoy.dock = yard.dock
-    } else if was_troubled {
+  for number in numbers {
+    if not could_do_better(convoy.drafts[number], convoy.dock) { continue }
+
+    // It's allowed extra for going through the dock, which may be long.
+    effort.work_left = work_for(convoy.drafts[number].truck.open.size) / 4 + 100 * convoy.dock.size
+    round.play(edit convoy, [number], edit effort)
+
+    // That clears any truck that has no pins, and lets the others use these pallets.
+    if convoy.drafts[number].is_troubled() {
       convoy.dock.append(convoy.drafts[number].unload(_ => true))
     }
   }
+}
+
+// Plays random rounds until there's nothing left to gain, or its work is used up. It returns the
+// convoy as it was at the last gain, so that a fruitless search moves nothing.
+fn improved(take convoy: Yard, edit effort: Effort) -> Yard {
+  // A tie reshuffles pallets for no gain of its own, so it's only kept once gains have dried up.
+  work_before_ties = effort.work_left / 100
+  var best = copy convoy, left_at_gain = effort.work_left
+  for _ in 0..effort.work_left {
+    if effort.work_left == 0 { break }
+    numbers = pick_trucks(convoy, edit effort) else break
+    may_tie = left_at_gain - effort.work_left > work_before_ties
+    random_round(may_tie, edit effort).play(edit convoy, numbers, edit effort)
+    if shortfall(convoy) < shortfall(best) {
+      (best, left_at_gain) = (copy convoy, effort.work_left)
+    }
+  }
+
+  best
+}
+
+fn shortfall(convoy: Yard) -> (Int, Int) {
+  (convoy.drafts.count(draft => draft.is_troubled()), convoy.dock.size)
+}
+
+fn could_do_better(draft: Draft, dock: [Piece]) -> Bool {
+  draft.is_troubled() or (not dock.is_empty() and draft.has_free_spot())
+}
+
+// Picks a truck that could do better, and up to two that could help it, in a random order.
+fn pick_trucks(convoy: Yard, edit effort: Effort) -> List<Size>? {
+  claim if result is some(picked) {
+    every number in picked { number < convoy.drafts.size }
+  }
+
+  effort.count_sort(convoy.drafts.size)
+  var needy = numbers_where(convoy, draft => draft.is_troubled())
+  if needy.is_empty() {
+    needy = numbers_where(convoy, draft => could_do_better(draft, convoy.dock))
+  }
+
+  var numbers: List<Size> = [needy[try effort.index_in(needy)]]
+  for _ in 0..effort.below(3) {
+    number = try effort.index_in(convoy.drafts)
+    if not convoy.drafts[number].is_troubled() { numbers.push_unique(number) }
+  }
+
+  effort.shuffle(edit numbers)
+  numbers
+}
+
+fn numbers_where(convoy: Yard, is_wanted: pure fn(Draft) -> Bool) -> List<Size> {
+  claim every number in result { number < convoy.drafts.size }
+
+  var numbers = List<Size>()
+  for number, draft in convoy.drafts {
+    if is_wanted(draft) { numbers.push(number) }
+  }
+
+  numbers
 }

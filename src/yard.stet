@@ -6,42 +6,48 @@ import ./trailer { Position }
 
 pub data Yard { drafts: List<Draft>, dock: List<Piece> }
 
-// How hard `settle` tries before it sends pallets to the dock.
-pub data Patience {
-  tries: u32,
-  // An exchange that adds up to this much strain may be kept at first, to get out of a dead end.
-  tolerance: u32,
-}
-
 // Returns whether it got every strain to 0, with no more than `most_left` pallets on the dock.
-pub fn Yard.settle(edit self, patience: Patience, most_left: Int, edit effort: Effort) -> Bool {
-  // Each pass halves a strain, so this is plenty.
-  for _ in 0..100 {
-    @ease(patience, edit effort)
-    number = @drafts.find_where(draft => draft.strain > 0) else return @dock.size <= most_left
-    if not @halve_strain(number, most_left, edit effort) { return false }
+//
+// With no tolerance, it only keeps an exchange that lessens the strain. Otherwise it may keep one
+// that adds up to that much, to get out of a dead end.
+pub fn Yard.settle(edit self, tolerance: u16, most_left: Int, edit effort: Effort) -> Bool {
+  // Each pass takes a tenth or more off the worst strain, so this is plenty.
+  for _ in 0..1_000 {
+    worst = @drafts.max_by(draft => draft.strain)?.strain else break
+    @ease(tolerance, edit effort)
+    number = @drafts.find_max_by(draft => draft.strain) else break
+    if @drafts[number].strain == 0 { return @dock.size <= most_left }
+
+    is_stuck = 10 * @drafts[number].strain > 9 * worst
+    if is_stuck and not @halve_strain(number, most_left, edit effort) { return false }
   }
 
   false
 }
 
-fn Yard.ease(edit self, patience: Patience, edit effort: Effort) {
-  for tries_left in reverse 0..Int(patience.tries) {
+// Tries a batch of exchanges, with a tolerance that shrinks as it goes.
+fn Yard.ease(edit self, first_tolerance: u16, edit effort: Effort) {
+  fullest = @drafts.find_max_by(draft => draft.load.size) else return
+  tries = 500 + 4 * @drafts[fullest].load.size
+  for tries_left in reverse 0..tries {
+    if effort.work_left == 0 { return }
     number = @pick_strained(edit effort) else return
     position = pick_position(@drafts[number], edit effort) else return
-    tolerance = effort.below(patience.tolerance * tries_left / patience.tries + 1)
-    effort.count_pass(@drafts[number].load.size)
+    tolerance = if first_tolerance == 0 {
+      0
+    } else {
+      1 + effort.below(first_tolerance * tries_left / tries + 1)
+    }
 
     other = effort.below(@drafts.size)
     if effort.one_in(4) and effort.index_in(@dock) is some(index) {
-      @try_with_dock(number, position, index, tolerance)
+      @try_with_dock(number, position, index, tolerance, edit effort)
     } else if effort.index_in(@drafts[other].truck.open) is some(index) {
       target = @drafts[other].truck.open[index]
       if other == number {
-        @try_within(number, position, target, tolerance)
+        @try_within(number, position, target, tolerance, edit effort)
       } else {
-        effort.count_pass(@drafts[other].load.size)
-        @try_between(number, position, other, target, tolerance)
+        @try_between(number, position, other, target, tolerance, edit effort)
       }
     }
   }
@@ -65,11 +71,18 @@ fn pick_position(draft: Draft, edit effort: Effort) -> Position? {
   draft.truck.open[try effort.index_in(draft.truck.open)]
 }
 
-fn Yard.try_within(edit self, number: Size, a: Position, b: Position, tolerance: Strain) {
+fn Yard.try_within(
+  edit self,
+  number: Size,
+  a: Position,
+  b: Position,
+  tolerance: Strain,
+  edit effort: Effort,
+) {
   require number < @drafts.size
 
-  next = @drafts[number].swapped(a, b) else return
-  if next.strain <= @drafts[number].strain + tolerance { @drafts[number] = next }
+  next = @drafts[number].swapped(a, b, edit effort) else return
+  if next.strain < @drafts[number].strain + tolerance { @drafts[number] = next }
 }
 
 fn Yard.try_between(
@@ -79,27 +92,35 @@ fn Yard.try_between(
   second: Size,
   b: Position,
   tolerance: Strain,
+  edit effort: Effort,
 ) {
   require first < @drafts.size and second < @drafts.size
 
   from_a = @drafts[first].find(a).map(at => @drafts[first].load[at].piece)
   from_b = @drafts[second].find(b).map(at => @drafts[second].load[at].piece)
-  next_first = @drafts[first].replaced(a, from_b) else return
-  next_second = @drafts[second].replaced(b, from_a) else return
+  next_first = @drafts[first].replaced(a, from_b, edit effort) else return
+  next_second = @drafts[second].replaced(b, from_a, edit effort) else return
   strain = @drafts[first].strain + @drafts[second].strain
-  if next_first.strain + next_second.strain > strain + tolerance { return }
+  if next_first.strain + next_second.strain >= strain + tolerance { return }
 
   @drafts[first] = next_first
   @drafts[second] = next_second
 }
 
-fn Yard.try_with_dock(edit self, number: Size, position: Position, index: Size, tolerance: Strain) {
+fn Yard.try_with_dock(
+  edit self,
+  number: Size,
+  position: Position,
+  index: Size,
+  tolerance: Strain,
+  edit effort: Effort,
+) {
   require number < @drafts.size and index < @dock.size
 
   leaving = @drafts[number].find(position).map(at => @drafts[number].load[at].piece)
   if leaving is some(piece) and piece.freedom != :free { return }
-  next = @drafts[number].replaced(position, @dock[index]) else return
-  if next.strain > @drafts[number].strain + tolerance { return }
+  next = @drafts[number].replaced(position, @dock[index], edit effort) else return
+  if next.strain >= @drafts[number].strain + tolerance { return }
 
   @drafts[number] = next
   _ = @dock.swap_remove(index)
@@ -128,8 +149,7 @@ fn best_to_unload(draft: Draft, edit effort: Effort) -> Position? {
   for _ in 0..12 {
     index = effort.index_in(candidates) else break
     position = candidates.swap_remove(index).position
-    effort.count_pass(draft.load.size)
-    if (copy draft).replaced(position, none) is some(next) and next.strain < least {
+    if (copy draft).replaced(position, none, edit effort) is some(next) and next.strain < least {
       (best, least) = (position, next.strain)
     }
   }

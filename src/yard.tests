@@ -11,14 +11,14 @@ fn left_on_dock(truck_count: Size, limit_kg: GrossLimit, freedom: Freedom, most_
   goods =
     List.filled_by(18, id => Goods { id, weight_kg: 800, stop_index: 0, fruit: new_fruit(0, 0, 0) })
 
+  var effort = Effort.new(10_000_000)
   var yard = Yard { drafts: trucks.map(truck => Draft.new(truck)), dock: [] }
   for id in 0..18 {
     piece = Piece { goods: goods[id], freedom }
-    yard.drafts[0] = try yard.drafts[0].replaced(trucks[0].open[id], piece)
+    yard.drafts[0] = try yard.drafts[0].replaced(trucks[0].open[id], piece, edit effort)
   }
 
-  var effort = Effort.new()
-  if not yard.settle(Patience { tries: 500, tolerance: 0 }, most_left, edit effort) { return none }
+  if not yard.settle(0, most_left, edit effort) { return none }
   expect yard.drafts.all(draft => draft.strain == 0)
   expect yard.drafts.sum(draft => draft.load.size) + yard.dock.size == 18
   yard.dock.size

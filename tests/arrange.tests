@@ -98,7 +98,7 @@ test "what the floor or the gross limit can't take is left on the dock" {
   plan.set_gross_limit(0, 40_000)
   moves = plan.arrange()
   expect left_on_dock(plan) == 3
-  expect moves.size >= 2 and moves.last_items(2).all(move => move.to is none)
+  expect moves.size == 2 and moves.all(move => move.to is none)
 }
 
 test "a truck whose pins leave it out of balance is refused until it can be finished" {
@@ -130,4 +130,32 @@ test "a convoy of 21 trucks takes 660 pallets of three fruits that can't mix" {
 
   expect plan.arrange().size == 660
   plan.mark_ready()
+}
+
+test "lemons for the last stop go ahead of the bulkhead, and those that don't fit stay behind" {
+  (apples, left) = each((18, 0), (15, 3))
+  var plan = Plan.new([0, 1])
+  _ = plan.add_trailer(divided_reefer(), readme_truck())
+  plan.add_fruit(new_fruit(apple, 0, 40))
+  plan.add_fruit(new_fruit(lemon, 100, 130))
+  for id in 0..apples { plan.add_pallet(new_pallet(id, 600, 0, apple)) }
+  for id in apples..33 { plan.add_pallet(new_pallet(id, 600, 1, lemon)) }
+
+  moves = plan.arrange()
+  expect left_on_dock(plan) == left and moves.count(move => move.pallet < apples) == apples
+  expect moves.all(move => move.to is some(to) and (to.row <= 4) == (move.pallet >= apples))
+}
+
+test "a pallet that had a spot keeps one, even if more could be loaded without it" {
+  var plan = readme_plan(1)
+  _ = plan.add_trailer(reefer(), readme_truck())
+  load(edit plan, new_pallet(1), spot(1, 0, 0))
+  plan.add_fruit(new_fruit(lemon, 100, 130))
+  for id in 2..42 { plan.add_pallet(new_pallet(id, 500, fruit: lemon)) }
+
+  // The apples go together, which frees one truck for the lemons.
+  _ = plan.arrange()
+  expect left_on_dock(plan) == 7
+  expect plan.spot_of(0) is not none and plan.spot_of(1) is not none
+  expect plan.arrange() == []
 }
