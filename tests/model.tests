@@ -5,6 +5,7 @@
 import /loadplan { Plan }
 import /src/axles { Axle, AxleLimits, Chassis }
 import /src/floor { Body, Bulkhead }
+import /src/moves { Move }
 import /src/pallet { Pallet }
 import /src/rules { AxleProblem, GrossProblem, Pair, Problem }
 import /src/spots { PossibleSpot }
@@ -251,6 +252,48 @@ fn Model.possible_spots(self, id: Int) -> List<PossibleSpot> {
   found
 }
 
+// Drives the forklift in from the doors. It needs every lane to be clear to open a bulkhead.
+fn Model.can_reach(self, at: Spot) -> Bool {
+  for row in reverse at.row + 1..4 {
+    has_wall_ahead = compartments[at.trailer][row] != compartments[at.trailer][at.row]
+    for lane in 0..2 {
+      id = @grid.get(spot(at.trailer, row, lane)) else continue
+      if @pins.has(id) and (has_wall_ahead or lane == at.lane) { return false }
+    }
+  }
+
+  true
+}
+
+fn Model.has_even_sides(self, trailer: Int) -> Bool {
+  var lean_kg = 0, pinned_lean_kg = 0, heaviest_kg = 0
+  for at in @full(trailer, 0) {
+    kg = @pallet(at).weight_kg
+    signed_kg = if at.lane == 0 { kg } else { -kg }
+    lean_kg += signed_kg
+    if @pins.has(@grid[at]) { pinned_lean_kg += signed_kg }
+    heaviest_kg = max(heaviest_kg, kg)
+  }
+
+  lean_kg.abs() <= heaviest_kg + pinned_lean_kg.abs()
+}
+
+fn Model.can_load(self, id: Int) -> Bool {
+  @valid_spots(id).any(at => {
+    var trial = copy self
+    trial.put(id, at)
+    @can_reach(at) and trial.has_even_sides(at.trailer)
+  })
+}
+
+fn Model.dock(self) -> List<Int> { @pallets.keys().filter(id => @spot_of(id) is none) }
+
+fn Model.moves_since(self, before: Model) -> List<Move> {
+  (all_spots().filter_map(at => @grid.get(at)) + @dock())
+    .map(id => Move { pallet: id, from: before.spot_of(id), to: @spot_of(id) })
+    .filter(move => move.from != move.to)
+}
+
 type Id = Int where 0 <= it < 6
 type SpotIndex = Int where 0 <= it < 24
 type Weight = Int where 1 <= it <= 1_500
@@ -270,6 +313,7 @@ type Step =
   | pin(Id)
   | unpin(Id)
   | limit(TrailerNumber, LimitKg?)
+  | arrange
   | mark_ready
 
 fn place(edit plan: Plan, edit model: Model, id: Int, at: Spot) {
@@ -329,6 +373,35 @@ fn follow_advice(edit plan: Plan, edit model: Model, id: Int, choice: Int) {
   if not spots.is_empty() { place(edit plan, edit model, id, spots[choice % spots.size]) }
 }
 
+// Many arrangements would do, so the model follows the plan's, and holds it to each promise.
+fn arrange(edit plan: Plan, edit model: Model) {
+  before = copy model
+  was_sound = [0, 1, 2].all(trailer => before.is_sound(trailer))
+  moves = plan.arrange() catch refusal {
+    expect refusal == :no_arrangement and not was_sound and not before.pins.is_empty()
+    return
+  }
+
+  model.is_ready = false
+  for move in moves { model.put(move.pallet, none) }
+  for move in moves { model.put(move.pallet, move.to) }
+  expect moves == model.moves_since(before)
+  expect [0, 1, 2].all(trailer => model.is_sound(trailer))
+  expect not model.dock().any(id => model.can_load(id))
+
+  for move in moves {
+    expect not before.pins.has(move.pallet)
+    expect move.to is not none or not was_sound
+    for at in [move.from, move.to].filter_map(it => it) {
+      expect before.can_reach(at) and model.has_even_sides(at.trailer)
+    }
+  }
+
+  if was_sound and before.dock().size <= 1 and before.dock().all(id => before.can_load(id)) {
+    expect moves.map(move => move.pallet) == before.dock()
+  }
+}
+
 fn take_step(edit plan: Plan, edit model: Model, step: Step) {
   match step {
     :load(id, weight_kg, stop, fruit, at) =>
@@ -363,6 +436,7 @@ fn take_step(edit plan: Plan, edit model: Model, step: Step) {
       model.pins.retain(other => other != id)
     }
     :limit(trailer, limit_kg) => limit(edit plan, edit model, trailer, limit_kg)
+    :arrange => arrange(edit plan, edit model)
     :mark_ready => {
       model.is_ready =
         model.grid.size == model.pallets.size and [0, 1, 2].all(trailer => model.is_sound(trailer))
@@ -462,6 +536,33 @@ test "they agree on a convoy that's nearly full" (
   compare(plan, model)
   for step in steps {
     take_step(edit plan, edit model, step)
+    compare(plan, model)
+  }
+}
+
+type Start = on_dock | placed | well_placed | pinned
+
+test "arranging keeps its promises, as pallets are pinned and more arrive" (
+  pallets: [(Weight, StopIndex, FruitId, SpotIndex, Start); 10],
+  limits: [LimitKg?; 3],
+) {
+  set_time_limit(300s)
+  var plan = new_plan(), model = Model {}
+  for trailer, limit_kg in limits { limit(edit plan, edit model, trailer, limit_kg) }
+
+  for id, (weight_kg, stop, fruit, at, start) in pallets {
+    load(edit plan, edit model, Pallet { id, weight_kg, stop: route[stop], fruit }, at)
+    match start {
+      :on_dock => {
+        plan.unplace(id)
+        model.put(id, none)
+      }
+      :placed => {}
+      :well_placed => follow_advice(edit plan, edit model, id, at)
+      :pinned => pin(edit plan, edit model, id)
+    }
+
+    if id == 6 or id >= 8 { arrange(edit plan, edit model) }
     compare(plan, model)
   }
 }
