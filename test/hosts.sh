@@ -19,5 +19,9 @@ diff hosts/c/dispatch.expected dist/dispatch.txt
 compile scale
 dist/scale
 
+# The sanitizers' allocator makes arranging five times as slow, so it's timed without them.
+cc -O2 -iquote dist/c hosts/c/scale.c dist/c/libloadplan.a -pthread -o dist/scale_plain
+dist/scale_plain arrange
+
 compile memory
 dist/memory

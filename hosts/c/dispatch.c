@@ -1,5 +1,6 @@
 // A small dispatcher. It loads two trucks at Mersin, draws them, and then deals with a last-minute
-// swap that would have buried a pallet for the first stop.
+// swap that would have buried a pallet for the first stop. Once loading has begun, it has the library
+// arrange a late order around the pallets that are aboard.
 #include <inttypes.h>
 #include <stdio.h>
 #include <stdlib.h>
@@ -181,6 +182,34 @@ static void try_to_mark_ready(loadplan_Plan *plan) {
   loadplan_drop_ProblemList(&problems);
 }
 
+static void print_place(loadplan_SpotOrNone place) {
+  if (!place.is_some) {
+    printf("the dock");
+    return;
+  }
+
+  printf("trailer %" PRId64 " row %" PRId64 " lane %" PRId64, place.value.trailer, place.value.row, place.value.lane);
+}
+
+static void arrange_late_order(loadplan_Plan *plan) {
+  printf("\nPallets 1 to 21 are aboard, and three more of lemons are wanted in Vienna. Arranging.\n");
+  for (int64_t id = 1; id <= 21; id++) CHECKED(loadplan_Plan_pin(plan, id));
+  for (int64_t id = 58; id <= 60; id++) {
+    pallets[id] = (loadplan_Pallet){.id = id, .weight_kg = 450, .stop = VIENNA, .fruit = LEMON};
+    CHECKED(loadplan_Plan_add_pallet(plan, &pallets[id]));
+  }
+
+  loadplan_MoveList moves = CHECKED(loadplan_Plan_arrange(plan)).ok;
+  for (size_t i = 0; i < moves.size; i++) {
+    printf("  Pallet %" PRId64 " goes from ", moves.data[i].pallet);
+    print_place(moves.data[i].from);
+    printf(" to ");
+    print_place(moves.data[i].to);
+    printf(".\n");
+  }
+  loadplan_drop_MoveList(&moves);
+}
+
 int main(void) {
   loadplan_Plan plan = CHECKED(loadplan_Plan_new((loadplan_IntSlice){route, COUNT(route)})).ok;
   for (size_t i = 0; i < COUNT(fruits); i++) CHECKED(loadplan_Plan_add_fruit(&plan, &fruits[i]));
@@ -199,6 +228,9 @@ int main(void) {
 
   printf("\nSwapping them back.\n");
   CHECKED(loadplan_Plan_swap(&plan, 10, 43));
+  try_to_mark_ready(&plan);
+
+  arrange_late_order(&plan);
   try_to_mark_ready(&plan);
 
   bool is_ready = loadplan_Plan_is_ready(&plan);

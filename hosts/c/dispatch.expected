@@ -51,3 +51,19 @@ The plan isn't ready:
 
 Swapping them back.
 The plan is ready.
+
+Pallets 1 to 21 are aboard, and three more of lemons are wanted in Vienna. Arranging.
+  Pallet 26 goes from trailer 0 row 5 lane 1 to trailer 0 row 4 lane 1.
+  Pallet 30 goes from trailer 0 row 7 lane 1 to trailer 0 row 5 lane 1.
+  Pallet 58 goes from the dock to trailer 0 row 6 lane 0.
+  Pallet 59 goes from the dock to trailer 0 row 6 lane 1.
+  Pallet 48 goes from trailer 0 row 9 lane 1 to trailer 0 row 6 lane 2.
+  Pallet 60 goes from the dock to trailer 0 row 7 lane 1.
+  Pallet 50 goes from trailer 0 row 10 lane 0 to trailer 0 row 8 lane 1.
+  Pallet 45 goes from trailer 0 row 6 lane 2 to trailer 0 row 8 lane 2.
+  Pallet 23 goes from trailer 0 row 4 lane 1 to trailer 0 row 9 lane 0.
+  Pallet 44 goes from trailer 0 row 8 lane 1 to trailer 0 row 9 lane 1.
+  Pallet 46 goes from trailer 0 row 8 lane 2 to trailer 0 row 9 lane 2.
+  Pallet 47 goes from trailer 0 row 9 lane 0 to trailer 0 row 10 lane 0.
+  Pallet 49 goes from trailer 0 row 9 lane 2 to trailer 0 row 10 lane 2.
+The plan is ready.

@@ -109,12 +109,21 @@ static void make_every_call(void) {
   assert(WITHIN(SPARE_BYTES + 6 * count * sizeof(loadplan_Problem), loadplan_Plan_problems(&plan)).size == count);
 }
 
+// The search keeps a few copies of the plan.
+static void pin_and_arrange(void) {
+  assert(LEAN(loadplan_Plan_pin(&plan, 1)).kind == 0);
+  assert(LEAN(loadplan_Plan_is_pinned(&plan, 1)).ok);
+  assert(LEAN(loadplan_Plan_unpin(&plan, 1)).kind == 0);
+  assert(WITHIN(TRAILERS * SPOTS * 2048, loadplan_Plan_arrange(&plan)).kind == 0);
+}
+
 int main(void) {
   static const int cases[] = {0, ON_DOCK, TOO_HEAVY, BLOCKED, NO_TEMPERATURE, BAD_COMPANIONS, OVER_GROSS, ALL_FAULTS};
   for (size_t i = 0; i < sizeof cases / sizeof *cases; i++) {
     faults = cases[i];
     load_plan();
     make_every_call();
+    if (faults == ON_DOCK || faults == BLOCKED || faults == ALL_FAULTS) pin_and_arrange();
     loadplan_free_heap(&heap);
     heap = (loadplan_Heap){0};
   }

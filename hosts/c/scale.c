@@ -1,13 +1,19 @@
 // Runs the library on a very long convoy and on the largest trailer that it accepts, and prints how
-// long the calls take.
+// long the calls take. With the argument `arrange`, it holds arranging to its time limits instead.
 #undef NDEBUG
 #include <assert.h>
 #include <stdio.h>
+#include <string.h>
 #include <time.h>
 
 #include "loadplan.h"
 
 enum { MAX_STOPS = 200, FRUIT = 1 };
+
+static const loadplan_Body largest = {
+    .length_mm = loadplan_max_length_mm, .width_mm = loadplan_max_width_mm,
+    .spot_length_mm = loadplan_min_spot_mm, .spot_width_mm = loadplan_min_spot_mm,
+};
 
 static double now_ms(void) { return 1000.0 * (double)clock() / CLOCKS_PER_SEC; }
 
@@ -89,14 +95,85 @@ static void run(int64_t stops, int64_t trailers, loadplan_Body body, int64_t wei
   loadplan_drop_Plan(&plan);
 }
 
-int main(void) {
+// Returns how many pallets are left on the dock.
+static size_t arrange(const char *name, loadplan_Plan plan, double limit_ms) {
+  double start = now_ms();
+  loadplan_MoveListOrRefusal moves = loadplan_Plan_arrange(&plan);
+  double took = now_ms() - start;
+  assert(moves.kind == 0);
+  printf("arrange, %s: %zu moves in %.0f ms\n", name, moves.ok.size, took);
+  assert(took < limit_ms);
+
+  loadplan_ProblemList problems = loadplan_Plan_problems(&plan);
+  size_t left = problems.size;
+  for (size_t i = 0; i < left; i++) assert(problems.data[i].kind == loadplan_Problem_on_dock);
+  loadplan_drop_ProblemList(&problems);
+  loadplan_drop_MoveList(&moves.ok);
+  loadplan_drop_Plan(&plan);
+  return left;
+}
+
+// README.md's trucks, with ten stops and three fruits that can't mix.
+static loadplan_Plan mixed_convoy(int64_t trucks, int64_t pallets) {
+  enum { CHERRY = 10, APPLE, LEMON };
+  loadplan_Body body = {.length_mm = 13400, .width_mm = 2460, .spot_length_mm = 1200, .spot_width_mm = 800};
+  loadplan_Chassis chassis = {
+      .kingpin_mm = 1500, .trailer_group_mm = 9200, .wheelbase_mm = 3700, .fifth_wheel_mm = 600,
+      .steer = {5400, 4000, 7500}, .drive = {3500, 3000, 11500}, .trailer_group = {6100, 0, 24000},
+  };
+  loadplan_Plan plan = new_plan(10, 0, body);
+  for (int64_t i = 0; i < trucks; i++) {
+    assert(loadplan_Plan_add_trailer(&plan, &body, &chassis).kind == 0);
+    assert(loadplan_Plan_set_gross_limit(&plan, i, 40000).kind == 0);
+  }
+
+  int64_t cherry = CHERRY;
+  loadplan_Fruit fruits[] = {
+      {.id = CHERRY, .temperature = {0, 40}},
+      {.id = APPLE, .temperature = {0, 40}, .bad_companions = {.data = &cherry, .size = 1}},
+      {.id = LEMON, .temperature = {100, 130}},
+  };
+  for (size_t i = 0; i < 3; i++) assert(loadplan_Plan_add_fruit(&plan, &fruits[i]).kind == 0);
+  for (int64_t id = 0; id < pallets; id++) {
+    loadplan_Pallet pallet = {id, 600 + 37 * id % 251, id % 10, fruits[id % 3].id};
+    assert(loadplan_Plan_add_pallet(&plan, &pallet).kind == 0);
+  }
+  return plan;
+}
+
+// The dock has a pallet for each of 1,600 spots. Each fruit is a bad companion of the next.
+static loadplan_Plan largest_load(int64_t lightest_kg, int64_t fruits) {
+  loadplan_Plan plan = new_plan(MAX_STOPS, 1, largest);
+  for (int64_t last = FRUIT; last < FRUIT + fruits - 1; last++) {
+    loadplan_Fruit fruit = {.id = last + 1, .bad_companions = {.data = &last, .size = 1}};
+    assert(loadplan_Plan_add_fruit(&plan, &fruit).kind == 0);
+  }
+  for (int64_t id = 0; id < 1600; id++) {
+    loadplan_Pallet pallet = {id, lightest_kg + 37 * id % 51, id % MAX_STOPS, FRUIT + id % fruits};
+    assert(loadplan_Plan_add_pallet(&plan, &pallet).kind == 0);
+  }
+  return plan;
+}
+
+static void time_arranging(void) {
+  assert(arrange("21 trucks", mixed_convoy(21, 660), 2000) == 0);
+  assert(arrange("500 trucks", mixed_convoy(500, 15700), 10000) == 0);
+  assert(arrange("largest trailer", largest_load(74, 1), 10000) == 0);
+
+  // It searches longest when not all can be loaded. The axles take 160 t, which is the lightest 1,326
+  // of the heavier pallets, and 1,067 pallets are of the first or the third fruit.
+  assert(arrange("largest trailer, too heavy", largest_load(100, 1), 10000) == 1600 - 1326);
+  assert(arrange("largest trailer, three fruits", largest_load(50, 3), 10000) == 1600 - 1067);
+}
+
+int main(int argc, char **argv) {
+  if (argc == 2 && strcmp(argv[1], "arrange") == 0) {
+    time_arranging();
+    return 0;
+  }
+
   loadplan_Body reefer = {.length_mm = 13200, .width_mm = 2460, .spot_length_mm = 1200, .spot_width_mm = 800};
   run(10, 20, reefer, 700);
   run(20, 500, reefer, 700);
-
-  loadplan_Body largest = {
-      .length_mm = loadplan_max_length_mm, .width_mm = loadplan_max_width_mm,
-      .spot_length_mm = loadplan_min_spot_mm, .spot_width_mm = loadplan_min_spot_mm,
-  };
   run(MAX_STOPS, 1, largest, 50);
 }
