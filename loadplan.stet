@@ -10,17 +10,22 @@ import ./src/arrange { arranged }
 import ./src/axles { Chassis, empty_kg, max_gross_limit_kg }
 import ./src/balance { AxleLoads, cargo_after, kg_after, loads_under }
 import ./src/entry {
-  Entry, has_pin, kg_on, load_on, moved, neighbors_overlap, no_weight_is_left_out, with_pin,
+  Entry, has_pin, kg_on, load_fits, load_of, load_on, moved, neighbors_overlap,
+  no_weight_is_left_out, with_pin,
 }
-import ./src/floor { Body, Floor, max_lanes, max_spots }
+import ./src/floor { Body, Floor, max_spots }
 import ./src/fruit { Fruit, TemperatureRange, ValidFruit, common_range, includes }
 import ./src/moves { Move, are_moves_between, moves_between }
 import ./src/pallet { Goods, Pallet, Stowed, Weight }
+import ./src/promises {
+  can_load_more, is_arrangement, is_nearly_done, keeps_aboard, only_loads_from_dock,
+  trucks_are_sound,
+}
 import ./src/refusal { Refusal }
 import ./src/rules { Problem, has_no_repeats, has_problems, is_problem_of, is_sound, problems_of }
 import ./src/spots {
   PossibleSpot, can_take_at, has_true_figure, is_possible_spot, is_valid_spot, possible_spots_on,
-  spots_of, suiting_is_placing, suits_at, is_true_beside, taking_is_placing, valid_spots_on,
+  spots_of, suiting_is_placing, suits_at, taking_is_placing, valid_spots_on,
 }
 import ./src/trailer { Position, Spot, Trailer, are_in_order, position_in, trailer_refusal }
 
@@ -356,6 +361,32 @@ export fn Plan.is_pinned(self, pallet: Int) -> Bool fails Refusal {
 // Returns each pallet whose place changed, in order of new trailer, row and lane. Those sent to the
 // dock come last, in the order that they joined the plan.
 export fn Plan.arrange(edit self) -> List<Move> fails Refusal {
+  spec before = old @entries
+
+  claim if fails { fails :no_arrangement and identical(self, old self) }
+  claim if succeeds {
+    identical(self, Plan { ..old self, entries: @entries, is_marked_ready: false })
+  }
+
+  claim if succeeds { is_arrangement(@route.size, @trailers, before, @entries) }
+  claim if succeeds { are_moves_between(before, @entries, result) }
+
+  // It needn't find every plan, but it promises this much.
+  claim if succeeds { not can_load_more(@route.size, @trailers, @entries) }
+  claim if before.all(entry => not entry.is_pinned) { succeeds }
+  claim if trucks_are_sound(@route.size, @trailers, before) {
+    succeeds and keeps_aboard(before, @entries)
+  }
+
+  claim if is_nearly_done(@route.size, @trailers, before) {
+    only_loads_from_dock(before, @entries) and can_leave(@route.size, @trailers, @entries)
+  }
+
+  // The paperwork never sends the forklift for a pallet that's pinned.
+  claim if succeeds {
+    every move in result { not has_pin(before, move.pallet) }
+  }
+
   after = arranged(@route.size, @trailers, @entries) else fail :no_arrangement
   moves = moves_between(@entries, after)
   @entries = after
@@ -739,7 +770,7 @@ spec fn differ_only_by_limit(
 ) -> Bool {
   after.size == before.size and every number, was in before {
     now = after[number]
-    now == (Trailer { ..was, gross_limit_kg: now.gross_limit_kg })
+    (Trailer { ..now, gross_limit_kg: none }) == (Trailer { ..was, gross_limit_kg: none })
       and now.gross_limit_kg == if number == trailer { limit_kg } else { was.gross_limit_kg }
   }
 }
@@ -753,14 +784,8 @@ fn Plan.load_of(self, trailer: Int) -> List<Stowed> {
   claim result == load_on(@entries, trailer) and result.size <= max_spots
   claim result.all_distinct(pallet => pallet.goods.id)
 
-  load = @entries.filter_map(entry => entry.stowed_on(trailer))
-  proof pigeonhole_in_range(
-    load,
-    pallet => pallet.position.spot.row * max_lanes + pallet.position.spot.lane,
-    0,
-    max_spots,
-  )
-  load
+  proof load_fits(@trailers, @entries, trailer)
+  load_of(@entries, trailer)
 }
 
 fn Plan.trailer(self, number: Int) -> read Trailer fails Refusal {

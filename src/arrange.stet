@@ -1,26 +1,48 @@
-// What arranging a convoy has to do, and the code that makes sure of it, whatever the search finds.
+// Arranges a convoy. The search only proposes, and this code keeps the promises whatever it finds.
 
 import ./draft { Truck }
-import ./entry { Entry, is_well_placed, load_of, load_on, pins_of, pins_on }
-import ./loading { can_reach, has_even_sides, is_in_reach, sides_hold }
-import ./pallet { Stowed }
-import ./room { find_room, has_no_room }
-import ./rules { has_problems, is_sound }
+import ./entry {
+  Entry, is_consistent, is_well_placed, load_fits, load_of, load_on, pins_of, same_load,
+}
+import ./loading { can_reach, has_even_sides }
+import ./promises {
+  can_load_more, has_same_pallets, is_arrangement, is_nearly_done, keeps_aboard,
+  keeps_pins_and_reach, keeps_sides, only_loads_from_dock, trucks_are_sound,
+}
+import ./rules { empty_truck_is_sound, has_problems, is_sound }
 import ./search { search }
+import ./top_up { topped_up }
 import ./trailer { Position, Trailer, position_in }
 
 // Returns the pallets in their new places, or none if some truck's problems couldn't be cleared.
 pub fn arranged(stop_count: Size, trailers: [Trailer], before: [Entry]) -> List<Entry>? {
-  had_problems = List.filled_by(
-    trailers.size,
-    number => has_problems(number, trailers[number], stop_count, load_of(before, number)),
-  )
+  proved require is_consistent(trailers, before)
+  claim if result is some(after) {
+    is_arrangement(stop_count, trailers, before, after)
+      and not can_load_more(stop_count, trailers, after)
+  }
+
+  claim if trucks_are_sound(stop_count, trailers, before) {
+    result is some(after) and keeps_aboard(before, after)
+  }
+
+  claim if is_nearly_done(stop_count, trailers, before) {
+    result is some(after)
+      and only_loads_from_dock(before, after)
+      and after.all(entry => entry.position is not none)
+  }
+
+  claim if before.all(entry => not entry.is_pinned) { result is not none }
+
+  had_problems = problems_by_truck(stop_count, trailers, before)
   was_sound = not had_problems.has(true)
   if was_sound and before.count(entry => entry.position is none) <= 1 {
     after = topped_up(stop_count, trailers, before, before)
     if after.all(entry => entry.position is not none) { return after }
+    proof last_pallet_stayed(before, after)
   }
 
+  prove not is_nearly_done(stop_count, trailers, before)
   if proposal(trailers, had_problems, before) is some(after)
       and is_allowed(stop_count, trailers, before, after)
       and (not was_sound or unloads_none(before, after)) {
@@ -28,50 +50,119 @@ pub fn arranged(stop_count: Size, trailers: [Trailer], before: [Entry]) -> List<
   }
 
   // This keeps the promises about refusals without relying on the search.
-  after = unloaded(trailers, had_problems, before)
+  after = unloaded(stop_count, trailers, had_problems, before)
   if not is_allowed(stop_count, trailers, before, after) { return none }
   topped_up(stop_count, trailers, before, after)
 }
 
+proof fn last_pallet_stayed(before: [Entry], after: [Entry]) {
+  require has_same_pallets(before, after), only_loads_from_dock(before, after)
+  require before.count(entry => entry.position is none) <= 1,
+    after.any(entry => entry.position is none)
+  claim after == before and before.count(entry => entry.position is none) == 1
+}
+
+spec fn are_problems_of(
+  had_problems: [Bool],
+  stop_count: Int,
+  trailers: [Trailer],
+  entries: [Entry],
+) -> Bool {
+  had_problems.size == trailers.size and every number, trailer in trailers {
+    had_problems[number] == not is_sound(trailer, stop_count, load_on(entries, number))
+  }
+}
+
+fn problems_by_truck(stop_count: Size, trailers: [Trailer], entries: [Entry]) -> List<Bool> {
+  proved require is_well_placed(trailers, entries)
+  claim are_problems_of(result, stop_count, trailers, entries)
+  claim result.has(true) == not trucks_are_sound(stop_count, trailers, entries)
+
+  var found = List<Bool>()
+  for number, trailer in trailers {
+    proof load_fits(trailers, entries, number)
+    found.push(has_problems(number, trailer, stop_count, load_of(entries, number)))
+  }
+
+  found
+}
+
 fn proposal(trailers: [Trailer], had_problems: [Bool], before: [Entry]) -> List<Entry>? {
-  trucks = List.filled_by(
-    trailers.size,
-    number => Truck.new(number, trailers[number], pins_of(before, number), had_problems[number]),
-  )
+  proved require is_well_placed(trailers, before) and had_problems.size == trailers.size
+  claim if result is some(after) { has_same_pallets(before, after) }
+
+  var trucks = List<Truck>()
+  for number, trailer in trailers {
+    proof load_fits(trailers, before, number)
+    trucks.push(Truck.new(number, trailer, pins_of(before, number), had_problems[number]))
+  }
+
   positions = try search(trucks, before)
   before.map(entry => Entry { ..entry, position: positions.get(entry.goods.id) })
 }
 
-// Sends all that it may to the dock, from each truck that has a problem.
-fn unloaded(trailers: [Trailer], had_problems: [Bool], before: [Entry]) -> List<Entry> {
-  pins = List.filled_by(trailers.size, number => pins_of(before, number))
-  before.map(entry => {
-    position = entry.position else return entry
-    number = position.spot.trailer
-    may_stay = not had_problems[number] or entry.is_pinned or not can_reach(pins[number], position)
-    if may_stay { entry } else { Entry { ..entry, position: none } }
-  })
-}
+// Sends every unpinned pallet to the dock, from each truck that has a problem.
+fn unloaded(
+  stop_count: Size,
+  trailers: [Trailer],
+  had_problems: [Bool],
+  before: [Entry],
+) -> List<Entry> {
+  proved require is_well_placed(trailers, before)
+    and are_problems_of(had_problems, stop_count, trailers, before)
+  claim has_same_pallets(before, result)
+  claim if not had_problems.has(true) { result == before }
+  claim if before.all(entry => not entry.is_pinned) {
+    is_arrangement(stop_count, trailers, before, result)
+  }
 
-fn is_allowed(stop_count: Size, trailers: [Trailer], before: [Entry], after: [Entry]) -> Bool {
-  if not has_own_spots(trailers, after) { return false }
+  after = before.map(
+    entry => if not entry.is_pinned
+        and entry.spot() is some(spot)
+        and had_problems.get(spot.trailer) == true {
+      Entry { ..entry, position: none }
+    } else {
+      entry
+    }
+  )
 
-  for number, trailer in trailers {
-    (pins, load) = (pins_of(before, number), load_of(after, number))
-    if has_problems(number, trailer, stop_count, load) { return false }
-    if load != load_of(before, number) and not has_even_sides(trailer.floor.lanes, pins, load) {
-      return false
+  prove every number, trailer in trailers {
+    if before.all(entry => not entry.is_pinned) {
+      is_sound(trailer, stop_count, load_on(after, number))
+        and (load_on(after, number).is_empty() or load_on(after, number) == load_on(before, number))
+    }
+  } by {
+    if had_problems[number] {
+      prove load_on(after, number).is_empty()
+      empty_truck_is_sound(trailer, stop_count, load_on(after, number))
+    } else {
+      same_load(before, after, number)
     }
   }
 
-  moves_only_what_it_may(trailers, before, after)
+  after
+}
+
+fn is_allowed(stop_count: Size, trailers: [Trailer], before: [Entry], after: [Entry]) -> Bool {
+  proved require is_well_placed(trailers, before) and has_same_pallets(before, after)
+  claim result == is_arrangement(stop_count, trailers, before, after)
+
+  has_own_spots(trailers, after)
+    and moves_only_what_it_may(trailers, before, after)
+    and not problems_by_truck(stop_count, trailers, after).has(true)
+    and evens_what_it_changes(trailers, before, after)
 }
 
 fn has_own_spots(trailers: [Trailer], entries: [Entry]) -> Bool {
   claim result == is_well_placed(trailers, entries)
 
   var taken = Set<Position>()
-  for entry in entries {
+  for index, entry in entries {
+    invariant is_well_placed(trailers, entries[..index])
+    invariant every place: Position {
+      taken.has(place) == any i in 0..index { entries[i].position == place }
+    }
+
     position = entry.position else continue
     if position_in(trailers, position.spot) != position or taken.has(position) { return false }
     taken.add(position)
@@ -81,6 +172,11 @@ fn has_own_spots(trailers: [Trailer], entries: [Entry]) -> Bool {
 }
 
 fn moves_only_what_it_may(trailers: [Trailer], before: [Entry], after: [Entry]) -> Bool {
+  proved require is_well_placed(trailers, before)
+    and is_well_placed(trailers, after)
+    and after.size == before.size
+  claim result == keeps_pins_and_reach(before, after)
+
   pins = List.filled_by(trailers.size, number => pins_of(before, number))
   for index, was in before {
     now = after[index]
@@ -93,40 +189,28 @@ fn moves_only_what_it_may(trailers: [Trailer], before: [Entry], after: [Entry]) 
   true
 }
 
-fn unloads_none(before: [Entry], after: [Entry]) -> Bool {
-  for index, was in before {
-    if was.position is not none and after[index].position is none { return false }
+fn evens_what_it_changes(trailers: [Trailer], before: [Entry], after: [Entry]) -> Bool {
+  proved require is_well_placed(trailers, before) and is_well_placed(trailers, after)
+  claim result == keeps_sides(trailers, before, after)
+
+  for number, trailer in trailers {
+    proof load_fits(trailers, before, number)
+    proof load_fits(trailers, after, number)
+    load = load_of(after, number)
+    if load == load_of(before, number) { continue }
+    if not has_even_sides(trailer.floor.lanes, pins_of(before, number), load) { return false }
   }
 
   true
 }
 
-// Loads pallets from the dock, without moving any other, until no truck has room for one.
-fn topped_up(
-  stop_count: Size,
-  trailers: [Trailer],
-  before: [Entry],
-  take after: List<Entry>,
-) -> List<Entry> {
-  for number, trailer in trailers {
-    pins = pins_of(before, number)
+fn unloads_none(before: [Entry], after: [Entry]) -> Bool {
+  proved require after.size == before.size
+  claim result == keeps_aboard(before, after)
 
-    // One pallet can make room for another that was passed over, so it ends with a whole pass.
-    var start: Size = 0
-    loop {
-      decreases (after.count(entry => entry.position is none), start)
-
-      room = find_room(number, trailer, stop_count, pins, load_of(after, number), after[start..])
-      if room is some((index, position)) {
-        after[start + index].position = position
-        start += index + 1
-      } else if start > 0 {
-        start = 0
-      } else {
-        break
-      }
-    }
+  for index, was in before {
+    if was.position is not none and after[index].position is none { return false }
   }
 
-  after
+  true
 }

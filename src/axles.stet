@@ -12,6 +12,9 @@ pub const max_pallets = max_spots + 1
 
 const max_cargo_kg = max_pallets * max_pallet_kg
 
+// No axle is further out than this, even with the shortest span and the heaviest cargo.
+pub const max_out_kg = 1 << 42
+
 // A tandem or a tridem counts as one axle, at its middle.
 pub type Axle = steer | drive | trailer_group
 
@@ -211,6 +214,7 @@ pub spec fn kg_outside(chassis: ValidChassis, axle: Axle, kg: Int, moment: Int) 
 // A load that's outside its limits is rounded away from them, so its distance is rounded up.
 pub fn axle_out_kg(chassis: ValidChassis, axle: Axle, cargo: Cargo) -> Int {
   claim result == kg_outside(chassis, axle, cargo.kg, cargo.moment)
+  claim result <= max_out_kg
   claim result >= 0 and (result == 0) == is_within_limits(chassis, axle, cargo.kg, cargo.moment)
 
   limits = limits_of(chassis, axle)
@@ -226,7 +230,19 @@ pub fn axle_out_kg(chassis: ValidChassis, axle: Axle, cargo: Cargo) -> Int {
     parts_per_kg(chassis),
     limits.min_kg - limits.empty_kg,
   )
+  proof share_is_bounded(chassis, axle, cargo)
   max(0, max(kg - limits.max_kg, limits.min_kg - kg))
+}
+
+proof fn share_is_bounded(chassis: ValidChassis, axle: Axle, cargo: Cargo) {
+  spec exact = exact_share(chassis, axle, cargo.kg, cargo.moment)
+  spec parts = parts_per_kg(chassis)
+  spec most_kg = max_out_kg / 2
+  claim -most_kg <= exact.floor_div(parts) and exact.ceil_div(parts) <= most_kg
+
+  prove -most_kg * chassis.wheelbase_mm <= exact <= most_kg * chassis.wheelbase_mm by { cases axle }
+  prove parts >= chassis.wheelbase_mm
+  prove -most_kg * parts <= exact <= most_kg * parts
 }
 
 proof fn whole_numbers_survive_rounding(numerator: Int, denominator: Int, whole: Int) {

@@ -1,9 +1,9 @@
 // One truck's load, as the search tries it out. A draft never has two pallets in conflict, but it
 // may be out of balance or overweight, and knows by how much.
 
-import ./axles { Cargo, ValidChassis, axle_out_kg, can_bear, empty_kg, max_pallet_kg }
+import ./axles { Cargo, ValidChassis, axle_out_kg, can_bear, empty_kg, max_out_kg }
 import ./effort { Effort }
-import ./floor { max_length_mm, max_spots }
+import ./floor { max_spots }
 import ./loading { LoadKg, Sides, can_reach, sides_of }
 import ./pallet { Goods, Stowed }
 import ./trailer { Position, Trailer }
@@ -185,6 +185,8 @@ fn Draft.weigh(edit self) {
   trailer = @truck.trailer
   var kg = 0, moment = 0, sides = Sides {}, axles_kg = 0
   for index, placed in @load {
+    invariant 0 <= axles_kg <= index * 3 * max_out_kg
+
     goods = placed.piece.goods
     kg += goods.weight_kg
     moment += goods.weight_kg * placed.position.middle_half_mm
@@ -201,6 +203,8 @@ fn Draft.weigh(edit self) {
 }
 
 fn axles_out_kg(chassis: ValidChassis, cargo: Cargo) -> Int {
+  claim 0 <= result <= 3 * max_out_kg
+
   if can_bear(chassis, cargo) { return 0 }
   axle_out_kg(chassis, :steer, cargo)
     + axle_out_kg(chassis, :drive, cargo)

@@ -62,6 +62,68 @@ pub spec fn is_well_placed(trailers: [Trailer], entries: [Entry]) -> Bool {
     }
 }
 
+// What a plan always knows of its entries.
+pub spec fn is_consistent(trailers: [Trailer], entries: [Entry]) -> Bool {
+  is_well_placed(trailers, entries)
+    and entries.all_distinct(entry => entry.goods.id)
+    and entries.all(entry => entry.position is not none or not entry.is_pinned)
+}
+
+pub proof fn load_fits(trailers: [Trailer], entries: [Entry], trailer: Int) {
+  require is_well_placed(trailers, entries)
+  claim pins_on(entries, trailer).size <= load_on(entries, trailer).size <= max_spots
+
+  pins_are_no_more_than_load(entries, trailer)
+  prove every pallet in load_on(entries, trailer) {
+    pallet.position.spot.trailer == trailer and 0 <= pallet.position.spot.lane < max_lanes
+  }
+
+  spots_are_distinct(entries, trailer)
+  pigeonhole_in_range(
+    load_on(entries, trailer),
+    pallet => pallet.position.spot.row * max_lanes + pallet.position.spot.lane,
+    0,
+    max_spots,
+  )
+}
+
+proof fn spots_are_distinct(entries: [Entry], trailer: Int) {
+  require every j in 0..entries.size, i in 0..j {
+    entries[i].position is none or entries[i].spot() != entries[j].spot()
+  }
+
+  claim load_on(entries, trailer).all_distinct(pallet => pallet.position.spot)
+
+  if entries.size > 0 { spots_are_distinct(entries[..entries.size - 1], trailer) }
+}
+
+proof fn pins_are_no_more_than_load(entries: [Entry], trailer: Int) {
+  claim pins_on(entries, trailer).size <= load_on(entries, trailer).size
+
+  if entries.size > 0 {
+    pins_are_no_more_than_load(entries[..entries.size - 1], trailer)
+  }
+}
+
+pub proof fn same_load(a: [Entry], b: [Entry], trailer: Int) {
+  require a.size == b.size,
+    every i in 0..a.size { a[i].stowed_on(trailer) == b[i].stowed_on(trailer) }
+  claim load_on(a, trailer) == load_on(b, trailer)
+
+  if a.size > 0 { same_load(a[..a.size - 1], b[..b.size - 1], trailer) }
+}
+
+pub proof fn same_pins(a: [Entry], b: [Entry], trailer: Int) {
+  require a.size == b.size,
+    every i in 0..a.size {
+      if a[i].is_pinned or b[i].is_pinned { a[i] == b[i] }
+    }
+
+  claim pins_on(a, trailer) == pins_on(b, trailer)
+
+  if a.size > 0 { same_pins(a[..a.size - 1], b[..b.size - 1], trailer) }
+}
+
 pub spec fn kg_on(entries: [Entry], trailer: Int, stops_made: Int) -> Int {
   entries.sum(
     entry => if entry.spot()?.trailer == trailer and entry.goods.stop_index >= stops_made {

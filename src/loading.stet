@@ -103,3 +103,10 @@ pub proof fn no_excess_means_sides_hold(
   require are_sides_of(pinned, lanes, pins), are_sides_of(sides, lanes, load)
   claim (sides.excess_kg(pinned) == 0) == sides_hold(lanes, pins, load)
 }
+
+pub proof fn sides_ignore_order(lanes: Int, pins: [Stowed], a: [Stowed], b: [Stowed]) {
+  require is_permutation(a, b)
+  claim sides_hold(lanes, pins, a) == sides_hold(lanes, pins, b)
+
+  prove difference_kg(lanes, a) == difference_kg(lanes, b)
+}

@@ -39,9 +39,15 @@ pub fn moves_between(before: [Entry], after: [Entry]) -> List<Move> {
       to: after[i].spot(),
     })
     .filter(move => move.from != move.to)
+  prove moves == differences(before, after)
   var aboard = moves.filter(move => move.to is not none)
   aboard.sort_with((a, b) => is_listed_before(a, b))
-  aboard + moves.filter(move => move.to is none)
+  to_dock = moves.filter(move => move.to is none)
+  prove is_permutation(moves.filter(move => move.to is not none) + to_dock, moves)
+  prove is_permutation(aboard + to_dock, moves)
+  prove aboard.filter(move => move.to is none).is_empty()
+  prove (aboard + to_dock).filter(move => move.to is none) == to_dock
+  aboard + to_dock
 }
 
 fn is_listed_before(first: Move, second: Move) -> Bool {

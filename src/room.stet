@@ -66,36 +66,114 @@ pub fn find_room(
     has_no_room(number, trailer, stop_count, pins, load, entries)
   }
 
-  lanes = trailer.floor.lanes
-  (pinned, sides) = (sides_of(lanes, pins), sides_of(lanes, load))
-  cargoes = List.filled_by(stop_count + 1, stops_made => cargo_after(load, stops_made))
-  free = trailer.positions(number).filter(
-    position => can_reach(pins, position)
-      and load.all(other => other.position.spot != position.spot)
-  )
+  if entries.all(entry => entry.position is not none) { return none }
 
+  weighing = weigh(trailer, stop_count, pins, load)
+  free = trailer.positions(number).filter(position => is_open(pins, load, position))
   for index, entry in entries {
-    if entry.position is not none { continue }
-    if not trailer.can_carry(cargoes[0].kg + entry.goods.weight_kg) { continue }
+    invariant has_no_room(number, trailer, stop_count, pins, load, entries[..index])
 
-    for position in free {
-      pallet = Stowed { goods: entry.goods, position }
-      if sides.plus(lanes, pallet).excess_kg(pinned) == 0
-          and axles_bear(trailer.chassis, cargoes, pallet)
-          and load.all(other => gets_along(pallet, other)) {
-        return (index, position)
-      }
+    if entry.position is not none { continue }
+    if first_fit(trailer, stop_count, pins, load, weighing, entry.goods, free) is some(position) {
+      return (index, position)
     }
   }
 
   none
 }
 
-// Whether the axles can take one more pallet, on top of the cargo at each point on the route.
-fn axles_bear(chassis: ValidChassis, cargoes: [Cargo], pallet: Stowed) -> Bool {
+fn is_open(pins: [Stowed], load: [Stowed], position: Position) -> Bool {
+  claim result == is_free_and_in_reach(pins, load, position)
+
+  can_reach(pins, position) and load.all(other => other.position.spot != position.spot)
+}
+
+spec fn is_free_and_in_reach(pins: [Stowed], load: [Stowed], position: Position) -> Bool {
+  is_in_reach(pins, position) and load.all(other => other.position.spot != position.spot)
+}
+
+// A load's sums, with its cargo at departure and after each stop.
+data Weighing { pinned: Sides, sides: Sides, cargoes: List<Cargo> }
+
+spec fn is_weighing_of(
+  weighing: Weighing,
+  trailer: Trailer,
+  stop_count: Int,
+  pins: [Stowed],
+  load: [Stowed],
+) -> Bool {
+  are_sides_of(weighing.pinned, trailer.floor.lanes, pins)
+    and are_sides_of(weighing.sides, trailer.floor.lanes, load)
+    and weighing.cargoes.size == stop_count + 1
+    and are_cargoes_of(weighing.cargoes, load)
+}
+
+spec fn are_cargoes_of(cargoes: [Cargo], load: [Stowed]) -> Bool {
+  every stops_made, cargo in cargoes {
+    cargo.kg == kg_after(load, stops_made) and cargo.moment == moment_after(load, stops_made)
+  }
+}
+
+fn weigh(trailer: Trailer, stop_count: Size, pins: [Stowed], load: [Stowed]) -> Weighing {
+  proved require pins.size <= max_spots and load.size <= max_spots
+  claim is_weighing_of(result, trailer, stop_count, pins, load)
+
+  Weighing {
+    pinned: sides_of(trailer.floor.lanes, pins),
+    sides: sides_of(trailer.floor.lanes, load),
+    cargoes: List.filled_by(stop_count + 1, stops_made => cargo_after(load, stops_made)),
+  }
+}
+
+fn first_fit(
+  trailer: Trailer,
+  stop_count: Size,
+  pins: [Stowed],
+  load: [Stowed],
+  weighing: Weighing,
+  goods: Goods,
+  free: [Position],
+) -> Position? {
+  proved require load.size <= max_spots
+    and pallets_agree(load)
+    and is_weighing_of(weighing, trailer, stop_count, pins, load)
+  proved require every position in free { is_free_and_in_reach(pins, load, position) }
+  claim if result is some(position) {
+    free.has(position) and can_load(trailer, stop_count, pins, load, Stowed { goods, position })
+  } else {
+    every position in free {
+      not can_load(trailer, stop_count, pins, load, Stowed { goods, position })
+    }
+  }
+
+  if not trailer.can_carry(weighing.cargoes[0].kg + goods.weight_kg) { return none }
+
+  lanes = trailer.floor.lanes
+  for position in free {
+    pallet = Stowed { goods, position }
+    sides = weighing.sides.plus(lanes, pallet)
+    proof no_excess_means_sides_hold(lanes, pins, weighing.pinned, load + [pallet], sides)
+    if sides.excess_kg(weighing.pinned) == 0
+        and axles_bear(trailer.chassis, weighing.cargoes, load, pallet)
+        and load.all(other => gets_along(pallet, other)) {
+      return position
+    }
+  }
+
+  none
+}
+
+// Whether the axles can take one more pallet, on top of the load's cargo at each point on the
+// route.
+fn axles_bear(chassis: ValidChassis, cargoes: [Cargo], load: [Stowed], pallet: Stowed) -> Bool {
+  proved require load.size <= max_spots and are_cargoes_of(cargoes, load)
+  claim result == axles_hold(chassis, cargoes.size - 1, load + [pallet])
+
   for stops_made, cargo in cargoes {
     kg = if pallet.goods.stop_index >= stops_made { pallet.goods.weight_kg } else { 0 }
     moment = cargo.moment + kg * pallet.position.middle_half_mm
+    prove cargo.kg + kg == kg_after(load + [pallet], stops_made)
+      and moment == moment_after(load + [pallet], stops_made)
     if not can_bear(chassis, Cargo { kg: cargo.kg + kg, moment }) { return false }
   }
 

@@ -31,6 +31,7 @@ pub fn Position.is_in_way_of(self, other: Position) -> Bool {
 }
 
 pub data Trailer { floor: Floor, chassis: ValidChassis, gross_limit_kg: GrossLimit? = none }
+  where if gross_limit_kg is some(limit_kg) { limit_kg >= empty_kg(chassis) } else { true }
 
 pub type GrossLimit = Int where 0 <= it <= max_gross_limit_kg
 

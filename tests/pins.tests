@@ -1,4 +1,3 @@
-import /loadplan { Plan }
 import ./samples { convoy, lemon, load, new_pallet, readme_plan, sofia, spot }
 
 test "a pinned pallet can't be moved or removed, and the plan stays ready" {
