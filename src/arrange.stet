@@ -9,7 +9,7 @@ import ./promises {
   can_load_more, has_same_pallets, is_arrangement, is_nearly_done, keeps_aboard,
   keeps_pins_and_reach, keeps_sides, only_loads_from_dock, trucks_are_sound,
 }
-import ./rules { empty_truck_is_sound, has_problems, is_sound }
+import ./rules { has_problems, is_sound }
 import ./search { search }
 import ./top_up { topped_up }
 import ./trailer { Position, Trailer, position_in }
@@ -42,7 +42,6 @@ pub fn arranged(stop_count: Size, trailers: [Trailer], before: [Entry]) -> List<
     proof last_pallet_stayed(before, after)
   }
 
-  prove not is_nearly_done(stop_count, trailers, before)
   if proposal(trailers, had_problems, before) is some(after)
       and is_allowed(stop_count, trailers, before, after)
       and (not was_sound or unloads_none(before, after)) {
@@ -134,7 +133,6 @@ fn unloaded(
   } by {
     if had_problems[number] {
       prove load_on(after, number).is_empty()
-      empty_truck_is_sound(trailer, stop_count, load_on(after, number))
     } else {
       same_load(before, after, number)
     }
@@ -158,7 +156,6 @@ fn has_own_spots(trailers: [Trailer], entries: [Entry]) -> Bool {
 
   var taken = Set<Position>()
   for index, entry in entries {
-    invariant is_well_placed(trailers, entries[..index])
     invariant every place: Position {
       taken.has(place) == any i in 0..index { entries[i].position == place }
     }
@@ -195,7 +192,6 @@ fn evens_what_it_changes(trailers: [Trailer], before: [Entry], after: [Entry]) -
 
   for number, trailer in trailers {
     proof load_fits(trailers, before, number)
-    proof load_fits(trailers, after, number)
     load = load_of(after, number)
     if load == load_of(before, number) { continue }
     if not has_even_sides(trailer.floor.lanes, pins_of(before, number), load) { return false }

@@ -240,8 +240,6 @@ proof fn share_is_bounded(chassis: ValidChassis, axle: Axle, cargo: Cargo) {
   spec most_kg = max_out_kg / 2
   claim -most_kg <= exact.floor_div(parts) and exact.ceil_div(parts) <= most_kg
 
-  prove -most_kg * chassis.wheelbase_mm <= exact <= most_kg * chassis.wheelbase_mm by { cases axle }
-  prove parts >= chassis.wheelbase_mm
   prove -most_kg * parts <= exact <= most_kg * parts
 }
 

@@ -61,11 +61,7 @@ pub fn sides_of(lanes: Lanes, load: [Stowed]) -> Sides {
   claim are_sides_of(result, lanes, load)
 
   var sides = Sides {}
-  for index, pallet in load {
-    invariant are_sides_of(sides, lanes, load[..index])
-
-    sides = sides.plus(lanes, pallet)
-  }
+  for pallet in load { sides = sides.plus(lanes, pallet) }
 
   sides
 }
@@ -107,6 +103,4 @@ pub proof fn no_excess_means_sides_hold(
 pub proof fn sides_ignore_order(lanes: Int, pins: [Stowed], a: [Stowed], b: [Stowed]) {
   require is_permutation(a, b)
   claim sides_hold(lanes, pins, a) == sides_hold(lanes, pins, b)
-
-  prove difference_kg(lanes, a) == difference_kg(lanes, b)
 }

@@ -353,8 +353,3 @@ pub proof fn order_is_ignored(trailer: Trailer, stop_count: Int, a: [Stowed], b:
 
   prove pallets_agree(a) == pallets_agree(b)
 }
-
-pub proof fn empty_truck_is_sound(trailer: Trailer, stop_count: Int, load: [Stowed]) {
-  require load.is_empty()
-  claim is_sound(trailer, stop_count, load)
-}

@@ -26,15 +26,10 @@ pub fn topped_up(
 
   var after = copy proposed
   for number in 0..trailers.size {
-    invariant is_arrangement(stop_count, trailers, before, after)
-      and only_loads_from_dock(proposed, after)
+    // The dock only shrinks, so a truck that had no room needn't be tried again.
     invariant every done in 0..number { is_full(stop_count, trailers, before, after, done) }
 
-    spec was = after
     top_up_truck(stop_count, trailers, before, edit after, number)
-    prove every done in 0..number { is_full(stop_count, trailers, before, after, done) } by {
-      stays_full(stop_count, trailers, before, was, after, done)
-    }
   }
 
   prove every entry in after, spot: Spot {
@@ -64,8 +59,6 @@ fn top_up_truck(
   // One pallet can make room for another that was passed over, so it ends with a whole pass.
   var start: Size = 0
   loop {
-    invariant start <= after.size and is_arrangement(stop_count, trailers, before, after)
-    invariant only_adds_to(trailers, number, old after, after)
     decreases (after.count(entry => entry.position is none), start)
 
     proof load_fits(trailers, after, number)
@@ -158,7 +151,6 @@ proof fn loading_keeps_the_rules(
   prove now == moved(was, goods.id, position)
   prove others_on(was, number, goods.id) == load_on(was, number)
   load_after_move(was, goods, position)
-  prove is_permutation(load_on(now, number), appended)
   order_is_ignored(trailers[number], stop_count, load_on(now, number), appended)
   sides_ignore_order(
     trailers[number].floor.lanes,
@@ -175,21 +167,6 @@ proof fn loading_keeps_the_rules(
   prove was.all(entry => entry.spot() != position.spot)
 }
 
-proof fn stays_full(
-  stop_count: Int,
-  trailers: [Trailer],
-  before: [Entry],
-  was: [Entry],
-  now: [Entry],
-  number: Int,
-) {
-  require is_full(stop_count, trailers, before, was, number),
-    load_on(now, number) == load_on(was, number)
-  require only_loads_from_dock(was, now),
-    every index, entry in was { now[index].goods == entry.goods }
-  claim is_full(stop_count, trailers, before, now, number)
-}
-
 proof fn full_truck_has_no_spot(
   stop_count: Int,
   trailers: [Trailer],
@@ -203,10 +180,8 @@ proof fn full_truck_has_no_spot(
   claim not can_load_at(stop_count, trailers, after, entry, spot)
 
   if can_load_at(stop_count, trailers, after, entry, spot) {
-    prove after.all_distinct(other => other.goods.id)
     taking_is_placing(stop_count, trailers, after, entry.goods, spot)
     prove others_on(after, spot.trailer, entry.goods.id) == load_on(after, spot.trailer)
     same_pins(before, after, spot.trailer)
-    prove is_full(stop_count, trailers, before, after, spot.trailer)
   }
 }
