@@ -159,3 +159,26 @@ test "a pallet that had a spot keeps one, even if more could be loaded without i
   expect plan.spot_of(0) is not none and plan.spot_of(1) is not none
   expect plan.arrange() == []
 }
+
+test "a pinned truck is finished with pallets from another, when the dock is empty" {
+  var plan = readme_plan(18)
+  for id in 0..18 { plan.pin(id) }
+  _ = plan.add_trailer(reefer(), readme_truck())
+  for n in 0..6 { load(edit plan, new_pallet(18 + n), spot(1, 2 + n, 0)) }
+
+  expect plan.arrange().any(move => move.from?.trailer == 1 and move.to?.trailer == 0)
+  plan.mark_ready()
+}
+
+test "two pinned pallets in conflict have the whole call refused" {
+  var plan = readme_plan(2)
+  _ = plan.add_trailer(reefer(), readme_truck())
+  plan.add_fruit(new_fruit(lemon, 100, 130))
+  plan.add_pallet(new_pallet(2))
+  for id in 0..2 { plan.pin(id) }
+  plan.update_pallet(new_pallet(1, fruit: lemon))
+
+  before = copy plan
+  expect plan.arrange() fails :no_arrangement
+  expect plan == before
+}
