@@ -1,7 +1,9 @@
 # Notes
 
 ## Open questions for the owner
-None.
+- Should the sides rule also hold after each stop? It's only about departure, as the ticket says. To
+  keep the axles within their limits, arranging may give one stop's pallets a lane of their own, and
+  that truck is lopsided once they're off.
 
 ## Rules that must always hold
 1. A ready plan keeps every axle within its limits, at departure and after every stop.

@@ -4,10 +4,11 @@ A library for C programs that keeps an editable plan of pallets across a convoy'
 trailers. It gives the valid and the possible spots for another pallet, the axle loads at departure
 and after every stop, and each compartment's temperature. It only marks a plan as ready if the axle
 limits hold all the way, no truck is over its gross limit, no pallet is blocked, and fruits that
-travel together suit each other.
+travel together suit each other. One call arranges the whole convoy, around the pallets that are
+already aboard.
 
-Side-to-side balance is the loader's job. The library doesn't check it, and will mark a truck as
-ready with all of its cargo along one wall.
+Arranging evens out the sides of the trucks that it changes. Otherwise side-to-side balance is the
+loader's job, and the library will mark a truck as ready with all of its cargo along one wall.
 
 ## Build it and run the demo
 
@@ -15,7 +16,8 @@ ready with all of its cargo along one wall.
     cc -O2 -iquote out hosts/c/dispatch.c out/libloadplan.a -pthread -o out/dispatch
     out/dispatch
 
-The demo loads two trucks, draws them and tries a bad swap. `sh test/hosts.sh` runs the C tests.
+The demo loads two trucks, draws them, tries a bad swap, and arranges a late order around the pallets
+that are aboard. `sh test/hosts.sh` runs the C tests.
 
 ## Call it
 
@@ -65,6 +67,8 @@ int main(void) {
 | Limit a truck's gross weight | `set_gross_limit`, `remove_gross_limit` |
 | Change what's shipped | `add_pallet`, `update_pallet`, `remove_pallet` |
 | Reshuffle | `valid_spots`, `possible_spots`, `place`, `swap`, `unplace` |
+| Say what's physically aboard | `pin`, `unpin`, `is_pinned` |
+| Have the library find a plan | `arrange` |
 | Draw and print | `floor`, `pallet_at`, `spot_of`, `axle_loads`, `temperature` |
 | Sign off | `problems`, `mark_ready`, `is_ready` |
 
@@ -89,13 +93,63 @@ int main(void) {
 
 NOTES.md has the smaller rules, such as what counts as blocking.
 
+## Arrange the convoy
+
+```c
+CHECKED(loadplan_Plan_pin(&plan, 1));  // Pallet 1 is on the truck already.
+CHECKED(loadplan_Plan_add_pallet(&plan, &(loadplan_Pallet){.id = 2, .weight_kg = 700, .stop = SOFIA, .fruit = CHERRY}));
+
+loadplan_MoveList moves = CHECKED(loadplan_Plan_arrange(&plan)).ok;
+for (size_t i = 0; i < moves.size; i++) {
+  loadplan_Move move = moves.data[i];  // A `from` or `to` that has no spot is the dock.
+  if (move.to.is_some) printf("Pallet %d goes in row %d\n", (int)move.pallet, (int)move.to.value.row);
+}
+loadplan_drop_MoveList(&moves);
+CHECKED(loadplan_Plan_mark_ready(&plan));  // This is refused if some pallet didn't fit.
+```
+
+A **pinned** pallet can't be placed, swapped, unplaced or removed, so it has no valid or possible
+spots. `update_pallet` still corrects it. Pinning and unpinning leave the ready mark as it is.
+
+`arrange` may move any unpinned pallet among the trucks and the dock. Afterwards no truck has a
+problem, whatever didn't fit is on the dock, and the mark is off. It returns each pallet whose place
+changed, in order of new trailer, row and lane, and then those sent to the dock, in the order that
+they joined the plan. It keeps two loading rules, which don't bind your own edits:
+
+- **Reach.** It moves no pallet into or out of a spot that's ahead of a pinned one in its lane, or
+  in a compartment ahead of a pinned one's.
+- **Sides.** On each truck that it changes, the cargo at departure in the left and right lanes
+  differs by no more than that truck's heaviest pallet, plus the difference among its pinned pallets
+  alone. A middle lane counts for neither.
+
+**It doesn't find every plan that exists.** It searches for a limited time, so it may leave pallets
+on the dock that some plan would load. If it finds no way to clear a truck around its pins, it's
+refused with `no_arrangement` and nothing changes, even though there may be a way. It promises:
+
+- No pallet is left on the dock that has a valid spot where placing it would keep the loading rules.
+- A plan with no pins is never refused.
+- If no truck had a problem, it isn't refused, and every pallet that had a spot still has one.
+- If the plan had no problems at all, nothing moves. If its only problem was one pallet on the dock,
+  which has a valid spot that keeps the loading rules, only that pallet moves.
+
+The same calls give the same arrangement, since the search counts its work in whole numbers and
+never reads a clock. It stops as soon as everything is loaded, so it's slowest when that can't be
+done:
+
+| | If all fit easily | If they don't |
+|-|-|-|
+| One truck | under 1 ms | 0.2 s |
+| 21 trucks, with 10 stops | 1 ms | 1.5 s |
+| The largest trailer, with 1,600 pallets and 200 stops | 30 ms | 1 to 4 s |
+| 500 trucks | 0.3 s | 7 s |
+
 ## What's proved
 
 - A plan can be marked ready exactly when every pallet has a spot, every axle is within its limits
   at departure and after each stop, no truck is over its gross limit, no pallet is blocked by one
   for a later stop, and each compartment has a temperature that suits all of its fruits and holds no
   bad companions.
-  `is_ready` is then true, until an edit that isn't refused takes the mark off.
+  `is_ready` is then true, until an edit that isn't refused takes the mark off. Pins don't affect it.
 - The spots follow from the dimensions that you gave. Each compartment has as many rows and lanes as
   fit, starting at its front wall. Each spot has its true middle and compartment, and none overlaps
   a wall, a bulkhead or another row.
@@ -116,28 +170,40 @@ NOTES.md has the smaller rules, such as what counts as blocking.
 - A compartment's range has exactly the temperatures that suit all of its fruits.
 - An edit does what it says, and changes nothing else but the mark. Moving and swapping never lose a
   pallet, double one or put two in one spot, and `spot_of` and `pallet_at` report where they are.
+- A pinned pallet stays in the plan, pinned to the same spot, through every call but `unpin`.
+- After arranging, no truck has a problem, both loading rules were kept, and no pallet was lost,
+  doubled or altered. The four promises that are listed above hold too. The search itself isn't
+  proved right: its answer is checked on every call, and dropped if it breaks a rule.
+- The moves are exactly the difference between the plan before and after, in the order given above.
 - A call to a plan is refused only for a reason that applies, which is the one that it gives, and
-  is accepted otherwise. A refused edit changes nothing.
+  is accepted otherwise. For `arrange`, it's only proved that a refused plan had a pin, and a truck
+  with a problem. A refused edit changes nothing.
 - No number that's passed to the library makes it panic or loop forever.
 
-out/loadplan.h lists the claims on each call. It files the plan's four `every method` claims under
+out/loadplan.h lists the claims on each call. It files the plan's five `every method` claims under
 "not proved", as Stet's headers do with any claim of that form. They are proved, as
-`stet prove --list-claims` shows, and each edit repeats them in a claim that the header does list as
+`stet prove --list-claims` shows, and they follow from each edit's claims, which the header lists as
 proved. Read the header from `stet release`, since `stet build` proves nothing and says so throughout.
 
 ## Where the proofs stop
 
 They're about the Stet source, and not the generated C or machine code. They take NOTES.md's rules
 as given, such as what counts as blocking, and that a pallet's weight acts at its spot's middle.
+They also trust what Stet's own libraries say of sorting and random numbers.
 They can't tell whether your weights and dimensions are true.
 
 The C program still has C's duties, such as passing true sizes. Running out of memory aborts it.
 The hungriest call is `problems`, since each pair of pallets on a trailer can have three. That's a
 list of 63 KB for 33 pallets, but 150 MB on the largest trailer, and it takes a few times that to
-build. Each pallet also keeps its own copy of its fruit's bad companions.
+build. Each pallet also keeps its own copy of its fruit's bad companions, and `arrange` works on a
+few copies of the plan.
 
 ## What's only tested
 
 The wording of each refusal, the C callers, reading a plan from several threads, and that no call
-needs much more memory than its answer. Random edits to plans of up to 20 pallets are also compared
-with a plain model, in tests/model.tests.
+needs much more memory than its answer, or for `arrange`, than the plan. Random edits to plans of up
+to 20 pallets are also compared with a plain model, in tests/model.tests.
+
+So are how many pallets `arrange` loads beyond its promises, that it finishes a half-loaded truck,
+how long it takes, and that its answers repeat, for which the demo's moves are compared with saved
+ones. tests/full_loads.tests has it load 150 random convoys that are known to fit.
