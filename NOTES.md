@@ -1,9 +1,8 @@
 # Notes
 
 ## Open questions for the owner
-- Should the sides rule also hold after each stop? It's only about departure, as the ticket says. To
-  keep the axles within their limits, arranging may give one stop's pallets a lane of their own, and
-  that truck is lopsided once they're off.
+- Should exchanging loads move pinned pallets too? The ticket doesn't mention pins, so rule 10 stands,
+  and the call is refused. A truck that's already physically loaded needs each pallet unpinned first.
 
 ## Rules that must always hold
 1. A ready plan keeps every axle within its limits, at departure and after every stop.
@@ -21,7 +20,9 @@
 10. A pinned pallet never leaves its spot, so it has no valid or possible spots.
 11. After arranging, no truck has a problem, both loading rules were kept, and no pallet was lost,
     doubled or altered.
-12. The moves are exactly the difference between the plan before and after arranging.
+12. The moves are exactly the difference between the plan before and after arranging or exchanging.
+13. Two trucks' loads are exchanged whole, or not at all.
+14. Exchanging the same two trucks again straight away puts every pallet back where it was.
 
 ## Other rules
 
@@ -63,11 +64,19 @@
   difference the sides rule allows for. Only pinned pallets put a spot out of reach.
 - A truck is changed if a pallet moves onto it, off it or within it. Its heaviest pallet is the
   heaviest that's aboard afterwards, in any lane, pinned or not.
+- The sides rule is only about departure. The owner has decided that it needn't hold after a stop.
 - "As many as it can" counts pallets, whatever their weight, stop or fruit. If any truck had a
   problem, a pallet from any truck may end on the dock.
 - One truck that can't be cleared has the whole call refused. The refusal doesn't say which.
 - The moves needn't be the fewest, and their order isn't one to carry them out in: a pallet's new
   spot may be one that a later move frees.
+
+### Exchanging loads
+- Each pallet on either truck goes to the same row and lane of the other, whose own floor decides
+  its compartment and its distance from the front wall. The two loading rules don't bind it.
+- It's refused for the first of these that applies: an unknown trailer, a pallet whose row or lane
+  the other truck lacks, and a pinned pallet on either truck.
+- Exchanging a truck with itself moves nothing, so it's accepted even if that truck has pins.
 
 ### Trucks, fruits and the route
 - Trailers unload by the rear doors. A pallet for a later stop blocks one that's ahead of it in the
@@ -98,7 +107,7 @@
   joined the plan first as `pallet`.
 
 ### Calls
-- Every edit that isn't refused takes the ready mark off, even one that moves nothing. Arranging is
-  such an edit. Pinning and unpinning leave the mark as it is.
+- Every edit that isn't refused takes the ready mark off, even one that moves nothing. Arranging and
+  exchanging are such edits. Pinning and unpinning leave the mark as it is.
 - Asking for the message of a code that isn't a refusal's gives a sentence that says so.
 - A new refusal or kind of problem gets the next code, so the codes that C programs know stay the same.

@@ -7,8 +7,9 @@ limits hold all the way, no truck is over its gross limit, no pallet is blocked,
 travel together suit each other. One call arranges the whole convoy, around the pallets that are
 already aboard.
 
-Arranging evens out the sides of the trucks that it changes. Otherwise side-to-side balance is the
-loader's job, and the library will mark a truck as ready with all of its cargo along one wall.
+Arranging evens out the sides of the trucks that it changes, but only at departure. Otherwise
+side-to-side balance is the loader's job, and the library will mark a truck as ready with all of its
+cargo along one wall.
 
 ## Build it and run the demo
 
@@ -121,6 +122,10 @@ they joined the plan. It keeps two loading rules, which don't bind your own edit
 - **Sides.** On each truck that it changes, the cargo at departure in the left and right lanes
   differs by no more than that truck's heaviest pallet, plus the difference among its pinned pallets
   alone. A middle lane counts for neither.
+
+**An arranged truck may be lopsided after a stop.** The sides rule is only about departure, so one
+stop's pallets may all be on one side. With 24 pallets for three stops, the sides have been seen to
+differ by 5.8 t. `problems` doesn't list that, and it doesn't keep a plan from being ready.
 
 **It doesn't find every plan that exists.** It searches for a limited time, so it may leave pallets
 on the dock that some plan would load. If it finds no way to clear a truck around its pins, it's
