@@ -13,6 +13,7 @@ import ./src/entry {
   Entry, has_pin, kg_on, load_fits, load_of, load_on, moved, neighbors_overlap,
   no_weight_is_left_out, with_pin,
 }
+import ./src/exchange { exchanged, is_exchange, loads_fit }
 import ./src/floor { Body, Floor, max_spots }
 import ./src/fruit { Fruit, TemperatureRange, ValidFruit, common_range, includes }
 import ./src/moves { Move, are_moves_between, moves_between }
@@ -310,6 +311,38 @@ export fn Plan.swap(edit self, first: Int, second: Int) fails Refusal {
   if @entries[i].is_pinned or @entries[j].is_pinned { fail :pallet_pinned }
   (@entries[i].position, @entries[j].position) = (@entries[j].position, @entries[i].position)
   @is_marked_ready = false
+}
+
+// Has two trucks exchange their loads, so that each pallet goes to the same row and lane of the
+// other. That may leave problems. It's refused if such a spot doesn't exist, or else if a pinned
+// pallet would move.
+//
+// Returns the moves, in order of new trailer, row and lane.
+export fn Plan.exchange_loads(edit self, first: Int, second: Int) -> List<Move> fails Refusal {
+  claim if exchange_refusal(@trailers, old @entries, first, second) is some(refusal) {
+    fails refusal
+  } else {
+    succeeds
+  }
+
+  claim if fails { identical(self, old self) }
+  claim if succeeds {
+    identical(self, Plan { ..old self, entries: @entries, is_marked_ready: false })
+  }
+
+  claim if succeeds { is_exchange(old @entries, @entries, first, second) }
+  claim if succeeds { are_moves_between(old @entries, @entries, result) }
+
+  if not (0 <= first < @trailers.size and 0 <= second < @trailers.size) { fail :unknown_trailer }
+  after = exchanged(@trailers, @entries, first, second) else fail :unknown_spot
+  for index, was in @entries {
+    if was.is_pinned and after[index].spot() != was.spot() { fail :pallet_pinned }
+  }
+
+  moves = moves_between(@entries, after)
+  @entries = after
+  @is_marked_ready = false
+  moves
 }
 
 // Pins a pallet that's physically aboard to its spot, so that nothing can move or remove it. The
@@ -747,6 +780,22 @@ spec fn keeps_pins(before: [Entry], after: [Entry]) -> Bool {
 spec fn move_refusal(entries: [Entry], pallet: Int) -> Refusal? {
   if not entries.any(entry => entry.goods.id == pallet) { return :unknown_pallet }
   if has_pin(entries, pallet) { :pallet_pinned } else { none }
+}
+
+spec fn exchange_refusal(
+  trailers: [Trailer],
+  entries: [Entry],
+  first: Int,
+  second: Int,
+) -> Refusal? {
+  if trailers.get(first) is none or trailers.get(second) is none { return :unknown_trailer }
+  if first == second { return none }
+  if not loads_fit(trailers, entries, first, second) { return :unknown_spot }
+  has_pins = any entry in entries {
+    entry.is_pinned and (entry.spot()?.trailer == first or entry.spot()?.trailer == second)
+  }
+
+  if has_pins { :pallet_pinned } else { none }
 }
 
 spec fn pallet_refusal(route: [Int], fruits: Map<Int, ValidFruit>, pallet: Pallet) -> Refusal? {

@@ -1,4 +1,4 @@
-// The paperwork for an arrangement.
+// The paperwork for an arrangement, or an exchange of loads.
 
 import ./entry { Entry }
 import ./trailer { Spot, comes_before }
