@@ -308,6 +308,7 @@ type Step =
   | load(Id, Weight, StopIndex, FruitId, SpotIndex)
   | follow_advice(Id, SpotIndex)
   | swap(Id, Id)
+  | exchange(TrailerNumber, TrailerNumber)
   | unplace(Id)
   | remove(Id)
   | pin(Id)
@@ -360,6 +361,24 @@ fn pin(edit plan: Plan, edit model: Model, id: Int) {
 
   plan.pin(id)
   model.pins.add(id)
+}
+
+// The model's trucks all have the same rows and lanes, so any load fits.
+fn exchange(edit plan: Plan, edit model: Model, first: Int, second: Int) {
+  before = copy model
+  full = before.full(first, 0) + before.full(second, 0)
+  if first != second and full.any(at => before.pins.has(before.grid[at])) {
+    expect plan.exchange_loads(first, second) fails :pallet_pinned
+    return
+  }
+
+  model.is_ready = false
+  for at in full { model.put(before.grid[at], none) }
+  for (from, to) in [(first, second), (second, first)] {
+    for at in before.full(from, 0) { model.put(before.grid[at], spot(to, at.row, at.lane)) }
+  }
+
+  expect plan.exchange_loads(first, second) == model.moves_since(before)
 }
 
 fn follow_advice(edit plan: Plan, edit model: Model, id: Int, choice: Int) {
@@ -436,6 +455,7 @@ fn take_step(edit plan: Plan, edit model: Model, step: Step) {
       model.pins.retain(other => other != id)
     }
     :limit(trailer, limit_kg) => limit(edit plan, edit model, trailer, limit_kg)
+    :exchange(first, second) => exchange(edit plan, edit model, first, second)
     :arrange => arrange(edit plan, edit model)
     :mark_ready => {
       model.is_ready =

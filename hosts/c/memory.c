@@ -102,6 +102,10 @@ static void make_every_call(void) {
   assert(LEAN(loadplan_Plan_remove_pallet(&plan, 2)).kind == 0);
   assert(LEAN(loadplan_Plan_remove_gross_limit(&plan, 0)).kind == 0);
 
+  // Exchanging works on a copy of the plan's pallets, and here has a move for each. The second call undoes the first.
+  assert(WITHIN(TRAILERS * SPOTS * 1024, loadplan_Plan_exchange_loads(&plan, 0, 1)).kind == 0);
+  assert(WITHIN(TRAILERS * SPOTS * 1024, loadplan_Plan_exchange_loads(&plan, 1, 0)).kind == 0);
+
   // This answer is large by nature. Its lists double as they grow, and are copied as they're joined.
   static size_t count;
   count = WITHIN((size_t)1 << 30, loadplan_Plan_problems(&plan)).size;

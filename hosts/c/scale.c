@@ -34,6 +34,17 @@ static loadplan_Plan new_plan(int64_t stops, int64_t trailers, loadplan_Body bod
   return made.ok;
 }
 
+// Exchanges two trucks' loads, and then puts them back.
+static void exchange_twice(loadplan_Plan *plan, int64_t first, int64_t second, int64_t pallets) {
+  double start = now_ms();
+  for (int i = 0; i < 2; i++) {
+    loadplan_MoveListOrRefusal moves = loadplan_Plan_exchange_loads(plan, first, second);
+    assert(moves.kind == 0 && moves.ok.size == (size_t)pallets);
+    loadplan_drop_MoveList(&moves.ok);
+  }
+  printf("      exchange_loads: %d moves in %.2f ms\n", (int)pallets, (now_ms() - start) / 2);
+}
+
 // Fills every spot, with the last stop's pallets at the front.
 static void run(int64_t stops, int64_t trailers, loadplan_Body body, int64_t weight_kg) {
   int64_t rows = body.length_mm / body.spot_length_mm, lanes = body.width_mm / body.spot_width_mm;
@@ -69,6 +80,7 @@ static void run(int64_t stops, int64_t trailers, loadplan_Body body, int64_t wei
   assert(loadplan_Plan_mark_ready(&plan).kind == 0);
   printf("%5d pallets, %3d trailers, %3d stops: valid_spots %.2f ms, possible_spots %.2f ms, mark_ready %.2f ms\n",
          (int)count, (int)trailers, (int)stops, slowest_search, slowest_offer, now_ms() - start);
+  if (trailers > 1) exchange_twice(&plan, 0, trailers - 1, 2 * per_trailer);
 
   // The heaviest pallets still add up exactly, and overload the first trailer.
   for (int64_t id = 0; id < count; id += trailers) {
@@ -176,4 +188,5 @@ int main(int argc, char **argv) {
   run(10, 20, reefer, 700);
   run(20, 500, reefer, 700);
   run(MAX_STOPS, 1, largest, 50);
+  run(MAX_STOPS, 2, largest, 50);
 }

@@ -191,6 +191,21 @@ static void test_arranging(loadplan_Plan *plan) {
   loadplan_drop_MoveList(&moves.ok);
 }
 
+static void test_exchanging(loadplan_Plan *plan) {
+  EXPECT_OK(loadplan_Plan_add_trailer(plan, &reefer, &truck));
+  load(plan, (loadplan_Pallet){2, 800, SOFIA, KIWI}, (loadplan_Spot){1, 7, 2});
+  loadplan_MoveListOrRefusal moves = loadplan_Plan_exchange_loads(plan, 0, 1);
+  EXPECT_OK(moves);
+  const loadplan_Move *move = moves.ok.data;
+  EXPECT(moves.ok.size == 2 && move[0].pallet == 2 && move[1].pallet == 1);
+  EXPECT(move->from.is_some && move->from.value.trailer == 1);
+  EXPECT(move->to.is_some && move->to.value.trailer == 0 && move->to.value.row == 7 && move->to.value.lane == 2);
+  loadplan_drop_MoveList(&moves.ok);
+
+  EXPECT_OK(loadplan_Plan_pin(plan, 1));
+  EXPECT_REFUSED(loadplan_Plan_exchange_loads(plan, 0, 1), pallet_pinned);
+}
+
 // Kiwis can only go behind the bulkhead, away from the apples.
 static void *ask_for_kiwi_spots(void *plan) {
   for (int i = 0; i < 200; i++) {
@@ -223,6 +238,8 @@ static void test_wrong_numbers(loadplan_Plan *plan) {
     EXPECT_REFUSED(loadplan_Plan_set_gross_limit(plan, 0, wrong[i]), bad_gross_limit);
     EXPECT_REFUSED(loadplan_Plan_set_gross_limit(plan, wrong[i], 40000), unknown_trailer);
     EXPECT_REFUSED(loadplan_Plan_remove_gross_limit(plan, wrong[i]), unknown_trailer);
+    EXPECT_REFUSED(loadplan_Plan_exchange_loads(plan, wrong[i], 0), unknown_trailer);
+    EXPECT_REFUSED(loadplan_Plan_exchange_loads(plan, 0, wrong[i]), unknown_trailer);
     EXPECT_REFUSED(loadplan_Plan_floor(plan, wrong[i]), unknown_trailer);
     EXPECT_REFUSED(loadplan_Plan_axle_loads(plan, wrong[i]), unknown_trailer);
     EXPECT_REFUSED(loadplan_Plan_temperature(plan, 0, wrong[i]), unknown_compartment);
@@ -285,6 +302,7 @@ int main(void) {
       test_possible_spots,
       test_pins,
       test_arranging,
+      test_exchanging,
       test_spots_from_several_threads,
       test_wrong_numbers,
   };
