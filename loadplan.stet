@@ -729,6 +729,23 @@ export fn Plan.is_ready(self) -> Bool {
   @is_marked_ready
 }
 
+// This is only here for its claim: once an exchange is accepted, so is a second one of the same
+// trucks in either order, and the plan is then as it was, apart from the mark.
+pub fn exchanging_twice_restores(
+  plan: Plan,
+  first: Int,
+  second: Int,
+  is_reversed: Bool,
+) -> ProofOnly<Bool> {
+  claim result
+
+  var trial = copy plan
+  _ = trial.exchange_loads(first, second) catch _ { return proof_only(true) }
+  (a, b) = if is_reversed { (second, first) } else { (first, second) }
+  _ = trial.exchange_loads(a, b) catch _ { return proof_only(false) }
+  proof_only(identical(trial, Plan { ..plan, is_marked_ready: false }))
+}
+
 spec fn can_leave(stop_count: Int, trailers: [Trailer], entries: [Entry]) -> Bool {
   entries.all(entry => entry.position is not none) and every number, trailer in trailers {
     is_sound(trailer, stop_count, load_on(entries, number))
