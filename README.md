@@ -68,12 +68,14 @@ int main(void) {
 | Limit a truck's gross weight | `set_gross_limit`, `remove_gross_limit` |
 | Change what's shipped | `add_pallet`, `update_pallet`, `remove_pallet` |
 | Reshuffle | `valid_spots`, `possible_spots`, `place`, `swap`, `unplace` |
+| Give a load to another truck | `exchange_loads` |
 | Say what's physically aboard | `pin`, `unpin`, `is_pinned` |
 | Have the library find a plan | `arrange` |
 | Draw and print | `floor`, `pallet_at`, `spot_of`, `axle_loads`, `temperature` |
 | Sign off | `problems`, `mark_ready`, `is_ready` |
 
-- `place` and `swap` let you break a rule on the way to a better plan. `problems` lists what's wrong.
+- `place`, `swap` and `exchange_loads` let you break a rule on the way to a better plan. `problems`
+  lists what's wrong.
 - A **valid** spot leaves its trailer with no problems, so a half-loaded truck may have none. A
   **possible** spot is one that's free or the pallet's own, where it's in no conflict and the truck is
   within its gross limit. Its `out_kg` says how far the worst axle would then be outside its limits,
@@ -109,8 +111,8 @@ loadplan_drop_MoveList(&moves);
 CHECKED(loadplan_Plan_mark_ready(&plan));  // This is refused if some pallet didn't fit.
 ```
 
-A **pinned** pallet can't be placed, swapped, unplaced or removed, so it has no valid or possible
-spots. `update_pallet` still corrects it. Pinning and unpinning leave the ready mark as it is.
+A **pinned** pallet can't be placed, swapped, exchanged, unplaced or removed, so it has no valid or
+possible spots. `update_pallet` still corrects it. Pinning and unpinning leave the ready mark as it is.
 
 `arrange` may move any unpinned pallet among the trucks and the dock. Afterwards no truck has a
 problem, whatever didn't fit is on the dock, and the mark is off. It returns each pallet whose place
@@ -148,6 +150,31 @@ done:
 | The largest trailer, with 1,600 pallets and 200 stops | 30 ms | 1 to 4 s |
 | 500 trucks | 0.3 s | 7 s |
 
+## Exchange two trucks' loads
+
+```c
+int64_t spare = CHECKED(loadplan_Plan_add_trailer(&plan, &body, &chassis)).ok;
+CHECKED(loadplan_Plan_unpin(&plan, 1));  // Pallet 1 is coming off its truck after all.
+
+loadplan_MoveList across = CHECKED(loadplan_Plan_exchange_loads(&plan, trailer, spare)).ok;
+printf("%zu pallets change trucks\n", across.size);  // 2
+loadplan_drop_MoveList(&across);
+```
+
+Each pallet on either truck goes to the same row and lane of the other. You can name them in either
+order, and either may be empty. Each truck keeps its own number, body, axles and gross limit, so a
+load may have problems on its new truck. The mark comes off, and the moves are in the same form and
+order as `arrange`'s. Exchanging the same two again straight away puts every pallet back.
+
+The loads are exchanged whole, or not at all. The call is refused for the first of these that applies:
+
+1. `unknown_trailer`, if either truck isn't in the plan.
+2. `unknown_spot`, if a pallet's row or lane doesn't exist on the other truck.
+3. `pallet_pinned`, if a pinned pallet would have to move.
+
+Exchanging two empty trucks is accepted, and gives no moves. So is exchanging a truck with itself,
+even if it has pins.
+
 ## What's proved
 
 - A plan can be marked ready exactly when every pallet has a spot, every axle is within its limits
@@ -179,7 +206,11 @@ done:
 - After arranging, no truck has a problem, both loading rules were kept, and no pallet was lost,
   doubled or altered. The four promises that are listed above hold too. The search itself isn't
   proved right: its answer is checked on every call, and dropped if it breaks a rule.
-- The moves are exactly the difference between the plan before and after, in the order given above.
+- An exchange sends every pallet on either truck to the same row and lane of the other, and moves no
+  other, or else it's refused and changes nothing. A second one straight after it, in either order,
+  is always accepted, and leaves the plan as it was before the first, but with the mark off.
+- The moves of arranging or exchanging are exactly the difference between the plan before and after,
+  in the order given above.
 - A call to a plan is refused only for a reason that applies, which is the one that it gives, and
   is accepted otherwise. For `arrange`, it's only proved that a refused plan had a pin, and a truck
   with a problem. A refused edit changes nothing.
@@ -200,14 +231,14 @@ They can't tell whether your weights and dimensions are true.
 The C program still has C's duties, such as passing true sizes. Running out of memory aborts it.
 The hungriest call is `problems`, since each pair of pallets on a trailer can have three. That's a
 list of 63 KB for 33 pallets, but 150 MB on the largest trailer, and it takes a few times that to
-build. Each pallet also keeps its own copy of its fruit's bad companions, and `arrange` works on a
-few copies of the plan.
+build. Each pallet also keeps its own copy of its fruit's bad companions. `arrange` works on a few
+copies of the plan, and `exchange_loads` on one copy of its pallets.
 
 ## What's only tested
 
 The wording of each refusal, the C callers, reading a plan from several threads, and that no call
-needs much more memory than its answer, or for `arrange`, than the plan. Random edits to plans of up
-to 20 pallets are also compared with a plain model, in tests/model.tests.
+needs much more memory than its answer, or for `arrange` and `exchange_loads`, than the plan. Random
+edits to plans of up to 20 pallets are also compared with a plain model, in tests/model.tests.
 
 So are how many pallets `arrange` loads beyond its promises, that it finishes a half-loaded truck,
 how long it takes, and that its answers repeat, for which the demo's moves are compared with saved
