@@ -181,13 +181,14 @@ even if it has pins.
   at departure and after each stop, no truck is over its gross limit, no pallet is blocked by one
   for a later stop, and each compartment has a temperature that suits all of its fruits and holds no
   bad companions.
-  `is_ready` is then true, until an edit that isn't refused takes the mark off. Pins don't affect it.
+- Once a plan is marked, `is_ready` is true until the next edit that isn't refused. Pinning and
+  unpinning leave the mark as it is.
 - The spots follow from the dimensions that you gave. Each compartment has as many rows and lanes as
   fit, starting at its front wall. Each spot has its true middle and compartment, and none overlaps
   a wall, a bulkhead or another row.
 - The axle loads obey the laws of statics. Each is rounded up to a kilogram, or down if it's under
-  its minimum, which never takes it across a limit. A pallet is counted until its own stop, on the
-  route in the order that you gave.
+  its minimum, so rounding never takes it across a limit. A pallet is counted until its own stop, on the
+  route that you gave.
 - `problems` lists every problem once, and nothing else, with the right trailer, stop, axle, load,
   gross weight and pallets. The dock's come first, and then each trailer's in turn. It's empty
   exactly when the plan can be marked.
@@ -204,29 +205,31 @@ even if it has pins.
   pallet, double one or put two in one spot, and `spot_of` and `pallet_at` report where they are.
 - A pinned pallet stays in the plan, pinned to the same spot, through every call but `unpin`.
 - After arranging, no truck has a problem, both loading rules were kept, and no pallet was lost,
-  doubled or altered. The four promises that are listed above hold too. The search itself isn't
+  doubled or altered. The four promises under "Arrange the convoy" hold too. The search itself isn't
   proved right: its answer is checked on every call, and dropped if it breaks a rule.
-- An exchange sends every pallet on either truck to the same row and lane of the other, and moves no
-  other, or else it's refused and changes nothing. A second one straight after it, in either order,
-  is always accepted, and leaves the plan as it was before the first, but with the mark off.
+- An exchange that's accepted sends every pallet on either truck to the same row and lane of the
+  other truck, and moves nothing else. Exchanging the same two again straight away, in either order,
+  is always accepted, and puts every pallet back.
 - The moves of arranging or exchanging are exactly the difference between the plan before and after,
   in the order given above.
-- A call to a plan is refused only for a reason that applies, which is the one that it gives, and
-  is accepted otherwise. For `arrange`, it's only proved that a refused plan had a pin, and a truck
-  with a problem. A refused edit changes nothing.
+- A refused call changes nothing. Apart from `arrange`, a call is refused exactly when there's a
+  reason to refuse it, and the reason that it gives is true.
 - No number that's passed to the library makes it panic or loop forever.
 
-out/loadplan.h lists the claims on each call. It files the plan's five `every method` claims under
-"not proved", as Stet's headers do with any claim of that form. They are proved, as
-`stet prove --list-claims` shows, and they follow from each edit's claims, which the header lists as
-proved. Read the header from `stet release`, since `stet build` proves nothing and says so throughout.
+out/loadplan.h lists the claims on each call. Read the one from `stet release`, since `stet build`
+proves nothing. Five claims that begin `every method` are listed there as "not proved", but that's
+only how Stet's headers file them. They are proved, as `stet prove --list-claims` shows.
 
 ## Where the proofs stop
 
-They're about the Stet source, and not the generated C or machine code. They take NOTES.md's rules
-as given, such as what counts as blocking, and that a pallet's weight acts at its spot's middle.
-They also trust what Stet's own libraries say of sorting and random numbers.
-They can't tell whether your weights and dimensions are true.
+It isn't proved that `arrange` loads as many pallets as it could. If any truck had a problem, it may
+send pallets from any truck to the dock, and many more than it needs to. If there's a pin as well, it
+may refuse a plan that could be finished. REVIEWS.md has examples of both.
+
+The proofs are about the Stet source, and not the generated C or machine code. They take NOTES.md's
+rules as given, such as what counts as blocking, and that a pallet's weight acts at its spot's middle.
+They also trust that Stet's own libraries do what they say. They can't tell whether your weights and
+dimensions are true, or whether a pallet fits its spot on a truck whose spots are another size.
 
 The C program still has C's duties, such as passing true sizes. Running out of memory aborts it.
 The hungriest call is `problems`, since each pair of pallets on a trailer can have three. That's a
@@ -240,6 +243,7 @@ The wording of each refusal, the C callers, reading a plan from several threads,
 needs much more memory than its answer, or for `arrange` and `exchange_loads`, than the plan. Random
 edits to plans of up to 20 pallets are also compared with a plain model, in tests/model.tests.
 
-So are how many pallets `arrange` loads beyond its promises, that it finishes a half-loaded truck,
-how long it takes, and that its answers repeat, for which the demo's moves are compared with saved
-ones. tests/full_loads.tests has it load 150 random convoys that are known to fit.
+For `arrange`, these are only tested: how many pallets it loads beyond its promises, that it finishes
+a half-loaded truck, how long it takes, and that the same calls give the same answer.
+tests/full_loads.tests has it load 150 random convoys that are known to fit, and the demo's moves are
+compared with saved ones.
