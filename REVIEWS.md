@@ -62,3 +62,63 @@ Each is allowed by README.md or NOTES.md, and each was seen.
 
 The owner has already settled these, and they behave as described: a ready truck may be lopsided, a
 mistyped bad companion is ignored, and any temperature is accepted.
+
+## 2027-01-07, a second review, of 8127f8f
+
+One more bug was found. The code hasn't changed since the review above, so its bug stands too.
+
+### What was tried
+All of it went through the C library from `stet release`.
+- Arranging 39,000 loads of 1 to 20 trucks that were known to fit, with up to two bulkheads, two or
+  three lanes, mixed fleets, part loads and overlapping temperatures. Some began half loaded, pinned,
+  or after a random swap. Apart from the bug below, none left more than three on the dock.
+- 2,000 trucks of up to six spots, against the best of every possible plan. Six were one pallet short.
+- Eight threads reading one plan, and then each arranging its own, on 128 KB stacks. Their answers
+  matched. The sanitizers found nothing, and nor did Helgrind on the reading.
+- The largest and smallest ids and temperatures, lists freed once they're passed in, and every code
+  for a refusal's message.
+- No stops, no trucks, 1,000 stops, 2,000 trucks, 20,000 pallets on the dock, 20,000 bad companions
+  for each fruit, and 100,000 bulkheads. Each was arranged in under 2 s.
+
+### Bug: with three compartments, arranging leaves a whole stop's order behind, though it fits
+**Input.** The route is stops 0, 1 and 2. There's one of README's trucks, with bulkheads at 4,800 and
+9,700 mm, each 100 mm thick. Its compartments are rows 0 to 3, 4 to 7 and 8 to 10. There are 27
+pallets of 700 kg, all on the dock.
+
+| Pallets | Fruit | Stop | They fit in rows |
+|-|-|-|-|
+| 0 to 8 | cherries, 0 to 4 °C | 2 | 0 to 2 |
+| 9 to 17 | lemons, 10 to 13 °C | 1 | 4 to 6 |
+| 18 to 26 | cherries | 0 | 8 to 10 |
+
+Call `arrange`.
+
+**Right answer.** All 27 are loaded. Placed by hand as in the last column, the plan is marked ready,
+with equal sides and six spots to spare. README says that arranging doesn't find every plan. But this
+is the first one that a dispatcher would try, with one compartment for each stop, and no owner would
+want a third of the load left behind for it.
+
+**What it did.** It put the 18 cherries in rows 0 to 5, left the rear compartment empty, and left all
+nine lemons on the dock. They then have no possible spot, so it looks as if another truck is needed.
+A second and a third `arrange` move nothing. With pallets 0 to 8 pinned in rows 0 to 2 beforehand, it
+also leaves nine.
+
+It isn't rare. On that truck, 1,295 combinations of sizes for those three orders fit with one in each
+compartment. `arrange` left pallets behind in 672 of them, and as many as 11. With only six in each
+order, it loads 12 of the 18. Of random single trucks that were known to fit, it fell short on 166 of
+9,000 with two bulkheads, and on none of 18,000 with fewer.
+
+### Gaps, for the owner to decide
+Each is allowed by README.md or NOTES.md, and each was seen. The numbers go on from those above.
+
+6. **Pinning only a lane's last pallet can stop a truck from being loaded.** Eleven pallets of 700 kg
+   fill lane 0, and the one in row 10 is pinned. Five more are on the dock, and each has 22 valid
+   spots. `arrange` loads none, because of the sides rule, and gives no reason, though they would make
+   the truck less lopsided. With all eleven pinned, it loads all five.
+7. **One late pallet can move nearly every pallet of a convoy that was ready.** Twenty trucks each
+   have 31 pallets of cherries, of 600 kg, row by row from the front. One of lemons is added, and
+   `arrange` moves 618 of the 621. By hand it takes 32 moves, by sharing out one truck's cherries.
+   Unlike in gap 3, no truck had a problem, and none has a gross limit.
+8. **Two late pallets can cost many more moves together than one at a time.** In 182 ready plans,
+   arranging after each of two late pallets moved only those two. Arranging once, after both, made
+   more moves in 133 of them, and as many as 20.
