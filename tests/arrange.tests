@@ -1,8 +1,8 @@
 import /loadplan { Plan }
 import /src/moves { Move }
 import ./samples {
-  apple, divided_reefer, lemon, load, new_fruit, new_pallet, readme_plan, readme_truck, reefer,
-  spot,
+  apple, cherry, divided_reefer, left_on_dock, lemon, load, new_fruit, new_pallet, readme_plan,
+  readme_truck, reefer, spot,
 }
 
 fn add_to_dock(edit plan: Plan, first_id: Int, count: Int, weight_kg: Int) {
@@ -10,12 +10,6 @@ fn add_to_dock(edit plan: Plan, first_id: Int, count: Int, weight_kg: Int) {
 }
 
 fn mixed_kg(id: Int) -> Int { 600 + 37 * id % 251 }
-
-// Expects that no truck has a problem.
-fn left_on_dock(plan: Plan) -> Int {
-  expect plan.problems().all(problem => problem is :on_dock(_))
-  plan.problems().size
-}
 
 test "a plan with no problems is left alone, however lopsided" {
   var plan = readme_plan()
@@ -116,7 +110,6 @@ test "a truck whose pins leave it out of balance is refused until it can be fini
 }
 
 test "a convoy of 21 trucks takes 660 pallets of three fruits that can't mix" {
-  cherry = 7
   var plan = Plan.new(List.filled_by(10, stop => Int(stop)))
   for _ in 0..21 {
     plan.set_gross_limit(plan.add_trailer(reefer(), readme_truck()), 40_000)

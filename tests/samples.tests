@@ -16,6 +16,7 @@ pub const apple = 1
 pub const kiwi = 2
 pub const orange = 3
 pub const lemon = 4
+pub const cherry = 7
 
 pub fn new_fruit(id: Int, min_tenths: Int, max_tenths: Int, bad_companions: [Int] = []) -> Fruit {
   Fruit { id, temperature: TemperatureRange { min_tenths, max_tenths }, bad_companions }
@@ -93,6 +94,25 @@ pub fn readme_plan(pallets: Int = 0, weight_kg: Int = 800, route: [Int] = [munic
   }
 
   plan
+}
+
+// Empty trucks of that kind, for cherries and lemons. The stops' ids count from 0.
+pub fn readme_convoy(trucks: Int, stops: Size = 1, bulkheads_mm: [Int] = []) -> Plan {
+  var plan = Plan.new(List.filled_by(stops, stop => Int(stop)))
+  bulkheads = bulkheads_mm.map(front_mm => Bulkhead { front_mm, thickness_mm: 100 })
+  for _ in 0..trucks {
+    _ = plan.add_trailer(Body { ..reefer(), bulkheads }, readme_truck())
+  }
+
+  plan.add_fruit(new_fruit(cherry, 0, 40))
+  plan.add_fruit(new_fruit(lemon, 100, 130))
+  plan
+}
+
+// Expects that no truck has a problem.
+pub fn left_on_dock(plan: Plan) -> Int {
+  expect plan.problems().all(problem => problem is :on_dock(_))
+  plan.problems().size
 }
 
 pub fn load(edit plan: Plan, pallet: Pallet, at: Spot) {
