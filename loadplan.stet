@@ -19,8 +19,8 @@ import ./src/fruit { Fruit, TemperatureRange, ValidFruit, common_range, includes
 import ./src/moves { Move, are_moves_between, moves_between }
 import ./src/pallet { Goods, Pallet, Stowed, Weight }
 import ./src/promises {
-  can_load_more, is_arrangement, is_nearly_done, keeps_aboard, only_loads_from_dock,
-  trucks_are_sound,
+  can_load_more, is_arrangement, is_nearly_done, keeps_aboard, keeps_sound_loads,
+  only_loads_from_dock, trucks_are_sound,
 }
 import ./src/refusal { Refusal }
 import ./src/rules { Problem, has_no_repeats, has_problems, is_problem_of, is_sound, problems_of }
@@ -403,6 +403,9 @@ export fn Plan.arrange(edit self) -> List<Move> fails Refusal {
 
   claim if succeeds { is_arrangement(@route.size, @trailers, before, @entries) }
   claim if succeeds { are_moves_between(before, @entries, result) }
+
+  // One truck's problem never costs another truck's pallet its place on the convoy.
+  claim if succeeds { keeps_sound_loads(@route.size, @trailers, before, @entries) }
 
   // It needn't find every plan, but it promises this much.
   claim if succeeds { not can_load_more(@route.size, @trailers, @entries) }

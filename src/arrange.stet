@@ -7,7 +7,7 @@ import ./entry {
 import ./loading { can_reach, has_even_sides }
 import ./promises {
   can_load_more, has_same_pallets, is_arrangement, is_nearly_done, keeps_aboard,
-  keeps_pins_and_reach, keeps_sides, only_loads_from_dock, trucks_are_sound,
+  keeps_pins_and_reach, keeps_sides, keeps_sound_loads, only_loads_from_dock, trucks_are_sound,
 }
 import ./rules { has_problems, is_sound }
 import ./search { search }
@@ -19,6 +19,7 @@ pub fn arranged(stop_count: Size, trailers: [Trailer], before: [Entry]) -> List<
   proved require is_consistent(trailers, before)
   claim if result is some(after) {
     is_arrangement(stop_count, trailers, before, after)
+      and keeps_sound_loads(stop_count, trailers, before, after)
       and not can_load_more(stop_count, trailers, after)
   }
 

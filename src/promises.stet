@@ -59,6 +59,22 @@ pub spec fn keeps_aboard(before: [Entry], after: [Entry]) -> Bool {
     and every index, was in before { was.position is none or after[index].position is not none }
 }
 
+// Every pallet that was on a truck with no problem still has a spot, on that truck or another.
+pub spec fn keeps_sound_loads(
+  stop_count: Int,
+  trailers: [Trailer],
+  before: [Entry],
+  after: [Entry],
+) -> Bool {
+  after.size == before.size and every number, trailer in trailers {
+    if is_sound(trailer, stop_count, load_on(before, number)) {
+      every index, was in before {
+        if was.spot()?.trailer == number { after[index].position is not none }
+      }
+    }
+  }
+}
+
 pub spec fn only_loads_from_dock(before: [Entry], after: [Entry]) -> Bool {
   after.size == before.size and every index, was in before {
     was.position is none or after[index].position == was.position

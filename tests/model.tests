@@ -410,7 +410,7 @@ fn arrange(edit plan: Plan, edit model: Model) {
 
   for move in moves {
     expect not before.pins.has(move.pallet)
-    expect move.to is not none or not was_sound
+    if move.from is some(from) and before.is_sound(from.trailer) { expect move.to is not none }
     for at in [move.from, move.to].filter_map(it => it) {
       expect before.can_reach(at) and model.has_even_sides(at.trailer)
     }
