@@ -23,6 +23,7 @@
 12. The moves are exactly the difference between the plan before and after arranging or exchanging.
 13. Two trucks' loads are exchanged whole, or not at all.
 14. Exchanging the same two trucks again straight away puts every pallet back where it was.
+15. After arranging, every pallet that was on a truck with no problem still has a spot.
 
 ## Other rules
 
@@ -65,8 +66,8 @@
 - A truck is changed if a pallet moves onto it, off it or within it. Its heaviest pallet is the
   heaviest that's aboard afterwards, in any lane, pinned or not.
 - The sides rule is only about departure. The owner has decided that it needn't hold after a stop.
-- "As many as it can" counts pallets, whatever their weight, stop or fruit. If any truck had a
-  problem, a pallet from any truck may end on the dock.
+- "As many as it can" counts pallets, whatever their weight, stop or fruit. Rule 15 outranks it,
+  and the call is refused if it finds no way to clear a pinned truck within that rule.
 - One truck that can't be cleared has the whole call refused. The refusal doesn't say which.
 - The moves needn't be the fewest, and their order isn't one to carry them out in: a pallet's new
   spot may be one that a later move frees.

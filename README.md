@@ -135,7 +135,8 @@ refused with `no_arrangement` and nothing changes, even though there may be a wa
 
 - No pallet is left on the dock that has a valid spot where placing it would keep the loading rules.
 - A plan with no pins is never refused.
-- If no truck had a problem, it isn't refused, and every pallet that had a spot still has one.
+- Every pallet that was on a truck with no problem still has a spot, on that truck or another.
+- If no truck had a problem, it isn't refused.
 - If the plan had no problems at all, nothing moves. If its only problem was one pallet on the dock,
   which has a valid spot that keeps the loading rules, only that pallet moves.
 
@@ -205,7 +206,7 @@ even if it has pins.
   pallet, double one or put two in one spot, and `spot_of` and `pallet_at` report where they are.
 - A pinned pallet stays in the plan, pinned to the same spot, through every call but `unpin`.
 - After arranging, no truck has a problem, both loading rules were kept, and no pallet was lost,
-  doubled or altered. The four promises under "Arrange the convoy" hold too. The search itself isn't
+  doubled or altered. The promises under "Arrange the convoy" hold too. The search itself isn't
   proved right: its answer is checked on every call, and dropped if it breaks a rule.
 - An exchange that's accepted sends every pallet on either truck to the same row and lane of the
   other truck, and moves nothing else. Exchanging the same two again straight away, in either order,
@@ -222,8 +223,8 @@ only how Stet's headers file them. They are proved, as `stet prove --list-claims
 
 ## Where the proofs stop
 
-It isn't proved that `arrange` loads as many pallets as it could. If any truck had a problem, it may
-send pallets from any truck to the dock, and many more than it needs to. If there's a pin as well, it
+It isn't proved that `arrange` loads as many pallets as it could. If a truck had a problem, it may
+send pallets from that truck to the dock, and many more than it needs to. If there's a pin as well, it
 may refuse a plan that could be finished. REVIEWS.md has examples of both.
 
 The proofs are about the Stet source, and not the generated C or machine code. They take NOTES.md's

@@ -45,7 +45,7 @@ pub fn arranged(stop_count: Size, trailers: [Trailer], before: [Entry]) -> List<
 
   if proposal(trailers, had_problems, before) is some(after)
       and is_allowed(stop_count, trailers, before, after)
-      and (not was_sound or unloads_none(before, after)) {
+      and unloads_only_from(had_problems, before, after) {
     return topped_up(stop_count, trailers, before, after)
   }
 
@@ -110,7 +110,7 @@ fn unloaded(
 ) -> List<Entry> {
   proved require is_well_placed(trailers, before)
     and are_problems_of(had_problems, stop_count, trailers, before)
-  claim has_same_pallets(before, result)
+  claim has_same_pallets(before, result) and spares_the_rest(had_problems, before, result)
   claim if not had_problems.has(true) { result == before }
   claim if before.all(entry => not entry.is_pinned) {
     is_arrangement(stop_count, trailers, before, result)
@@ -201,13 +201,23 @@ fn evens_what_it_changes(trailers: [Trailer], before: [Entry], after: [Entry]) -
   true
 }
 
-fn unloads_none(before: [Entry], after: [Entry]) -> Bool {
+fn unloads_only_from(had_problems: [Bool], before: [Entry], after: [Entry]) -> Bool {
   proved require after.size == before.size
-  claim result == keeps_aboard(before, after)
+  claim result == spares_the_rest(had_problems, before, after)
 
   for index, was in before {
-    if was.position is not none and after[index].position is none { return false }
+    spot = was.spot() else continue
+    if after[index].position is none and had_problems.get(spot.trailer) != true { return false }
   }
 
   true
+}
+
+// Whether each pallet that went to the dock came from a truck that had problems.
+spec fn spares_the_rest(had_problems: [Bool], before: [Entry], after: [Entry]) -> Bool {
+  after.size == before.size and every index, was in before {
+    if was.spot() is some(spot) and after[index].position is none {
+      had_problems.get(spot.trailer) == true
+    }
+  }
 }

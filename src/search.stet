@@ -41,8 +41,8 @@ fn convoy_of(trucks: [Truck], entries: [Entry], edit effort: Effort) -> Yard? {
     }
   }
 
-  freedom: Freedom = if trucks.any(truck => truck.had_problems) { :free } else { :stays_aboard }
   for number, truck in trucks {
+    freedom: Freedom = if truck.had_problems { :free } else { :stays_aboard }
     load = load_of(entries, number)
     var draft = Draft.new(truck)
     for pallet in load.filter(it => not truck.open.has(it.position)) {
