@@ -1,6 +1,7 @@
 // Arranging a plan that was ready until a pallet was corrected.
 
-import ./samples { cherry, left_on_dock, load, new_pallet, readme_convoy, spot }
+import /src/moves { Move }
+import ./samples { cherry, left_on_dock, lemon, load, new_pallet, readme_convoy, spot }
 
 test "a problem on one truck sends none of another truck's pallets to the dock" {
   var plan = readme_convoy(2)
@@ -19,4 +20,17 @@ test "a problem on one truck sends none of another truck's pallets to the dock" 
   _ = plan.arrange()
   for id in 0..21 { expect plan.spot_of(id) is not none }
   expect 52 - left_on_dock(plan) >= 43
+}
+
+test "a pallet whose new stop leaves it blocked is all that comes off" {
+  var plan = readme_convoy(1, 3, [6_000])
+  for id in 0..33 {
+    stop = if id < 21 { 2 } else if id < 27 { 1 } else { 0 }
+    fruit = if id < 15 { lemon } else { cherry }
+    load(edit plan, new_pallet(id, 700, stop, fruit), spot(0, id / 3, id % 3))
+  }
+
+  plan.mark_ready()
+  plan.update_pallet(new_pallet(14, 700, 0, lemon))
+  expect plan.arrange() == [Move { pallet: 14, from: spot(0, 4, 2), to: none }]
 }
