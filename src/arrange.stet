@@ -6,8 +6,9 @@ import ./entry {
 }
 import ./loading { can_reach, has_even_sides }
 import ./promises {
-  can_load_more, has_same_pallets, is_arrangement, is_nearly_done, keeps_aboard,
-  keeps_pins_and_reach, keeps_sides, keeps_sound_loads, only_loads_from_dock, trucks_are_sound,
+  can_clear_by_trimming, can_load_more, has_same_pallets, is_arrangement, is_nearly_done,
+  keeps_aboard, keeps_pins_and_reach, keeps_sides, keeps_sound_loads, only_loads_from_dock,
+  pallets_aboard, trucks_are_sound, trucks_with_problems,
 }
 import ./rules { has_problems, is_sound }
 import ./search { search }
@@ -25,6 +26,12 @@ pub fn arranged(stop_count: Size, trailers: [Trailer], before: [Entry]) -> List<
 
   claim if trucks_are_sound(stop_count, trailers, before) {
     result is some(after) and keeps_aboard(before, after)
+  }
+
+  claim if can_clear_by_trimming(stop_count, trailers, before) {
+    result is some(after)
+      and pallets_aboard(after)
+        >= pallets_aboard(before) - trucks_with_problems(stop_count, trailers, before)
   }
 
   claim if is_nearly_done(stop_count, trailers, before) {

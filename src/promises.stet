@@ -1,6 +1,6 @@
 // What arranging promises, as relations between the plan's pallets before and after it.
 
-import ./entry { Entry, is_well_placed, load_on, pins_on }
+import ./entry { Entry, is_well_placed, load_on, others_on, pins_on }
 import ./loading { is_in_reach, sides_hold }
 import ./pallet { Stowed }
 import ./rules { is_sound }
@@ -106,4 +106,41 @@ pub spec fn is_nearly_done(stop_count: Int, trailers: [Trailer], entries: [Entry
   on_dock = entries.count(entry => entry.position is none)
   trucks_are_sound(stop_count, trailers, entries)
     and (on_dock == 0 or (on_dock == 1 and can_load_more(stop_count, trailers, entries)))
+}
+
+// Whether every truck that has problems could be cleared by taking one pallet off it.
+pub spec fn can_clear_by_trimming(stop_count: Int, trailers: [Trailer], entries: [Entry]) -> Bool {
+  every number, trailer in trailers {
+    is_sound(trailer, stop_count, load_on(entries, number)) or any entry in entries {
+      is_cleared_without(number, trailer, stop_count, entries, entry)
+    }
+  }
+}
+
+// Whether taking this pallet off would leave the truck with no problems, within the pins and both
+// loading rules.
+pub spec fn is_cleared_without(
+  number: Int,
+  trailer: Trailer,
+  stop_count: Int,
+  entries: [Entry],
+  entry: Entry,
+) -> Bool {
+  rest = others_on(entries, number, entry.goods.id)
+  entry.spot()?.trailer == number
+    and not entry.is_pinned
+    and is_reachable(entries, entry.position)
+    and is_sound(trailer, stop_count, rest)
+    and sides_hold(trailer.floor.lanes, pins_on(entries, number), rest)
+}
+
+pub spec fn trucks_with_problems(stop_count: Int, trailers: [Trailer], entries: [Entry]) -> Int {
+  range_list(0, trailers.size).count(
+    number => trailers.get(number) is some(trailer)
+      and not is_sound(trailer, stop_count, load_on(entries, number))
+  )
+}
+
+pub spec fn pallets_aboard(entries: [Entry]) -> Int {
+  entries.count(entry => entry.position is not none)
 }

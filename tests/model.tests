@@ -286,6 +286,17 @@ fn Model.can_load(self, id: Int) -> Bool {
   })
 }
 
+fn Model.can_clear_by_taking_one(self, trailer: Int) -> Bool {
+  @full(trailer, 0).any(at => {
+    var trial = copy self
+    trial.put(@grid[at], none)
+    not @pins.has(@grid[at])
+      and @can_reach(at)
+      and trial.is_sound(trailer)
+      and trial.has_even_sides(trailer)
+  })
+}
+
 fn Model.dock(self) -> List<Int> { @pallets.keys().filter(id => @spot_of(id) is none) }
 
 fn Model.moves_since(self, before: Model) -> List<Move> {
@@ -395,9 +406,11 @@ fn follow_advice(edit plan: Plan, edit model: Model, id: Int, choice: Int) {
 // Many arrangements would do, so the model follows the plan's, and holds it to each promise.
 fn arrange(edit plan: Plan, edit model: Model) {
   before = copy model
-  was_sound = [0, 1, 2].all(trailer => before.is_sound(trailer))
+  troubled = [0, 1, 2].filter(trailer => not before.is_sound(trailer))
+  was_sound = troubled.is_empty()
+  is_easy = troubled.all(trailer => before.can_clear_by_taking_one(trailer))
   moves = plan.arrange() catch refusal {
-    expect refusal == :no_arrangement and not was_sound and not before.pins.is_empty()
+    expect refusal == :no_arrangement and not is_easy and not before.pins.is_empty()
     return
   }
 
@@ -407,6 +420,7 @@ fn arrange(edit plan: Plan, edit model: Model) {
   expect moves == model.moves_since(before)
   expect [0, 1, 2].all(trailer => model.is_sound(trailer))
   expect not model.dock().any(id => model.can_load(id))
+  if is_easy { expect model.grid.size >= before.grid.size - troubled.size }
 
   for move in moves {
     expect not before.pins.has(move.pallet)
