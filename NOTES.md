@@ -24,6 +24,8 @@
 13. Two trucks' loads are exchanged whole, or not at all.
 14. Exchanging the same two trucks again straight away puts every pallet back where it was.
 15. After arranging, every pallet that was on a truck with no problem still has a spot.
+16. Where taking one pallet off each truck that has problems would clear them all, within the pins and
+    both loading rules, arranging isn't refused, and leaves at least as many aboard.
 
 ## Other rules
 

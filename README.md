@@ -137,6 +137,8 @@ refused with `no_arrangement` and nothing changes, even though there may be a wa
 - A plan with no pins is never refused.
 - Every pallet that was on a truck with no problem still has a spot, on that truck or another.
 - If no truck had a problem, it isn't refused.
+- If every truck that has problems could be cleared by taking one unpinned pallet off it, within both
+  loading rules, it isn't refused, and it leaves at least as many pallets aboard as that would.
 - If the plan had no problems at all, nothing moves. If its only problem was one pallet on the dock,
   which has a valid spot that keeps the loading rules, only that pallet moves.
 

@@ -6,14 +6,15 @@ import ./entry {
 }
 import ./loading { can_reach, has_even_sides }
 import ./promises {
-  can_clear_by_trimming, can_load_more, has_same_pallets, is_arrangement, is_nearly_done,
-  keeps_aboard, keeps_pins_and_reach, keeps_sides, keeps_sound_loads, only_loads_from_dock,
-  pallets_aboard, trucks_are_sound, trucks_with_problems,
+  are_problems_of, can_clear_by_trimming, can_load_more, has_same_pallets, is_arrangement,
+  is_nearly_done, keeps_aboard, keeps_pins_and_reach, keeps_sides, keeps_sound_loads,
+  only_loads_from_dock, pallets_aboard, trucks_are_sound, trucks_with_problems,
 }
 import ./rules { has_problems, is_sound }
 import ./search { search }
 import ./top_up { topped_up }
 import ./trailer { Position, Trailer, position_in }
+import ./trim { trimmed }
 
 // Returns the pallets in their new places, or none if some truck's problems couldn't be cleared.
 pub fn arranged(stop_count: Size, trailers: [Trailer], before: [Entry]) -> List<Entry>? {
@@ -50,16 +51,29 @@ pub fn arranged(stop_count: Size, trailers: [Trailer], before: [Entry]) -> List<
     proof last_pallet_stayed(before, after)
   }
 
-  if proposal(trailers, had_problems, before) is some(after)
+  start = trimmed(stop_count, trailers, had_problems, before)
+  if proposal(trailers, had_problems, start) is some(after)
       and is_allowed(stop_count, trailers, before, after)
-      and unloads_only_from(had_problems, before, after) {
+      and unloads_only_from(had_problems, before, after)
+      and (count_aboard(after) >= count_aboard(start)
+        or not is_allowed(stop_count, trailers, before, start)) {
     return topped_up(stop_count, trailers, before, after)
   }
 
-  // This keeps the promises about refusals without relying on the search.
+  // These two keep the promises without relying on the search.
+  if is_allowed(stop_count, trailers, before, start) {
+    return topped_up(stop_count, trailers, before, start)
+  }
+
   after = unloaded(stop_count, trailers, had_problems, before)
   if not is_allowed(stop_count, trailers, before, after) { return none }
   topped_up(stop_count, trailers, before, after)
+}
+
+fn count_aboard(entries: [Entry]) -> Int {
+  claim result == pallets_aboard(entries)
+
+  entries.count(entry => entry.position is not none)
 }
 
 proof fn last_pallet_stayed(before: [Entry], after: [Entry]) {
@@ -67,17 +81,6 @@ proof fn last_pallet_stayed(before: [Entry], after: [Entry]) {
   require before.count(entry => entry.position is none) <= 1,
     after.any(entry => entry.position is none)
   claim after == before and before.count(entry => entry.position is none) == 1
-}
-
-spec fn are_problems_of(
-  had_problems: [Bool],
-  stop_count: Int,
-  trailers: [Trailer],
-  entries: [Entry],
-) -> Bool {
-  had_problems.size == trailers.size and every number, trailer in trailers {
-    had_problems[number] == not is_sound(trailer, stop_count, load_on(entries, number))
-  }
 }
 
 fn problems_by_truck(stop_count: Size, trailers: [Trailer], entries: [Entry]) -> List<Bool> {

@@ -19,6 +19,12 @@ pub spec fn moment_after(load: [Stowed], stops_made: Int) -> Int {
   })
 }
 
+pub spec fn are_cargoes_of(cargoes: [Cargo], load: [Stowed]) -> Bool {
+  every stops_made, cargo in cargoes {
+    cargo.kg == kg_after(load, stops_made) and cargo.moment == moment_after(load, stops_made)
+  }
+}
+
 // Adds up the pallets that are still aboard.
 pub fn cargo_after(load: [Stowed], stops_made: Int) -> Cargo {
   proved require load.size <= max_pallets

@@ -32,6 +32,17 @@ pub spec fn trucks_are_sound(stop_count: Int, trailers: [Trailer], entries: [Ent
   every number, trailer in trailers { is_sound(trailer, stop_count, load_on(entries, number)) }
 }
 
+pub spec fn are_problems_of(
+  had_problems: [Bool],
+  stop_count: Int,
+  trailers: [Trailer],
+  entries: [Entry],
+) -> Bool {
+  had_problems.size == trailers.size and every number, trailer in trailers {
+    had_problems[number] == not is_sound(trailer, stop_count, load_on(entries, number))
+  }
+}
+
 pub spec fn keeps_pins_and_reach(before: [Entry], after: [Entry]) -> Bool {
   after.size == before.size and every index, was in before {
     after[index].position == was.position

@@ -2,14 +2,14 @@
 // it keeps the loading rules, and weighs the trailer just once for the whole dock.
 
 import ./axles { Cargo, ValidChassis, can_bear }
-import ./balance { cargo_after, kg_after, moment_after }
+import ./balance { are_cargoes_of, cargo_after, kg_after, moment_after }
 import ./entry { Entry }
 import ./floor { max_spots }
 import ./loading {
   Sides, are_sides_of, can_reach, is_in_reach, no_excess_means_sides_hold, sides_hold, sides_of,
 }
 import ./pallet { Goods, Stowed }
-import ./rules { agree, axles_hold, pallets_agree }
+import ./rules { axles_hold, gets_along, pallets_agree }
 import ./spots { can_take }
 import ./trailer { Position, Spot, Trailer }
 
@@ -108,12 +108,6 @@ spec fn is_weighing_of(
     and are_cargoes_of(weighing.cargoes, load)
 }
 
-spec fn are_cargoes_of(cargoes: [Cargo], load: [Stowed]) -> Bool {
-  every stops_made, cargo in cargoes {
-    cargo.kg == kg_after(load, stops_made) and cargo.moment == moment_after(load, stops_made)
-  }
-}
-
 fn weigh(trailer: Trailer, stop_count: Size, pins: [Stowed], load: [Stowed]) -> Weighing {
   proved require pins.size <= max_spots and load.size <= max_spots
   claim is_weighing_of(result, trailer, stop_count, pins, load)
@@ -178,12 +172,4 @@ fn axles_bear(chassis: ValidChassis, cargoes: [Cargo], load: [Stowed], pallet: S
   }
 
   true
-}
-
-fn gets_along(a: Stowed, b: Stowed) -> Bool {
-  claim result == agree(a, b)
-
-  if a.goods.id == b.goods.id { return true }
-  if a.is_blocked_by(b) or b.is_blocked_by(a) { return false }
-  a.position.compartment != b.position.compartment or a.goods.fruit.can_travel_with(b.goods.fruit)
 }

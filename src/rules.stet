@@ -191,11 +191,31 @@ pub fn has_problems(number: Int, trailer: Trailer, stop_count: Size, load: [Stow
 pub fn has_conflicts(load: [Stowed]) -> Bool {
   claim result == not pallets_agree(load)
 
-  for index, pallet in load {
-    if not conflicts(load[..index], pallet).is_empty() { return true }
+  first_conflict(load) is not none
+}
+
+pub fn first_conflict(load: [Stowed]) -> Pair? {
+  claim if result is some(ids) {
+    any a in load, b in load { names(ids, a, b) and not agree(a, b) }
+  } else {
+    pallets_agree(load)
   }
 
-  false
+  for index, pallet in load {
+    for other in load[..index] {
+      if not gets_along(pallet, other) { return pair(pallet, other) }
+    }
+  }
+
+  none
+}
+
+pub fn gets_along(a: Stowed, b: Stowed) -> Bool {
+  claim result == agree(a, b)
+
+  if a.goods.id == b.goods.id { return true }
+  if a.is_blocked_by(b) or b.is_blocked_by(a) { return false }
+  a.position.compartment != b.position.compartment or a.goods.fruit.can_travel_with(b.goods.fruit)
 }
 
 // Lists all that's wrong with one trailer.

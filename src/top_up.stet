@@ -6,7 +6,9 @@ import ./entry {
 }
 import ./loading { sides_ignore_order }
 import ./pallet { Stowed }
-import ./promises { can_load_at, can_load_more, is_arrangement, only_loads_from_dock }
+import ./promises {
+  can_load_at, can_load_more, is_arrangement, only_loads_from_dock, pallets_aboard,
+}
 import ./room { can_load, find_room, has_no_room }
 import ./rules { order_is_ignored }
 import ./spots { taking_is_placing }
@@ -23,6 +25,7 @@ pub fn topped_up(
   claim is_arrangement(stop_count, trailers, before, result)
     and only_loads_from_dock(proposed, result)
   claim not can_load_more(stop_count, trailers, result)
+  claim pallets_aboard(result) >= pallets_aboard(proposed)
 
   var after = copy proposed
   for number in 0..trailers.size {
