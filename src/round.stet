@@ -2,7 +2,7 @@
 
 import ./draft { Draft, Piece }
 import ./effort { Effort }
-import ./fill { Filling, Leader, Pattern, fill }
+import ./fill { Filling, Leader, Pattern, Stops, fill }
 import ./yard { Yard }
 
 pub type Unloading = nothing | one_compartment | everything
@@ -45,6 +45,7 @@ pub fn random_round(may_tie: Bool, edit effort: Effort) -> Round {
     filling: Filling {
       pattern: effort.one_of(Pattern.all),
       leader: effort.one_of(Leader.all),
+      stops: effort.one_of(Stops.all),
       may_overload: effort.one_in(2),
     },
     tolerance: u16(1 << effort.below(10)),
