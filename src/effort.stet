@@ -8,6 +8,15 @@ pub type Effort { rng: random.Rng, pub work_left: Size }
 
 pub fn Effort.new(work: Size) -> Effort { Effort { rng: random.new(0), work_left: work } }
 
+// Runs one part of the search, which may spend no more than this much of the work that's left.
+pub fn Effort.spend_up_to<T>(edit self, work: Size, part: fn(edit Effort) -> T) -> T {
+  held_back = max(0, @work_left - work)
+  @work_left -= held_back
+  outcome = part(edit self)
+  @work_left = held_back + min(@work_left, work)
+  outcome
+}
+
 // Counts a pass over this many items, and what it costs to begin one.
 pub fn Effort.count_pass(edit self, items: Size) { @work_left = max(0, @work_left - items - 10) }
 

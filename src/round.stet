@@ -3,7 +3,7 @@
 import ./draft { Draft, Piece }
 import ./effort { Effort }
 import ./fill { Filling, Leader, Pattern, Stops, fill }
-import ./yard { Yard }
+import ./yard { Yard, random_tolerance }
 
 pub type Unloading = nothing | one_compartment | everything
 pub type Order = last_stop_first | lightest_first | heaviest_first | shuffled
@@ -48,7 +48,7 @@ pub fn random_round(may_tie: Bool, edit effort: Effort) -> Round {
       stops: effort.one_of(Stops.all),
       may_overload: effort.one_in(2),
     },
-    tolerance: u16(1 << effort.below(10)),
+    tolerance: random_tolerance(edit effort),
     may_tie,
   }
 }

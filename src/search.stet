@@ -13,9 +13,15 @@ import ./yard { Yard }
 pub fn search(trucks: [Truck], entries: [Entry]) -> Map<Int, Position>? {
   var effort = Effort.new(0)
   var convoy = try convoy_of(trucks, entries, edit effort)
-  for round in opening_rounds { play_on_each_truck(edit convoy, round, edit effort) }
-
   effort.work_left = work_for(min(entries.size, trucks.flat_map(truck => truck.open).size))
+
+  // Trucks that have problems get the first pick of the dock, and may take more than their share.
+  // They even that out among themselves if they can, and only then turn to the other trucks.
+  play_openings(edit convoy, draft => draft.is_troubled(), edit effort)
+  share_among(edit convoy, draft => draft.truck.had_problems, edit effort)
+  share_among(edit convoy, draft => draft.is_troubled() or draft.strain == 0, edit effort)
+
+  play_openings(edit convoy, _ => true, edit effort)
   best = improved(convoy, edit effort)
   if best.drafts.any(draft => draft.is_troubled()) { return none }
 
@@ -68,9 +74,24 @@ fn convoy_of(trucks: [Truck], entries: [Entry], edit effort: Effort) -> Yard? {
   convoy
 }
 
-// Trucks that have problems get the first pick of the dock, and then those with the fewest spots.
-fn play_on_each_truck(edit convoy: Yard, round: Round, edit effort: Effort) {
-  numbers = numbers_where(convoy, _ => true).sorted_by(number => {
+fn play_openings(edit convoy: Yard, is_wanted: pure fn(Draft) -> Bool, edit effort: Effort) {
+  // Each truck's rounds have an allowance of their own.
+  work_left = effort.work_left
+  for round in opening_rounds {
+    play_on_each_truck(edit convoy, round, is_wanted, edit effort)
+  }
+
+  effort.work_left = work_left
+}
+
+// Trucks that have problems go first, and then those with the fewest spots.
+fn play_on_each_truck(
+  edit convoy: Yard,
+  round: Round,
+  is_wanted: pure fn(Draft) -> Bool,
+  edit effort: Effort,
+) {
+  numbers = numbers_where(convoy, is_wanted).sorted_by(number => {
     draft = convoy.drafts[number]
     (not draft.is_troubled(), draft.truck.open.size)
   })
@@ -87,6 +108,19 @@ fn play_on_each_truck(edit convoy: Yard, round: Round, edit effort: Effort) {
       convoy.dock.append(convoy.drafts[number].unload(_ => true))
     }
   }
+}
+
+// Clears every troubled truck by exchanges among the wanted ones and the dock, or changes nothing.
+fn share_among(edit convoy: Yard, is_wanted: pure fn(Draft) -> Bool, edit effort: Effort) {
+  if not convoy.drafts.any(draft => draft.is_troubled()) { return }
+
+  numbers = numbers_where(convoy, is_wanted)
+  var yard = Yard { drafts: numbers.map(number => convoy.drafts[number]), dock: convoy.dock }
+  is_cleared = effort.spend_up_to(effort.work_left / 4, (edit part) => yard.share_out(edit part))
+  if not is_cleared { return }
+
+  for index, number in numbers { swap(edit convoy.drafts[number], edit yard.drafts[index]) }
+  convoy.dock = yard.dock
 }
 
 // Plays random rounds until there's nothing left to gain, or its work is used up. It returns the

@@ -25,6 +25,27 @@ pub fn Yard.settle(edit self, tolerance: u16, most_left: Int, edit effort: Effor
   false
 }
 
+// Returns whether exchanges alone got every strain to 0. It's far more patient than `settle`, since
+// among many trucks few exchanges help.
+pub fn Yard.share_out(edit self, edit effort: Effort) -> Bool {
+  claim @drafts.size == old @drafts.size
+
+  var fewest = Int.max_value(), batch_at_gain: Size = 0
+  for batch in 0..effort.work_left {
+    effort.count_sort(@drafts.size)
+    strained = @drafts.count(draft => draft.strain > 0)
+    if strained == 0 { return true }
+    if strained < fewest { (fewest, batch_at_gain) = (strained, batch) }
+    if effort.work_left == 0 or batch - batch_at_gain > 30 * @drafts.size { break }
+
+    @ease(if effort.one_in(2) { 1 } else { random_tolerance(edit effort) }, edit effort)
+  }
+
+  false
+}
+
+pub fn random_tolerance(edit effort: Effort) -> u16 { u16(1 << effort.below(10)) }
+
 // Tries a batch of exchanges, with a tolerance that shrinks as it goes.
 fn Yard.ease(edit self, first_tolerance: u16, edit effort: Effort) {
   fullest = @drafts.find_max_by(draft => draft.load.size) else return
