@@ -9,9 +9,17 @@ import ./pallet { Goods, Stowed }
 import ./trailer { Position, Trailer }
 
 // What the search may do with a pallet.
-pub type Freedom = stays_put | stays_aboard | free
+pub type Freedom =
+  // It's pinned or out of reach.
+  | stays_put
+  // It's in an open position, but is being kept there to save a move.
+  | held
+  | stays_aboard
+  | free
 
 pub data Piece { goods: read Goods, freedom: Freedom }
+
+pub fn Piece.may_move(self) -> Bool { @freedom is :stays_aboard | :free }
 
 pub data Placed { piece: Piece, position: Position }
 
@@ -78,7 +86,7 @@ pub fn Draft.find(self, position: Position) -> Size? {
 }
 
 // Returns a draft that has this piece, or nothing, in place of whatever is at the position. It's
-// none if that would leave a conflict.
+// none if that would leave a conflict, or move a piece that's held.
 pub fn Draft.replaced(
   take self,
   position: Position,
@@ -86,7 +94,7 @@ pub fn Draft.replaced(
   edit effort: Effort,
 ) -> Draft? {
   @count_edit(edit effort)
-  _ = @lift(position)
+  if @lift(position)?.freedom == :held { return none }
   if not @put(position, piece, edit effort) { return none }
   @weigh()
   self
@@ -97,17 +105,24 @@ pub fn Draft.swapped(take self, a: Position, b: Position, edit effort: Effort) -
   @count_edit(edit effort)
   from_a = @lift(a)
   from_b = @lift(b)
+  if from_a?.freedom == :held or from_b?.freedom == :held { return none }
   if not (@put(b, from_a, edit effort) and @put(a, from_b, edit effort)) { return none }
   @weigh()
   self
 }
 
 // Takes off the pieces that may move and that `is_chosen` picks.
-pub fn Draft.unload(edit self, is_chosen: pure fn(Position) -> Bool) -> List<Piece> {
-  taken = @load.filter(placed => placed.piece.freedom != :stays_put and is_chosen(placed.position))
-  @load.retain(placed => placed.piece.freedom == :stays_put or not is_chosen(placed.position))
+pub fn Draft.unload(edit self, is_chosen: pure fn(Placed) -> Bool) -> List<Piece> {
+  taken = @load.filter(placed => placed.piece.may_move() and is_chosen(placed))
+  @load.retain(placed => not (placed.piece.may_move() and is_chosen(placed)))
   @weigh()
   taken.map(placed => placed.piece)
+}
+
+pub fn Draft.hold(edit self) {
+  for edit placed in @load {
+    if placed.piece.may_move() { placed.piece.freedom = :held }
+  }
 }
 
 // Whether the goods can travel with all that's in the compartment.
@@ -171,7 +186,7 @@ fn Draft.trade(edit self, index: Size, edit gap: Position, edit effort: Effort) 
   claim @load.size == old @load.size
 
   placed = @load[index]
-  if placed.piece.freedom == :stays_put { return false }
+  if not placed.piece.may_move() { return false }
   if gap.compartment != placed.position.compartment
       and not @suits(gap.compartment, placed.piece.goods, edit effort) {
     return false

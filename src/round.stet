@@ -97,7 +97,7 @@ fn Round.unload(self, edit draft: Draft, edit effort: Effort) -> List<Piece> {
     :one_compartment => {
       index = effort.index_in(draft.load) else return []
       compartment = draft.load[index].position.compartment
-      draft.unload(position => position.compartment == compartment)
+      draft.unload(placed => placed.position.compartment == compartment)
     }
   }
 }

@@ -1,6 +1,7 @@
 // Searches for an arrangement that loads as many pallets as it can. Nothing is proved of its
 // answer, which arrange.stet checks.
 
+import ./berth { berths_for }
 import ./draft { Draft, Freedom, Piece, Truck }
 import ./effort { Effort }
 import ./entry { Entry, load_of }
@@ -21,12 +22,19 @@ pub fn search(trucks: [Truck], entries: [Entry]) -> Map<Int, Position>? {
   share_among(edit convoy, draft => draft.truck.had_problems, edit effort)
   share_among(edit convoy, draft => draft.is_troubled() or draft.strain == 0, edit effort)
 
+  room_made =
+    effort.spend_up_to(effort.work_left / 2, (edit part) => load_late_pallet(convoy, edit part))
+  if room_made is some(positions) { return positions }
+
   play_openings(edit convoy, _ => true, edit effort)
   best = improved(convoy, edit effort)
   if best.drafts.any(draft => draft.is_troubled()) { return none }
+  positions_in(best)
+}
 
+fn positions_in(convoy: Yard) -> Map<Int, Position> {
   Map.of(
-    best.drafts.flat_map(draft => draft.load),
+    convoy.drafts.flat_map(draft => draft.load),
     placed => (placed.piece.goods.id, placed.position),
   )
 }
@@ -121,6 +129,38 @@ fn share_among(edit convoy: Yard, is_wanted: pure fn(Draft) -> Bool, edit effort
 
   for index, number in numbers { swap(edit convoy.drafts[number], edit yard.drafts[index]) }
   convoy.dock = yard.dock
+}
+
+// If just one pallet is on the dock, tries to load it with few moves, where the rounds would reload
+// whole trucks. Returns every pallet's position, or none if it found no way to have them all
+// aboard.
+fn load_late_pallet(convoy: Yard, edit effort: Effort) -> Map<Int, Position>? {
+  [late] = convoy.dock else return none
+  if convoy.drafts.any(draft => draft.is_troubled()) { return none }
+
+  before = positions_in(convoy)
+  var best: Map<Int, Position>? = none, fewest_moves = Int.max_value()
+  for berth in berths_for(late.goods, convoy, edit effort) {
+    for may_shift in [false, true] {
+      // It stops once no berth that's left could halve the moves.
+      if effort.work_left == 0 or fewest_moves <= 2 * (berth.displaced + 1) { return best }
+
+      effort.count_sort(before.size)
+      var trial = copy convoy
+      if not berth.make_room(edit trial, may_shift, edit effort) { continue }
+      if not may_shift and trial.dock.size <= 1 + berth.displaced / 4 {
+        // It came close, and with the rest held, these rounds cost no more moves.
+        trial = effort.spend_up_to(effort.work_left / 8, (edit part) => improved(trial, edit part))
+      }
+
+      if not trial.dock.is_empty() { continue }
+      after = positions_in(trial)
+      moves = after.count((id, position) => before.get(id) != position)
+      if moves < fewest_moves { (best, fewest_moves) = (after, moves) }
+    }
+  }
+
+  best
 }
 
 // Plays random rounds until there's nothing left to gain, or its work is used up. It returns the

@@ -85,7 +85,7 @@ fn Yard.pick_strained(self, edit effort: Effort) -> Size? {
 fn pick_position(draft: Draft, edit effort: Effort) -> Position? {
   if not effort.one_in(4)
       and effort.index_in(draft.load) is some(index)
-      and draft.load[index].piece.freedom != :stays_put {
+      and draft.load[index].piece.may_move() {
     return draft.load[index].position
   }
 
@@ -156,7 +156,7 @@ fn Yard.halve_strain(edit self, number: Size, most_left: Int, edit effort: Effor
   for _ in 0..@drafts[number].load.size {
     if @dock.size >= most_left { return false }
     position = best_to_unload(@drafts[number], edit effort) else return false
-    @dock.append(@drafts[number].unload(other => other == position))
+    @dock.append(@drafts[number].unload(placed => placed.position == position))
     if @drafts[number].strain <= goal { return true }
   }
 
