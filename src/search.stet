@@ -26,7 +26,7 @@ pub fn search(trucks: [Truck], entries: [Entry]) -> Map<Int, Position>? {
     effort.spend_up_to(effort.work_left / 2, (edit part) => load_late_pallet(convoy, edit part))
   if room_made is some(positions) { return positions }
 
-  play_openings(edit convoy, _ => true, edit effort)
+  play_openings(edit convoy, draft => not draft.is_troubled(), edit effort)
   best = improved(convoy, edit effort)
   if best.drafts.any(draft => draft.is_troubled()) { return none }
   positions_in(best)
@@ -92,18 +92,15 @@ fn play_openings(edit convoy: Yard, is_wanted: pure fn(Draft) -> Bool, edit effo
   effort.work_left = work_left
 }
 
-// Trucks that have problems go first, and then those with the fewest spots.
+// Trucks with the fewest spots get the first pick of the dock.
 fn play_on_each_truck(
   edit convoy: Yard,
   round: Round,
   is_wanted: pure fn(Draft) -> Bool,
   edit effort: Effort,
 ) {
-  numbers = numbers_where(convoy, is_wanted).sorted_by(number => {
-    draft = convoy.drafts[number]
-    (not draft.is_troubled(), draft.truck.open.size)
-  })
-
+  numbers =
+    numbers_where(convoy, is_wanted).sorted_by(number => convoy.drafts[number].truck.open.size)
   for number in numbers {
     if not could_do_better(convoy.drafts[number], convoy.dock) { continue }
 
