@@ -167,6 +167,19 @@ static loadplan_Plan largest_load(int64_t lightest_kg, int64_t fruits) {
   return plan;
 }
 
+// The largest trailer is full, and just at its axles' limits, until its last pallet is corrected.
+static loadplan_Plan corrected_load(int64_t weight_kg, int64_t fruit) {
+  loadplan_Plan plan = new_plan(MAX_STOPS, 1, largest);
+  assert(loadplan_Plan_add_fruit(&plan, &(loadplan_Fruit){.id = FRUIT + 1, .temperature = {100, 130}}).kind == 0);
+  for (int64_t id = 0; id < 1600; id++) {
+    assert(loadplan_Plan_add_pallet(&plan, &(loadplan_Pallet){id, 100, (1599 - id) / 8, FRUIT}).kind == 0);
+    assert(loadplan_Plan_place(&plan, id, &(loadplan_Spot){0, id / 16, id % 16}).kind == 0);
+  }
+  assert(loadplan_Plan_mark_ready(&plan).kind == 0);
+  assert(loadplan_Plan_update_pallet(&plan, &(loadplan_Pallet){1599, weight_kg, 0, fruit}).kind == 0);
+  return plan;
+}
+
 static void time_arranging(void) {
   assert(arrange("21 trucks", mixed_convoy(21, 660), 2000) == 0);
   assert(arrange("500 trucks", mixed_convoy(500, 15700), 10000) == 0);
@@ -176,6 +189,10 @@ static void time_arranging(void) {
   // of the heavier pallets, and 1,067 pallets are of the first or the third fruit.
   assert(arrange("largest trailer, too heavy", largest_load(100, 1), 10000) == 1600 - 1326);
   assert(arrange("largest trailer, three fruits", largest_load(50, 3), 10000) == 1600 - 1067);
+
+  // Every other pallet is considered before the one that has to come off.
+  assert(arrange("largest trailer, one reweighed", corrected_load(5000, FRUIT), 10000) == 1);
+  assert(arrange("largest trailer, one of another fruit", corrected_load(100, FRUIT + 1), 10000) == 1);
 }
 
 int main(int argc, char **argv) {
