@@ -147,7 +147,6 @@ proof fn load_is_rest_and_pallet(entries: [Entry], number: Int, index: Int, pall
   )
 
   prove moved(entries, pallet.goods.id, pallet.position) == entries
-  prove entries.count(entry => entry.goods.id == pallet.goods.id) == 1
 
   load_after_move(entries, pallet.goods, pallet.position)
 }
@@ -162,8 +161,6 @@ proof fn taking_off_leaves_the_rest(was: [Entry], now: [Entry], index: Int, numb
   } by {
     same_load(was, now, other)
   }
-
-  prove now == moved(was, was[index].goods.id, none)
 
   load_after_unplacing(was, number, was[index].goods.id)
 }
