@@ -1,8 +1,7 @@
 # Notes
 
 ## Open questions for the owner
-- Should exchanging loads move pinned pallets too? The ticket doesn't mention pins, so rule 10 stands,
-  and the call is refused. A truck that's already physically loaded needs each pallet unpinned first.
+None.
 
 ## Rules that must always hold
 1. A ready plan keeps every axle within its limits, at departure and after every stop.
@@ -70,6 +69,10 @@
 - The sides rule is only about departure. The owner has decided that it needn't hold after a stop.
 - "As many as it can" counts pallets, whatever their weight, stop or fruit. Rule 15 outranks it,
   and the call is refused if it finds no way to clear a pinned truck within that rule.
+- Orders that fit with one in each compartment are loaded in full, and a half-loaded convoy is
+  finished if the dock has what each truck needs at the back. It still needn't find every plan.
+- Where one late pallet can be loaded by sharing one truck's pallets among the others' free spots,
+  arranging takes at most twice that way's moves.
 - One truck that can't be cleared has the whole call refused. The refusal doesn't say which.
 - The moves needn't be the fewest, and their order isn't one to carry them out in: a pallet's new
   spot may be one that a later move frees.
@@ -79,6 +82,7 @@
   its compartment and its distance from the front wall. The two loading rules don't bind it.
 - It's refused for the first of these that applies: an unknown trailer, a pallet whose row or lane
   the other truck lacks, and a pinned pallet on either truck.
+- Pins don't travel with a load, and there's no call to unpin a whole truck.
 - Exchanging a truck with itself moves nothing, so it's accepted even if that truck has pins.
 
 ### Trucks, fruits and the route
@@ -87,7 +91,8 @@
   past it.
 - Apart from arranging's sides rule, side-to-side balance is the loader's job, so "balance" means the
   loads on the axles.
-- Each trailer has one size of spot. A pallet takes one spot, and nothing is stacked.
+- Each trailer has one size of spot. A pallet takes one spot, and nothing is stacked. It has no
+  size of its own, so whether it fits a truck's spots is for the dispatcher to check.
 - A ready plan leaves nothing on the dock. A pallet that isn't going has to be removed from the
   plan, but a trailer may leave empty.
 - A bad companion needn't be in the plan, so a mistyped id goes unnoticed.

@@ -125,13 +125,16 @@ they joined the plan. It keeps two loading rules, which don't bind your own edit
   differs by no more than that truck's heaviest pallet, plus the difference among its pinned pallets
   alone. A middle lane counts for neither.
 
+**Pin every pallet that's aboard.** Pinning only a lane's last one keeps those ahead of it in place,
+but the sides rule makes no allowance for them, and that can keep the truck from being loaded.
+
 **An arranged truck may be lopsided after a stop.** The sides rule is only about departure, so one
 stop's pallets may all be on one side. With 24 pallets for three stops, the sides have been seen to
 differ by 5.8 t. `problems` doesn't list that, and it doesn't keep a plan from being ready.
 
 **It doesn't find every plan that exists.** It searches for a limited time, so it may leave pallets
-on the dock that some plan would load. If it finds no way to clear a truck around its pins, it's
-refused with `no_arrangement` and nothing changes, even though there may be a way. It promises:
+on the dock that some plan would load. If it finds no way to clear a truck around its pins that keeps
+these promises, it's refused with `no_arrangement` and nothing changes, even though there may be a way.
 
 - No pallet is left on the dock that has a valid spot where placing it would keep the loading rules.
 - A plan with no pins is never refused.
@@ -141,6 +144,10 @@ refused with `no_arrangement` and nothing changes, even though there may be a wa
   loading rules, it isn't refused, and it leaves at least as many pallets aboard as that would.
 - If the plan had no problems at all, nothing moves. If its only problem was one pallet on the dock,
   which has a valid spot that keeps the loading rules, only that pallet moves.
+
+**The moves needn't be the fewest.** For one late pallet, it first tries moving only the pallets that
+are in its way, so adding lemons to 20 trucks of 31 cherries takes 32 moves. But a corrected weight
+among tight gross limits, or several late pallets at once, may take many more moves than are needed.
 
 The same calls give the same arrangement, since the search counts its work in whole numbers and
 never reads a clock. It stops as soon as everything is loaded, so it's slowest when that can't be
@@ -167,7 +174,8 @@ loadplan_drop_MoveList(&across);
 Each pallet on either truck goes to the same row and lane of the other. You can name them in either
 order, and either may be empty. Each truck keeps its own number, body, axles and gross limit, so a
 load may have problems on its new truck. The mark comes off, and the moves are in the same form and
-order as `arrange`'s. Exchanging the same two again straight away puts every pallet back.
+order as `arrange`'s. Exchanging the same two again straight away puts every pallet back. A pallet has
+no size of its own, so check yourself that it fits the other truck's spots.
 
 The loads are exchanged whole, or not at all. The call is refused for the first of these that applies:
 
@@ -225,9 +233,9 @@ only how Stet's headers file them. They are proved, as `stet prove --list-claims
 
 ## Where the proofs stop
 
-It isn't proved that `arrange` loads as many pallets as it could. If a truck had a problem, it may
-send pallets from that truck to the dock, and many more than it needs to. If there's a pin as well, it
-may refuse a plan that could be finished. REVIEWS.md has examples of both.
+It isn't proved that `arrange` loads as many pallets as it could. If some truck can't be cleared by
+taking one pallet off, it may send more to the dock than it needs to, from any truck that had problems.
+If there's a pin as well, it may refuse a plan that could be finished.
 
 The proofs are about the Stet source, and not the generated C or machine code. They take NOTES.md's
 rules as given, such as what counts as blocking, and that a pallet's weight acts at its spot's middle.
@@ -247,6 +255,13 @@ needs much more memory than its answer, or for `arrange` and `exchange_loads`, t
 edits to plans of up to 20 pallets are also compared with a plain model, in tests/model.tests.
 
 For `arrange`, these are only tested: how many pallets it loads beyond its promises, that it finishes
-a half-loaded truck, how long it takes, and that the same calls give the same answer.
-tests/full_loads.tests has it load 150 random convoys that are known to fit, and the demo's moves are
-compared with saved ones.
+a half-loaded convoy, how many moves it takes to make room for a late pallet, how long it takes, and
+that the same calls give the same answer. The demo's moves are compared with saved ones, and these
+draw random loads that are known to fit:
+
+| In tests/ | It has to |
+|-|-|
+| full_loads.tests | load 150 convoys that fill every spot |
+| compartments.tests | load 800 trucks with two to four compartments, partly filled |
+| half_loaded.tests | finish 114 convoys of up to 20 half-loaded trucks, with just enough on the dock |
+| late_pallet.tests | add a pallet to 72 ready convoys, in at most twice the moves that it takes by hand |
