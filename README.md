@@ -133,8 +133,9 @@ stop's pallets may all be on one side. With 24 pallets for three stops, the side
 differ by 5.8 t. `problems` doesn't list that, and it doesn't keep a plan from being ready.
 
 **It doesn't find every plan that exists.** It searches for a limited time, so it may leave pallets
-on the dock that some plan would load. If it finds no way to clear a truck around its pins that keeps
-these promises, it's refused with `no_arrangement` and nothing changes, even though there may be a way.
+on the dock that some plan would load. If it finds no way to clear a truck around its pins, while
+keeping the promises below, it's refused with `no_arrangement` and nothing changes, even though there
+may be a way. It promises:
 
 - No pallet is left on the dock that has a valid spot where placing it would keep the loading rules.
 - A plan with no pins is never refused.
