@@ -69,8 +69,9 @@ None.
 - The sides rule is only about departure. The owner has decided that it needn't hold after a stop.
 - "As many as it can" counts pallets, whatever their weight, stop or fruit. Rule 15 outranks it,
   and the call is refused if it finds no way to clear a pinned truck within that rule.
-- Orders that fit with one in each compartment are loaded in full, and a half-loaded convoy is
-  finished if the dock has what each truck needs at the back. It still needn't find every plan.
+- Orders that fit with one in each compartment are loaded in full.
+- A half-loaded convoy is finished if the dock has what each truck needs at the back, and the search
+  doesn't run out of time. One of 100 trucks is finished, but one of 500 is refused.
 - Where one late pallet can be loaded by sharing one truck's pallets among the others' free spots,
   arranging takes at most twice that way's moves.
 - One truck that can't be cleared has the whole call refused. The refusal doesn't say which.

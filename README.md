@@ -147,8 +147,14 @@ may be a way. It promises:
   which has a valid spot that keeps the loading rules, only that pallet moves.
 
 **The moves needn't be the fewest.** For one late pallet, it first tries moving only the pallets that
-are in its way, so adding lemons to 20 trucks of 31 cherries takes 32 moves. But a corrected weight
-among tight gross limits, or several late pallets at once, may take many more moves than are needed.
+are in its way, so adding lemons to 20 trucks of 31 cherries takes 32 moves. It takes more where
+every truck carries every stop: with four stops on each of those trucks, it takes 148. A corrected
+weight among tight gross limits, or several late pallets at once, may also take many more moves than
+are needed.
+
+**A very long half-loaded convoy is refused.** Say that each truck has 18 pallets pinned at the front,
+and needs three more from the dock to balance it. A convoy of 100 such trucks is finished, but one of
+500 is refused.
 
 The same calls give the same arrangement, since the search counts its work in whole numbers and
 never reads a clock. It stops as soon as everything is loaded, so it's slowest when that can't be
