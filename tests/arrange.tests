@@ -1,8 +1,8 @@
 import /loadplan { Plan }
 import /src/moves { Move }
 import ./samples {
-  apple, cherry, divided_reefer, left_on_dock, lemon, load, new_fruit, new_pallet, readme_plan,
-  readme_truck, reefer, spot,
+  apple, apples, cherries, cherry, divided_reefer, front_loaded, left_on_dock, lemon, lemons, load,
+  new_fruit, new_pallet, readme_plan, reefers, route_of, spot,
 }
 
 fn add_to_dock(edit plan: Plan, first_id: Int, count: Int, weight_kg: Int) {
@@ -19,7 +19,7 @@ test "a plan with no problems is left alone, however lopsided" {
 }
 
 test "one late pallet is all that moves" {
-  var plan = readme_plan(30, 700)
+  var plan = front_loaded(30, 700)
   plan.pin(0)
   plan.add_pallet(new_pallet(30, 700))
   expect plan.pin(30) fails :pallet_on_dock
@@ -42,7 +42,7 @@ test "nothing is put ahead of a pinned pallet" {
 }
 
 test "nothing is taken from ahead of a pinned pallet, even to clear a problem" {
-  var plan = readme_plan(4)
+  var plan = front_loaded(4)
   plan.pin(3)
   plan.set_gross_limit(0, 16_599)
   before = copy plan
@@ -57,7 +57,7 @@ test "nothing is taken from ahead of a pinned pallet, even to clear a problem" {
 }
 
 test "a full truck for three stops is loaded in one call, and a second moves nothing" {
-  var plan = readme_plan(route: [0, 1, 2])
+  var plan = readme_plan(route: route_of(3))
   for id in 0..33 { plan.add_pallet(new_pallet(id, mixed_kg(id), id % 3)) }
 
   moves = plan.arrange()
@@ -96,7 +96,7 @@ test "what the floor or the gross limit can't take is left on the dock" {
 }
 
 test "a truck whose pins leave it out of balance is refused until it can be finished" {
-  var plan = readme_plan(18)
+  var plan = front_loaded(18)
   for id in 0..18 { plan.pin(id) }
   before = copy plan
   expect plan.axle_loads(0)[0].drive_kg == 12_275
@@ -110,13 +110,9 @@ test "a truck whose pins leave it out of balance is refused until it can be fini
 }
 
 test "a convoy of 21 trucks takes 660 pallets of three fruits that can't mix" {
-  var plan = Plan.new(List.filled_by(10, stop => Int(stop)))
-  for _ in 0..21 {
-    plan.set_gross_limit(plan.add_trailer(reefer(), readme_truck()), 40_000)
-  }
-
-  fruits = [new_fruit(cherry, 0, 40), new_fruit(apple, 0, 40, [cherry]), new_fruit(lemon, 100, 130)]
-  for fruit in fruits { plan.add_fruit(fruit) }
+  fruits = [cherries, new_fruit(apple, 0, 40, [cherry]), lemons]
+  var plan = readme_plan(reefers(21), route_of(10), fruits)
+  for trailer in 0..21 { plan.set_gross_limit(trailer, 40_000) }
   for id in 0..660 {
     plan.add_pallet(new_pallet(id, mixed_kg(id), id % 10, fruits[id % 3].id))
   }
@@ -126,24 +122,21 @@ test "a convoy of 21 trucks takes 660 pallets of three fruits that can't mix" {
 }
 
 test "lemons for the last stop go ahead of the bulkhead, and those that don't fit stay behind" {
-  (apples, left) = each((18, 0), (15, 3))
-  var plan = Plan.new([0, 1])
-  _ = plan.add_trailer(divided_reefer(), readme_truck())
-  plan.add_fruit(new_fruit(apple, 0, 40))
-  plan.add_fruit(new_fruit(lemon, 100, 130))
-  for id in 0..apples { plan.add_pallet(new_pallet(id, 600, 0, apple)) }
-  for id in apples..33 { plan.add_pallet(new_pallet(id, 600, 1, lemon)) }
+  (first_lemon, left) = each((18, 0), (15, 3))
+  var plan = readme_plan([divided_reefer()], route_of(2), [apples, lemons])
+  for id in 0..first_lemon { plan.add_pallet(new_pallet(id, 600, 0, apple)) }
+  for id in first_lemon..33 { plan.add_pallet(new_pallet(id, 600, 1, lemon)) }
 
   moves = plan.arrange()
-  expect left_on_dock(plan) == left and moves.count(move => move.pallet < apples) == apples
-  expect moves.all(move => move.to is some(to) and (to.row <= 4) == (move.pallet >= apples))
+  expect left_on_dock(plan) == left
+    and moves.count(move => move.pallet < first_lemon) == first_lemon
+  expect moves.all(move => move.to is some(to) and (to.row <= 4) == (move.pallet >= first_lemon))
 }
 
 test "a pallet that had a spot keeps one, even if more could be loaded without it" {
-  var plan = readme_plan(1)
-  _ = plan.add_trailer(reefer(), readme_truck())
+  var plan = front_loaded(1, trucks: 2)
   load(edit plan, new_pallet(1), spot(1, 0, 0))
-  plan.add_fruit(new_fruit(lemon, 100, 130))
+  plan.add_fruit(lemons)
   for id in 2..42 { plan.add_pallet(new_pallet(id, 500, fruit: lemon)) }
 
   // The apples go together, which frees one truck for the lemons.
@@ -154,9 +147,8 @@ test "a pallet that had a spot keeps one, even if more could be loaded without i
 }
 
 test "a pinned truck is finished with pallets from another, when the dock is empty" {
-  var plan = readme_plan(18)
+  var plan = front_loaded(18, trucks: 2)
   for id in 0..18 { plan.pin(id) }
-  _ = plan.add_trailer(reefer(), readme_truck())
   for n in 0..6 { load(edit plan, new_pallet(18 + n), spot(1, 2 + n, 0)) }
 
   expect plan.arrange().any(move => move.from?.trailer == 1 and move.to?.trailer == 0)
@@ -164,9 +156,8 @@ test "a pinned truck is finished with pallets from another, when the dock is emp
 }
 
 test "two pinned pallets in conflict have the whole call refused" {
-  var plan = readme_plan(2)
-  _ = plan.add_trailer(reefer(), readme_truck())
-  plan.add_fruit(new_fruit(lemon, 100, 130))
+  var plan = front_loaded(2, trucks: 2)
+  plan.add_fruit(lemons)
   plan.add_pallet(new_pallet(2))
   for id in 0..2 { plan.pin(id) }
   plan.update_pallet(new_pallet(1, fruit: lemon))

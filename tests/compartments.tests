@@ -3,11 +3,14 @@
 
 import random
 import /loadplan { Plan }
-import ./samples { cherry, left_on_dock, lemon, load, new_pallet, readme_convoy, spot }
+import ./samples {
+  cherries, cherry, left_on_dock, lemon, lemons, load, new_pallet, readme_plan, reefers, route_of,
+  spot,
+}
 
 // Each order is a number of pallets, a stop and a fruit. They all start on the dock.
 fn plan_of(bulkheads_mm: [Int], orders: [(Int, Int, Int)]) -> Plan {
-  var plan = readme_convoy(1, 3, bulkheads_mm), id = 0
+  var plan = readme_plan(reefers(1, bulkheads_mm), route_of(3), [cherries, lemons]), id = 0
   for (count, stop, fruit) in orders {
     for _ in 0..count {
       plan.add_pallet(new_pallet(id, 700, stop, fruit))
@@ -58,7 +61,8 @@ test "so do three orders of any sizes that fit" {
 // Returns it with its pallets back on the dock.
 fn draw_part_load(stops: Size, bulkheads_mm: [Int], edit rng: random.Rng) -> Plan {
   loop {
-    var plan = readme_convoy(1, stops, bulkheads_mm), count = 0, first_row = 0, lean_kg = 0
+    var plan = readme_plan(reefers(1, bulkheads_mm), route_of(stops), [cherries, lemons])
+    var count = 0, first_row = 0, lean_kg = 0
     stop_by_spot = List.filled_by(33, _ => rng.below(stops)).sorted().reversed()
     floor = plan.floor(0)
     for rows in floor.rows.chunks_by(row => row.compartment) {

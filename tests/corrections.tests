@@ -1,10 +1,13 @@
 // Arranging a plan that was ready until a pallet was corrected.
 
 import /src/moves { Move }
-import ./samples { cherry, left_on_dock, lemon, load, new_pallet, readme_convoy, spot }
+import ./samples {
+  cherries, cherry, left_on_dock, lemon, lemons, load, new_pallet, readme_plan, reefers, route_of,
+  spot,
+}
 
 test "a problem on one truck sends none of another truck's pallets to the dock" {
-  var plan = readme_convoy(2)
+  var plan = readme_plan(reefers(2), route_of(1), [cherries, lemons])
   for trailer in 0..2 {
     plan.set_gross_limit(trailer, 36_000)
     for n in 0..21 {
@@ -23,7 +26,7 @@ test "a problem on one truck sends none of another truck's pallets to the dock" 
 }
 
 test "a pallet whose new stop leaves it blocked is all that comes off" {
-  var plan = readme_convoy(1, 3, [6_000])
+  var plan = readme_plan(reefers(1, [6_000]), route_of(3), [cherries, lemons])
   for id in 0..33 {
     stop = if id < 21 { 2 } else if id < 27 { 1 } else { 0 }
     fruit = if id < 15 { lemon } else { cherry }

@@ -5,23 +5,20 @@ import /src/moves { Move }
 import /src/rules { GrossProblem, Pair }
 import /src/trailer { Spot }
 import ./samples {
-  divided_reefer, lemon, load, munich, new_fruit, new_pallet, readme_truck, reefer, spot,
+  cherries, cherry, divided_reefer, lemon, lemons, load, new_pallet, readme_plan, reefer, reefers,
+  spot,
 }
 
-const cherry = 7
-
-// README.md's trucks with these bodies. Pallet n is 700 kg of cherries, at the nth of the spots.
-fn plan_with(bodies: [Body], spots: [Spot]) -> Plan {
-  var plan = Plan.new([munich])
-  for body in bodies { _ = plan.add_trailer(body, readme_truck()) }
-  plan.add_fruit(new_fruit(cherry, 0, 40))
+// Pallet n is 700 kg of cherries, at the nth of the spots.
+fn cherries_at(bodies: [Body], spots: [Spot]) -> Plan {
+  var plan = readme_plan(bodies, fruits: [cherries])
   for id, at in spots { load(edit plan, new_pallet(id, 700, fruit: cherry), at) }
 
   plan
 }
 
 fn thirty_on_first_truck() -> Plan {
-  var plan = plan_with([reefer(), reefer()], List.filled_by(30, n => spot(0, n / 3, n % 3)))
+  var plan = cherries_at(reefers(2), List.filled_by(30, n => spot(0, n / 3, n % 3)))
   plan.mark_ready()
   plan
 }
@@ -44,10 +41,7 @@ test "an empty truck takes over a load, in the same layout" {
 }
 
 test "two loads cross over and back, and the other truck and the dock are left alone" {
-  var plan = plan_with(
-    [reefer(), reefer(), reefer()],
-    [spot(0, 5, 1), spot(0, 2, 0), spot(1, 2, 0), spot(2, 2, 0)],
-  )
+  var plan = cherries_at(reefers(3), [spot(0, 5, 1), spot(0, 2, 0), spot(1, 2, 0), spot(2, 2, 0)])
   plan.add_pallet(new_pallet(4, 700, fruit: cherry))
   before = copy plan
 
@@ -71,8 +65,8 @@ test "a gross limit stays with its truck, which an exchange may overload" {
 }
 
 test "an exchanged pallet gets its new truck's compartment and distance from the front" {
-  var plan = plan_with([divided_reefer(), reefer()], [spot(0, 4, 1), spot(0, 5, 1)])
-  plan.add_fruit(new_fruit(lemon, 100, 130))
+  var plan = cherries_at([divided_reefer(), reefer()], [spot(0, 4, 1), spot(0, 5, 1)])
+  plan.add_fruit(lemons)
   plan.update_pallet(new_pallet(0, 700, fruit: lemon))
   expect plan.axle_loads(0)[0].drive_kg == 3_980
 
@@ -86,7 +80,7 @@ test "an exchanged pallet gets its new truck's compartment and distance from the
 
 test "one row that the other truck lacks has the whole exchange refused" {
   (first, second) = each((0, 1), (1, 0))
-  var plan = plan_with([reefer(), short_reefer()], [spot(0, 0, 0), spot(0, 10, 0), spot(1, 3, 2)])
+  var plan = cherries_at([reefer(), short_reefer()], [spot(0, 0, 0), spot(0, 10, 0), spot(1, 3, 2)])
   plan.mark_ready()
   before = copy plan
   expect plan.exchange_loads(first, second) fails :unknown_spot
@@ -99,14 +93,14 @@ test "one row that the other truck lacks has the whole exchange refused" {
 test "one lane that the other truck lacks has the whole exchange refused" {
   (first, second) = each((0, 1), (1, 0))
   narrow = Body { ..reefer(), spot_width_mm: 1_000 }
-  var plan = plan_with([narrow, reefer()], [spot(0, 0, 0), spot(1, 3, 2)])
+  var plan = cherries_at([narrow, reefer()], [spot(0, 0, 0), spot(1, 3, 2)])
   before = copy plan
   expect plan.exchange_loads(first, second) fails :unknown_spot
   expect plan == before
 }
 
 test "an exchange with an unknown trailer is refused for that, even if there's a pin" {
-  var plan = plan_with([reefer(), reefer(), reefer()], [spot(0, 2, 0)])
+  var plan = cherries_at(reefers(3), [spot(0, 2, 0)])
   plan.mark_ready()
   if each(false, true) { plan.pin(0) }
   before = copy plan
@@ -119,7 +113,7 @@ test "an exchange with an unknown trailer is refused for that, even if there's a
 
 test "an exchange that moves nothing takes the mark off, and no pin stops it" {
   (first, second) = each((0, 0), (1, 2))
-  var plan = plan_with([reefer(), reefer(), reefer()], [spot(0, 2, 0)])
+  var plan = cherries_at(reefers(3), [spot(0, 2, 0)])
   if each(false, true) { plan.pin(0) }
   unmarked = copy plan
   plan.mark_ready()
@@ -140,7 +134,7 @@ test "a pin on either truck has the whole exchange refused, until it's unpinned"
 }
 
 test "a load that doesn't fit is refused as an unknown spot, ahead of any pin" {
-  var plan = plan_with([reefer(), short_reefer()], [spot(0, 0, 0), spot(0, 10, 0)])
+  var plan = cherries_at([reefer(), short_reefer()], [spot(0, 0, 0), spot(0, 10, 0)])
   plan.pin(each(0, 1))
   expect plan.exchange_loads(0, 1) fails :unknown_spot
 }

@@ -5,7 +5,8 @@
 import random
 import /loadplan { Plan }
 import ./samples {
-  apple, divided_reefer, kiwi, lemon, load, new_fruit, new_pallet, readme_truck, reefer, spot,
+  apple, apples, divided_reefer, kiwi, lemon, lemons, load, new_fruit, new_pallet, readme_plan,
+  reefer, route_of, spot,
 }
 
 data Shape {
@@ -22,16 +23,13 @@ data Shape {
 // A truck's 33 pallets, row by row, as weights, stops and fruits.
 type Load = List<(Int, Int, Int)>
 
-fn plan_of(shape: Shape, loads: [Load]) -> Plan {
-  var plan = Plan.new(List.filled_by(shape.stops, stop => Int(stop)))
-  plan.add_fruit(new_fruit(apple, 0, 40))
-  plan.add_fruit(new_fruit(kiwi, 0, 40, [apple]))
-  plan.add_fruit(new_fruit(lemon, 100, 130))
-  for pallets in loads {
-    trailer = plan.add_trailer(
-      if shape.has_bulkheads { divided_reefer() } else { reefer() },
-      readme_truck(),
-    )
+fn loaded_with(shape: Shape, loads: [Load]) -> Plan {
+  var plan = readme_plan(
+    List.filled(loads.size, if shape.has_bulkheads { divided_reefer() } else { reefer() }),
+    route_of(shape.stops),
+    [apples, new_fruit(kiwi, 0, 40, [apple]), lemons],
+  )
+  for trailer, pallets in loads {
     for n, (kg, stop, fruit) in pallets {
       load(edit plan, new_pallet(33 * trailer + n, kg, stop, fruit), spot(trailer, n / 3, n % 3))
     }
@@ -60,14 +58,14 @@ fn draw_load(shape: Shape, edit rng: random.Rng) -> Load {
     )
 
     lean_kg = pallets.chunks(3).map(row => row[0].0 - row[2].0).sum()
-    if lean_kg.abs() <= 600 and plan_of(shape, [pallets]).problems() == [] { return pallets }
+    if lean_kg.abs() <= 600 and loaded_with(shape, [pallets]).problems() == [] { return pallets }
   }
 }
 
 fn expect_full_loads(shape: Shape, convoys: Size) {
   var rng = random.new(1)
   for _ in 0..convoys {
-    var plan = plan_of(shape, List.filled_by(shape.trucks, _ => draw_load(shape, edit rng)))
+    var plan = loaded_with(shape, List.filled_by(shape.trucks, _ => draw_load(shape, edit rng)))
     for trailer in 0..shape.trucks {
       pins = 3 * rng.below(shape.most_pinned_rows + 1)
       for n in 0..33 {

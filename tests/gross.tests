@@ -2,14 +2,15 @@ import /loadplan { Plan }
 import /src/axles { AxleLimits, Chassis }
 import /src/rules { GrossProblem, Problem }
 import ./samples {
-  convoy, load, munich, new_pallet, readme_plan, readme_truck, reefer, sofia, spot,
+  convoy, front_loaded, load, munich, new_pallet, readme_plan, readme_truck, reefer, reefers, sofia,
+  spot,
 }
 
 fn over(trailer: Int, gross_kg: Int) -> Problem { :gross(GrossProblem { trailer, gross_kg }) }
 
 // It weighs 41,730 kg.
 fn full_and_ready() -> Plan {
-  var plan = readme_plan(33, 810)
+  var plan = front_loaded(33, 810)
   plan.mark_ready()
   plan
 }
@@ -74,8 +75,7 @@ test "placing and swapping may overload a truck, which is one problem for the wh
 }
 
 test "no spot is valid on a truck that would then be over" {
-  var plan = readme_plan()
-  _ = plan.add_trailer(reefer(), readme_truck())
+  var plan = readme_plan(reefers(2))
   plan.set_gross_limit(0, 16_000)
   plan.add_pallet(new_pallet(1, 1_001))
   expect plan.valid_spots(1).map(it => it.trailer) == List.filled(33, 1)

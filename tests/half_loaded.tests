@@ -2,11 +2,14 @@
 
 import random
 import /loadplan { Plan }
-import ./samples { cherry, lemon, load, new_pallet, readme_convoy, readme_truck, reefer, spot }
+import ./samples {
+  cherries, cherry, lemon, lemons, load, new_pallet, readme_plan, readme_truck, reefer, reefers,
+  route_of, spot,
+}
 
 // Each truck has 18 pallets pinned at the front, and needs three more in its last row.
 fn half_loaded(trucks: Int) -> Plan {
-  var plan = readme_convoy(trucks)
+  var plan = readme_plan(reefers(trucks), route_of(1), [cherries, lemons])
   for id in 0..18 * trucks {
     load(edit plan, new_pallet(id, 800, 0, cherry), spot(id / 18, id % 18 / 3, id % 3))
     plan.pin(id)
@@ -62,7 +65,7 @@ test "a convoy with just enough on the dock is finished, and a truck that's full
   (trucks, bulkheads_mm) = (each(2..=20), layouts[each(0..2)])
   (stops, fruits) = each((1, 1), (1, 2), (3, 2))
   var rng = random.new(trucks)
-  var plan = readme_convoy(trucks + 1, 3, bulkheads_mm)
+  var plan = readme_plan(reefers(trucks + 1, bulkheads_mm), route_of(3), [cherries, lemons])
   for trailer in 0..trucks {
     (stop, fruit) = (rng.below(stops), [cherry, lemon][rng.below(fruits)])
     half_load(edit plan, trailer, stop, fruit, edit rng)

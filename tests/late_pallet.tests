@@ -2,11 +2,13 @@
 
 import random
 import /loadplan { Plan }
-import ./samples { cherry, lemon, load, new_pallet, readme_convoy, spot }
+import ./samples {
+  cherries, cherry, lemon, lemons, load, new_pallet, readme_plan, reefers, route_of, spot,
+}
 
 test "a late pallet takes at most twice the moves of sharing out one truck's load" {
   (trucks, per_truck, step_kg) = each((20, 31, 0), (20, 31, 37), (6, 27, 37))
-  var plan = readme_convoy(trucks)
+  var plan = readme_plan(reefers(trucks), route_of(1), [cherries, lemons])
   for id in 0..trucks * per_truck {
     n = id % per_truck
     pallet = new_pallet(id, 600 + step_kg * id % 101, 0, cherry)
@@ -28,7 +30,7 @@ fn draw_convoy(
   bulkheads_mm: [Int],
   edit rng: random.Rng,
 ) -> Plan {
-  var plan = readme_convoy(trucks, stops, bulkheads_mm)
+  var plan = readme_plan(reefers(trucks, bulkheads_mm), route_of(stops), [cherries, lemons])
   for trailer in 0..trucks {
     count = 33 - Int(33).ceil_div(trucks) - rng.below(2)
     for n in 0..count {

@@ -1,7 +1,7 @@
-import ./samples { convoy, lemon, load, new_pallet, readme_plan, sofia, spot }
+import ./samples { convoy, front_loaded, lemon, load, new_pallet, sofia, spot }
 
 test "a pinned pallet can't be moved or removed, and the plan stays ready" {
-  var plan = readme_plan(30, 700)
+  var plan = front_loaded(30, 700)
   plan.mark_ready()
   plan.pin(0)
   before = copy plan
@@ -25,16 +25,16 @@ test "a pinned pallet can't be moved or removed, and the plan stays ready" {
 }
 
 test "pinning or unpinning twice is harmless" {
-  var plan = readme_plan(2)
+  var plan = front_loaded(2)
   expect not plan.is_pinned(0)
   for _ in 0..2 { plan.pin(0) }
   expect plan.is_pinned(0) and not plan.is_pinned(1)
   for _ in 0..2 { plan.unpin(0) }
-  expect plan == readme_plan(2)
+  expect plan == front_loaded(2)
 }
 
 test "only a pallet that's aboard can be pinned" {
-  var plan = readme_plan(1)
+  var plan = front_loaded(1)
   plan.pin(0)
   plan.add_pallet(new_pallet(1))
   before = copy plan

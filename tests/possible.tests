@@ -1,7 +1,7 @@
 import /src/spots { PossibleSpot }
 import ./samples {
-  apple, convoy, kiwi, lemon, load, munich, new_fruit, new_pallet, readme_plan, readme_truck,
-  reefer, sofia, spot,
+  apple, convoy, front_loaded, kiwi, lemon, load, munich, new_fruit, new_pallet, readme_plan,
+  reefers, sofia, spot,
 }
 
 // Those lanes of trailer 0, with a figure for each row from `first_row` on.
@@ -17,7 +17,7 @@ fn offers(first_row: Int, figures: [Int], lanes: [Int] = [0, 1, 2]) -> List<Poss
 }
 
 test "a half-loaded truck has possible spots, where it has no valid one" {
-  var plan = readme_plan(16)
+  var plan = front_loaded(16)
   plan.add_pallet(new_pallet(16))
   expect plan.valid_spots(16) == []
   expect plan.possible_spots(16) == offers(5, [549], [1, 2]) + offers(6, [444, 340, 235, 131, 26])
@@ -25,7 +25,7 @@ test "a half-loaded truck has possible spots, where it has no valid one" {
 }
 
 test "the valid spots are among the possible ones, out by 0" {
-  var plan = readme_plan(15)
+  var plan = front_loaded(15)
   plan.add_pallet(new_pallet(15))
   expect plan.possible_spots(15) == offers(5, [322, 218, 113, 9, 0, 0])
   expect plan.valid_spots(15) == offers(9, [0, 0]).map(it => it.spot)
@@ -76,8 +76,7 @@ test "no spot is possible beside a bad companion, whichever names the other" {
 }
 
 test "no spot is possible on a truck that would then be over its gross limit" {
-  var plan = readme_plan()
-  _ = plan.add_trailer(reefer(), readme_truck())
+  var plan = readme_plan(reefers(2))
   plan.set_gross_limit(0, 16_000)
   plan.add_pallet(new_pallet(1, 1_001))
 
@@ -89,8 +88,7 @@ test "no spot is possible on a truck that would then be over its gross limit" {
 }
 
 test "the trailer that a pallet would leave isn't considered" {
-  var plan = readme_plan(33, 810)
-  _ = plan.add_trailer(reefer(), readme_truck())
+  var plan = front_loaded(33, 810, trucks: 2)
   plan.place(32, spot(1, 5, 0))
   expect plan.possible_spots(31).has(PossibleSpot { spot: spot(1, 5, 1), out_kg: 0 })
 

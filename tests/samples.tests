@@ -26,6 +26,9 @@ pub fn new_pallet(id: Int, weight_kg: Int = 800, stop: Int = munich, fruit: Int 
   Pallet { id, weight_kg, stop, fruit }
 }
 
+// A route whose stops' ids count from 0.
+pub fn route_of(stops: Size) -> List<Int> { List.filled_by(stops, stop => Int(stop)) }
+
 pub fn spot(trailer: Int, row: Int, lane: Int) -> Spot { Spot { trailer, row, lane } }
 
 // It has 11 rows of 3 spots.
@@ -42,6 +45,11 @@ pub fn reefer() -> Body {
 // Rows 0 to 4 are in one compartment, and rows 5 to 10 in another.
 pub fn divided_reefer() -> Body {
   Body { ..reefer(), bulkheads: [Bulkhead { front_mm: 6_000, thickness_mm: 100 }] }
+}
+
+pub fn reefers(count: Size, bulkheads_mm: [Int] = []) -> List<Body> {
+  bulkheads = bulkheads_mm.map(front_mm => Bulkhead { front_mm, thickness_mm: 100 })
+  List.filled(count, Body { ..reefer(), bulkheads })
 }
 
 // In a reefer, row 0 is over the kingpin, and row 8 is over the axle group.
@@ -84,28 +92,30 @@ pub fn readme_truck() -> Chassis {
   }
 }
 
-// One of those, filled row by row from the front with apples, whose ids count from 0.
-pub fn readme_plan(pallets: Int = 0, weight_kg: Int = 800, route: [Int] = [munich]) -> Plan {
+// The fruits that go with README.md's trucks. Apples and cherries can share a compartment.
+pub const apples = new_fruit(apple, 0, 40)
+pub const cherries = new_fruit(cherry, 0, 40)
+pub const lemons = new_fruit(lemon, 100, 130)
+
+// A plan with no pallets yet, and one of README.md's trucks under each body.
+pub fn readme_plan(
+  bodies: [Body] = reefers(1),
+  route: [Int] = [munich],
+  fruits: [Fruit] = [apples],
+) -> Plan {
   var plan = Plan.new(route)
-  _ = plan.add_trailer(reefer(), readme_truck())
-  plan.add_fruit(new_fruit(apple, 0, 40))
+  for body in bodies { _ = plan.add_trailer(body, readme_truck()) }
+  for fruit in fruits { plan.add_fruit(fruit) }
+  plan
+}
+
+// The first truck is filled row by row from the front with apples, whose ids count from 0.
+pub fn front_loaded(pallets: Size, weight_kg: Int = 800, trucks: Size = 1) -> Plan {
+  var plan = readme_plan(reefers(trucks))
   for id in 0..pallets {
     load(edit plan, new_pallet(id, weight_kg), spot(0, id / 3, id % 3))
   }
 
-  plan
-}
-
-// Empty trucks of that kind, for cherries and lemons. The stops' ids count from 0.
-pub fn readme_convoy(trucks: Int, stops: Size = 1, bulkheads_mm: [Int] = []) -> Plan {
-  var plan = Plan.new(List.filled_by(stops, stop => Int(stop)))
-  bulkheads = bulkheads_mm.map(front_mm => Bulkhead { front_mm, thickness_mm: 100 })
-  for _ in 0..trucks {
-    _ = plan.add_trailer(Body { ..reefer(), bulkheads }, readme_truck())
-  }
-
-  plan.add_fruit(new_fruit(cherry, 0, 40))
-  plan.add_fruit(new_fruit(lemon, 100, 130))
   plan
 }
 

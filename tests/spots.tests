@@ -1,5 +1,4 @@
 import /loadplan { Plan }
-import /src/trailer { Spot }
 import ./samples { apple, convoy, kiwi, lemon, load, munich, new_pallet, sofia, spot, vienna }
 
 // The rows of one lane where a pallet can go.
