@@ -5,7 +5,12 @@ import ./trailer { GrossLimit, Trailer }
 
 // Starts with 18 pallets of 800 kg at the front of the first truck, which overload its drive axle.
 // Returns how many end on the dock, or none if the trucks couldn't be settled.
-fn left_on_dock(truck_count: Size, limit_kg: GrossLimit, freedom: Freedom, most_left: Int) -> Int? {
+fn dock_after_settling(
+  truck_count: Size,
+  limit_kg: GrossLimit,
+  freedom: Freedom,
+  most_left: Int,
+) -> Int? {
   trailer = Trailer { ..Trailer.new(reefer(), readme_truck()), gross_limit_kg: limit_kg }
   trucks = List.filled_by(truck_count, number => Truck.new(number, trailer, [], true))
   goods =
@@ -24,7 +29,7 @@ fn left_on_dock(truck_count: Size, limit_kg: GrossLimit, freedom: Freedom, most_
   yard.dock.size
 }
 
-test left_on_dock {
+test dock_after_settling {
   1, 40_000, :free, 18         => 0
   1, 27_000, :free, 18         => 3
   1, 27_000, :free, 2          => none

@@ -2,7 +2,7 @@ import /loadplan { Plan }
 import /src/moves { Move }
 import ./samples {
   apple, apples, cherries, cherry, divided_reefer, front_loaded, left_on_dock, lemon, lemons, load,
-  new_fruit, new_pallet, readme_plan, reefers, route_of, spot,
+  new_fruit, new_pallet, nth_spot, readme_plan, reefers, route_of, spot,
 }
 
 fn add_to_dock(edit plan: Plan, first_id: Int, count: Int, weight_kg: Int) {
@@ -62,9 +62,7 @@ test "a full truck for three stops is loaded in one call, and a second moves not
 
   moves = plan.arrange()
   expect moves.size == 33
-  for n, move in moves {
-    expect move.from is none and move.to == spot(0, n / 3, n % 3)
-  }
+  for n, move in moves { expect move.from is none and move.to == nth_spot(0, n) }
 
   kgs = [0, 2].map(
     lane => moves.filter(move => move.to?.lane == lane).sum(move => mixed_kg(move.pallet))
@@ -104,8 +102,7 @@ test "a truck whose pins leave it out of balance is refused until it can be fini
   expect plan == before
 
   add_to_dock(edit plan, 18, 15, 800)
-  expect plan.arrange().filter_map(move => move.to)
-    == List.filled_by(15, n => spot(0, 6 + n / 3, n % 3))
+  expect plan.arrange().filter_map(move => move.to) == List.filled_by(15, n => nth_spot(0, 18 + n))
   plan.mark_ready()
 }
 

@@ -4,8 +4,8 @@
 import random
 import /loadplan { Plan }
 import ./samples {
-  cherries, cherry, left_on_dock, lemon, lemons, load, new_pallet, readme_plan, reefers, route_of,
-  spot,
+  cherries, cherry, left_on_dock, lemon, lemons, load, new_pallet, nth_spot, readme_plan, reefers,
+  route_of,
 }
 
 // Each order is a number of pallets, a stop and a fruit. They all start on the dock.
@@ -37,7 +37,7 @@ test "three orders get a compartment each" {
   var plan = three_orders(9, 9, 9)
   pins = each(0, 9)
   for id in 0..pins {
-    plan.place(id, spot(0, id / 3, id % 3))
+    plan.place(id, nth_spot(0, id))
     plan.pin(id)
   }
 
@@ -69,7 +69,7 @@ fn draw_part_load(stops: Size, bulkheads_mm: [Int], edit rng: random.Rng) -> Pla
       fruit = [cherry, lemon][rng.below(2)]
       for n in 3 * first_row..=3 * first_row + rng.below(3 * rows.size) {
         pallet = new_pallet(count, rng.between(600, 900), stop_by_spot[n], fruit)
-        load(edit plan, pallet, spot(0, n / 3, n % 3))
+        load(edit plan, pallet, nth_spot(0, n))
         lean_kg += (n % 3 - 1) * pallet.weight_kg
         count += 1
       }

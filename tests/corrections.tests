@@ -2,18 +2,16 @@
 
 import /src/moves { Move }
 import ./samples {
-  cherries, cherry, left_on_dock, lemon, lemons, load, new_pallet, readme_plan, reefers, route_of,
-  spot,
+  cherries, cherry, left_on_dock, lemon, lemons, load_rows, new_pallet, readme_plan, reefers,
+  route_of, spot,
 }
 
 test "a problem on one truck sends none of another truck's pallets to the dock" {
   var plan = readme_plan(reefers(2), route_of(1), [cherries, lemons])
   for trailer in 0..2 {
     plan.set_gross_limit(trailer, 36_000)
-    for n in 0..21 {
-      pallet = new_pallet(21 * trailer + n, 1_000, 0, cherry)
-      load(edit plan, pallet, spot(trailer, 2 + n / 3, n % 3))
-    }
+    pallets = List.filled_by(21, n => new_pallet(21 * trailer + n, 1_000, 0, cherry))
+    load_rows(edit plan, trailer, pallets, first_row: 2)
   }
 
   plan.mark_ready()
@@ -27,12 +25,12 @@ test "a problem on one truck sends none of another truck's pallets to the dock" 
 
 test "a pallet whose new stop leaves it blocked is all that comes off" {
   var plan = readme_plan(reefers(1, [6_000]), route_of(3), [cherries, lemons])
-  for id in 0..33 {
+  pallets = List.filled_by(33, id => {
     stop = if id < 21 { 2 } else if id < 27 { 1 } else { 0 }
-    fruit = if id < 15 { lemon } else { cherry }
-    load(edit plan, new_pallet(id, 700, stop, fruit), spot(0, id / 3, id % 3))
-  }
+    new_pallet(id, 700, stop, if id < 15 { lemon } else { cherry })
+  })
 
+  load_rows(edit plan, 0, pallets)
   plan.mark_ready()
   plan.update_pallet(new_pallet(14, 700, 0, lemon))
   expect plan.arrange() == [Move { pallet: 14, from: spot(0, 4, 2), to: none }]

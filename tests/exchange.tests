@@ -5,8 +5,8 @@ import /src/moves { Move }
 import /src/rules { GrossProblem, Pair }
 import /src/trailer { Spot }
 import ./samples {
-  cherries, cherry, divided_reefer, lemon, lemons, load, new_pallet, readme_plan, reefer, reefers,
-  spot,
+  cherries, cherry, divided_reefer, lemon, lemons, load, new_pallet, nth_spot, readme_plan, reefer,
+  reefers, spot,
 }
 
 // Pallet n is 700 kg of cherries, at the nth of the spots.
@@ -18,7 +18,7 @@ fn cherries_at(bodies: [Body], spots: [Spot]) -> Plan {
 }
 
 fn thirty_on_first_truck() -> Plan {
-  var plan = cherries_at(reefers(2), List.filled_by(30, n => spot(0, n / 3, n % 3)))
+  var plan = cherries_at(reefers(2), List.filled_by(30, n => nth_spot(0, n)))
   plan.mark_ready()
   plan
 }
@@ -27,11 +27,8 @@ fn short_reefer() -> Body { Body { ..reefer(), length_mm: 12_000 } }
 
 test "an empty truck takes over a load, in the same layout" {
   var plan = thirty_on_first_truck()
-  expect plan.exchange_loads(0, 1) == List.filled_by(30, n => Move {
-    pallet: n,
-    from: spot(0, n / 3, n % 3),
-    to: spot(1, n / 3, n % 3),
-  })
+  expect plan.exchange_loads(0, 1)
+    == List.filled_by(30, n => Move { pallet: n, from: nth_spot(0, n), to: nth_spot(1, n) })
 
   expect plan.axle_loads(0)[0].cargo_kg == 0
   expect plan.axle_loads(1)[0]

@@ -5,8 +5,8 @@
 import random
 import /loadplan { Plan }
 import ./samples {
-  apple, apples, divided_reefer, kiwi, lemon, lemons, load, new_fruit, new_pallet, readme_plan,
-  reefer, route_of, spot,
+  apple, apples, divided_reefer, kiwi, lemon, lemons, load, new_fruit, new_pallet, nth_spot,
+  readme_plan, reefer, route_of,
 }
 
 data Shape {
@@ -31,7 +31,7 @@ fn loaded_with(shape: Shape, loads: [Load]) -> Plan {
   )
   for trailer, pallets in loads {
     for n, (kg, stop, fruit) in pallets {
-      load(edit plan, new_pallet(33 * trailer + n, kg, stop, fruit), spot(trailer, n / 3, n % 3))
+      load(edit plan, new_pallet(33 * trailer + n, kg, stop, fruit), nth_spot(trailer, n))
     }
 
     if shape.spare_kg is some(spare_kg) {

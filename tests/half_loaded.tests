@@ -2,17 +2,23 @@
 
 import random
 import /loadplan { Plan }
+import /src/pallet { Pallet }
 import ./samples {
-  cherries, cherry, lemon, lemons, load, new_pallet, readme_plan, readme_truck, reefer, reefers,
-  route_of, spot,
+  cherries, cherry, lemon, lemons, load, load_rows, new_pallet, readme_plan, readme_truck, reefer,
+  reefers, route_of, spot,
+}
+
+fn pin_rows(edit plan: Plan, trailer: Int, pallets: [Pallet]) {
+  load_rows(edit plan, trailer, pallets)
+  for pallet in pallets { plan.pin(pallet.id) }
 }
 
 // Each truck has 18 pallets pinned at the front, and needs three more in its last row.
 fn half_loaded(trucks: Int) -> Plan {
   var plan = readme_plan(reefers(trucks), route_of(1), [cherries, lemons])
-  for id in 0..18 * trucks {
-    load(edit plan, new_pallet(id, 800, 0, cherry), spot(id / 18, id % 18 / 3, id % 3))
-    plan.pin(id)
+  for trailer in 0..trucks {
+    front = List.filled_by(18, n => new_pallet(18 * trailer + n, 800, 0, cherry))
+    pin_rows(edit plan, trailer, front)
   }
 
   plan
@@ -41,11 +47,8 @@ test "so are other trucks' pallets, if the dock is empty" {
 // Pins six rows of an empty truck, and finds pallets that just balance it, working from the doors.
 // It leaves those on the dock.
 fn half_load(edit plan: Plan, trailer: Int, stop: Int, fruit: Int, edit rng: random.Rng) {
-  for n in 0..18 {
-    pallet = new_pallet(33 * trailer + n, rng.between(760, 860), stop, fruit)
-    load(edit plan, pallet, spot(trailer, n / 3, n % 3))
-    plan.pin(pallet.id)
-  }
+  front = List.filled_by(18, n => new_pallet(33 * trailer + n, rng.between(760, 860), stop, fruit))
+  pin_rows(edit plan, trailer, front)
 
   var needed = List<Int>()
   for n in reverse 18..33 {
@@ -71,10 +74,7 @@ test "a convoy with just enough on the dock is finished, and a truck that's full
     half_load(edit plan, trailer, stop, fruit, edit rng)
   }
 
-  for n in 0..33 {
-    load(edit plan, new_pallet(33 * trucks + n, 700, 0, cherry), spot(trucks, n / 3, n % 3))
-  }
-
+  load_rows(edit plan, trucks, List.filled_by(33, n => new_pallet(33 * trucks + n, 700, 0, cherry)))
   expect plan.arrange().all(move => move.from is none)
   plan.mark_ready()
 }

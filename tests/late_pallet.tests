@@ -3,16 +3,17 @@
 import random
 import /loadplan { Plan }
 import ./samples {
-  cherries, cherry, lemon, lemons, load, new_pallet, readme_plan, reefers, route_of, spot,
+  cherries, cherry, lemon, lemons, load_rows, new_pallet, nth_spot, readme_plan, reefers, route_of,
+  spot,
 }
 
 test "a late pallet takes at most twice the moves of sharing out one truck's load" {
   (trucks, per_truck, step_kg) = each((20, 31, 0), (20, 31, 37), (6, 27, 37))
   var plan = readme_plan(reefers(trucks), route_of(1), [cherries, lemons])
-  for id in 0..trucks * per_truck {
-    n = id % per_truck
-    pallet = new_pallet(id, 600 + step_kg * id % 101, 0, cherry)
-    load(edit plan, pallet, spot(id / per_truck, n / 3, n % 3))
+  pallets =
+    List.filled_by(trucks * per_truck, id => new_pallet(id, 600 + step_kg * id % 101, 0, cherry))
+  for trailer in 0..trucks {
+    load_rows(edit plan, trailer, pallets[trailer * per_truck..(trailer + 1) * per_truck])
   }
 
   plan.mark_ready()
@@ -33,11 +34,12 @@ fn draw_convoy(
   var plan = readme_plan(reefers(trucks, bulkheads_mm), route_of(stops), [cherries, lemons])
   for trailer in 0..trucks {
     count = 33 - Int(33).ceil_div(trucks) - rng.below(2)
-    for n in 0..count {
+    pallets = List.filled_by(count, n => {
       stop = if trailer == spare { 0 } else { (count - 1 - n) * stops / count }
-      pallet = new_pallet(33 * trailer + n, rng.between(550, 700), stop, cherry)
-      load(edit plan, pallet, spot(trailer, n / 3, n % 3))
-    }
+      new_pallet(33 * trailer + n, rng.between(550, 700), stop, cherry)
+    })
+
+    load_rows(edit plan, trailer, pallets)
   }
 
   plan.mark_ready()
@@ -50,8 +52,9 @@ fn share_out_by_hand(edit plan: Plan, spare: Int) -> Int {
   floor = plan.floor(spare)
   var moved = 0
   for n in 0..33 {
-    if floor.rows[n / 3].compartment < floor.compartments - 1 { continue }
-    id = plan.pallet_at(spot(spare, n / 3, n % 3)) else continue
+    from = nth_spot(spare, n)
+    if floor.rows[from.row].compartment < floor.compartments - 1 { continue }
+    id = plan.pallet_at(from) else continue
     plan.place(id, plan.valid_spots(id).filter(to => to.trailer != spare)[0])
     moved += 1
   }

@@ -31,6 +31,9 @@ pub fn route_of(stops: Size) -> List<Int> { List.filled_by(stops, stop => Int(st
 
 pub fn spot(trailer: Int, row: Int, lane: Int) -> Spot { Spot { trailer, row, lane } }
 
+// Counts a reefer's spots from 0, row by row from the front.
+pub fn nth_spot(trailer: Int, n: Int) -> Spot { spot(trailer, n / 3, n % 3) }
+
 // It has 11 rows of 3 spots.
 pub fn reefer() -> Body {
   Body {
@@ -112,10 +115,7 @@ pub fn readme_plan(
 // The first truck is filled row by row from the front with apples, whose ids count from 0.
 pub fn front_loaded(pallets: Size, weight_kg: Int = 800, trucks: Size = 1) -> Plan {
   var plan = readme_plan(reefers(trucks))
-  for id in 0..pallets {
-    load(edit plan, new_pallet(id, weight_kg), spot(0, id / 3, id % 3))
-  }
-
+  load_rows(edit plan, 0, List.filled_by(pallets, id => new_pallet(id, weight_kg)))
   plan
 }
 
@@ -128,4 +128,11 @@ pub fn left_on_dock(plan: Plan) -> Int {
 pub fn load(edit plan: Plan, pallet: Pallet, at: Spot) {
   plan.add_pallet(pallet)
   plan.place(pallet.id, at)
+}
+
+// Loads a reefer row by row.
+pub fn load_rows(edit plan: Plan, trailer: Int, pallets: [Pallet], first_row: Int = 0) {
+  for n, pallet in pallets {
+    load(edit plan, pallet, nth_spot(trailer, 3 * first_row + n))
+  }
 }

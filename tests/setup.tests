@@ -3,7 +3,9 @@ import /src/axles { Chassis }
 import /src/floor { Body }
 import /src/pallet { Pallet }
 import /src/refusal { Refusal }
-import ./samples { apple, convoy, load, new_fruit, new_pallet, reefer, sofia, spot, truck, vienna }
+import ./samples {
+  apple, convoy, load, load_rows, new_fruit, new_pallet, nth_spot, reefer, sofia, truck, vienna,
+}
 
 test "a route can't name a stop twice" {
   expect Plan.new([sofia, vienna, sofia]) fails :duplicate_stop
@@ -67,12 +69,12 @@ test "a pallet's id is taken until it's removed" {
 
 test "a full trailer can be taken out of the plan and put back, one pallet at a time" {
   var plan = convoy()
-  for id in 0..33 { load(edit plan, new_pallet(id), spot(0, id / 3, id % 3)) }
+  load_rows(edit plan, 0, List.filled_by(33, id => new_pallet(id)))
   before = copy plan
 
   for id in 0..33 {
     plan.remove_pallet(id)
-    load(edit plan, new_pallet(id), spot(0, id / 3, id % 3))
+    load(edit plan, new_pallet(id), nth_spot(0, id))
   }
 
   expect plan == before
