@@ -5,8 +5,8 @@ import ./samples {
   new_fruit, new_pallet, nth_spot, readme_plan, reefers, route_of, spot,
 }
 
-fn add_to_dock(edit plan: Plan, first_id: Int, count: Int, weight_kg: Int) {
-  for id in first_id..first_id + count { plan.add_pallet(new_pallet(id, weight_kg)) }
+fn add_to_dock(edit plan: Plan, first_id: Int, count: Int, weight_kg: Int, fruit: Int = apple) {
+  for id in first_id..first_id + count { plan.add_pallet(new_pallet(id, weight_kg, fruit: fruit)) }
 }
 
 fn mixed_kg(id: Int) -> Int { 600 + 37 * id % 251 }
@@ -39,6 +39,35 @@ test "nothing is put ahead of a pinned pallet" {
   for id in 0..33 {
     if plan.spot_of(id) is none { expect plan.valid_spots(id).size == 10 }
   }
+}
+
+test "nothing is put in a compartment ahead of a pinned pallet's" {
+  var plan = readme_plan([divided_reefer()], fruits: [cherries])
+  add_to_dock(edit plan, 0, 33, 400, cherry)
+  plan.place(0, spot(0, 5, 0))
+  plan.pin(0)
+
+  moves = plan.arrange()
+  expect moves.size == 17 and moves.all(move => move.to is some(to) and 5 <= to.row <= 10)
+  expect left_on_dock(plan) == 15
+  for id in 0..33 {
+    if plan.spot_of(id) is none {
+      expect plan.valid_spots(id) == List.filled_by(15, n => nth_spot(0, n))
+    }
+  }
+}
+
+test "the sides rule allows for pinned pallets, but not for those that are only out of reach" {
+  var plan = readme_plan(fruits: [cherries])
+  add_to_dock(edit plan, 0, 16, 700, cherry)
+  for id in 0..11 { plan.place(id, spot(0, id, 0)) }
+  plan.pin(10)
+  for id in 11..16 { expect plan.valid_spots(id).size == 22 }
+  expect plan.arrange() == []
+
+  for id in 0..11 { plan.pin(id) }
+  expect plan.arrange().map(move => move.pallet).sorted() == [11, 12, 13, 14, 15]
+  plan.mark_ready()
 }
 
 test "nothing is taken from ahead of a pinned pallet, even to clear a problem" {

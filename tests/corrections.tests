@@ -1,6 +1,7 @@
 // Arranging a plan that was ready until a pallet was corrected.
 
 import /src/moves { Move }
+import /src/rules { GrossProblem, Problem }
 import ./samples {
   cherries, cherry, left_on_dock, lemon, lemons, load_rows, new_pallet, readme_plan, reefers,
   route_of, spot,
@@ -34,4 +35,22 @@ test "a pallet whose new stop leaves it blocked is all that comes off" {
   plan.mark_ready()
   plan.update_pallet(new_pallet(14, 700, 0, lemon))
   expect plan.arrange() == [Move { pallet: 14, from: spot(0, 4, 2), to: none }]
+}
+
+test "pallets that go to the dock are listed in the order that they joined the plan" {
+  var plan = readme_plan(reefers(2), route_of(1), [cherries])
+  for trailer in 0..2 {
+    plan.set_gross_limit(trailer, 18_000)
+    pallets = List.filled_by(3, lane => new_pallet(3 * trailer + lane, 1_000, 0, cherry))
+    load_rows(edit plan, trailer, pallets, first_row: 4)
+  }
+
+  for id in [0, 2, 3, 5] { plan.pin(id) }
+  for id in [4, 1] { plan.update_pallet(new_pallet(id, 1_001, 0, cherry)) }
+  expect plan.problems()
+    == List.filled_by(2, trailer => Problem.gross(GrossProblem { trailer, gross_kg: 18_001 }))
+  expect plan.arrange() == [
+    Move { pallet: 1, from: spot(0, 4, 1), to: none },
+    Move { pallet: 4, from: spot(1, 4, 1), to: none },
+  ]
 }

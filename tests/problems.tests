@@ -4,8 +4,8 @@ import /src/floor { Body, Bulkhead }
 import /src/rules { AxleProblem, Pair, Problem }
 import /src/trailer { Spot }
 import ./samples {
-  apple, convoy, kiwi, lemon, load, munich, new_fruit, new_pallet, orange, reefer, sofia, spot,
-  truck, vienna,
+  apple, cherries, cherry, convoy, kiwi, lemon, load, munich, new_fruit, new_pallet, orange,
+  readme_plan, reefer, sofia, spot, truck, vienna,
 }
 
 const one_and_two = Pair { pallet: 1, other: 2 }
@@ -114,4 +114,15 @@ test "a fruit that suits two others doesn't let them share" {
   }
 
   expect plan.problems() == [:temperature(Pair { pallet: 0, other: 2 })]
+}
+
+test "two that can't share are listed for each reason, with the one that joined first as `pallet`" {
+  var plan = readme_plan(fruits: [cherries, new_fruit(lemon, 100, 130, [cherry])])
+  plan.add_pallet(new_pallet(5, 700, fruit: cherry))
+  plan.add_pallet(new_pallet(2, 700, fruit: lemon))
+  plan.place(2, spot(0, 4, 0))
+  plan.place(5, spot(0, 4, 2))
+
+  pair = Pair { pallet: 5, other: 2 }
+  expect plan.problems() == [:temperature(pair), :bad_companions(pair)]
 }

@@ -1,14 +1,25 @@
 import /loadplan { Plan }
 import /src/axles { Chassis }
+import /src/balance { AxleLoads }
 import /src/floor { Body }
 import /src/pallet { Pallet }
 import /src/refusal { Refusal }
 import ./samples {
-  apple, convoy, load, load_rows, new_fruit, new_pallet, nth_spot, reefer, sofia, truck, vienna,
+  apple, cherries, cherry, convoy, load, load_rows, new_fruit, new_pallet, nth_spot, readme_plan,
+  reefer, sofia, truck, vienna,
 }
 
 test "a route can't name a stop twice" {
   expect Plan.new([sofia, vienna, sofia]) fails :duplicate_stop
+}
+
+test "a route with no stops takes no pallets, but its empty truck can leave" {
+  var plan = readme_plan(route: [], fruits: [cherries])
+  expect plan.axle_loads(0)
+    == [AxleLoads { steer_kg: 5_400, drive_kg: 3_500, trailer_group_kg: 6_100, cargo_kg: 0 }]
+  expect plan.add_pallet(new_pallet(1, 700, fruit: cherry)) fails :unknown_stop
+  expect plan.arrange() == []
+  plan.mark_ready()
 }
 
 test "trailers are numbered in the order that they're added" {

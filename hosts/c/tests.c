@@ -290,7 +290,10 @@ static void test_messages(void) {
 
 // A dispatcher may have stored these codes, so a new one mustn't push the old ones along.
 _Static_assert(loadplan_Refusal_bad_dimensions == 0 && loadplan_Refusal_unknown_trailer == 17, "a refusal moved");
+_Static_assert(loadplan_Refusal_bad_gross_limit == 18 && loadplan_Refusal_pallet_on_dock == 19, "a refusal moved");
+_Static_assert(loadplan_Refusal_pallet_pinned == 20 && loadplan_Refusal_no_arrangement == 21, "a refusal moved");
 _Static_assert(loadplan_Problem_on_dock == 0 && loadplan_Problem_bad_companions == 4, "a problem moved");
+_Static_assert(loadplan_Problem_gross == 5, "a problem moved");
 
 int main(void) {
   void (*tests[])(loadplan_Plan *) = {
