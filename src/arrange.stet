@@ -1,6 +1,5 @@
 // Arranges a convoy. The search only proposes, and this code keeps the promises whatever it finds.
 
-import ./draft { Truck }
 import ./entry {
   Entry, is_consistent, is_well_placed, load_fits, load_of, load_on, pins_of, same_load,
 }
@@ -11,7 +10,8 @@ import ./promises {
   only_loads_from_dock, pallets_aboard, trucks_are_sound, trucks_with_problems,
 }
 import ./rules { has_problems, is_sound }
-import ./search { search }
+import ./search/draft { Truck }
+import ./search/search { search }
 import ./top_up { topped_up }
 import ./trailer { Position, Trailer, position_in }
 import ./trim { trimmed }

@@ -1,9 +1,9 @@
 // Makes room for a late pallet, by taking the pallets that are in its way off one truck.
 
+import ../pallet { Goods }
 import ./draft { Piece, Placed }
 import ./effort { Effort }
 import ./fill { Filling, fill }
-import ./pallet { Goods }
 import ./round { Round }
 import ./yard { Yard }
 

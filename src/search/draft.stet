@@ -1,12 +1,12 @@
 // One truck's load, as the search tries it out. A draft never has two pallets in conflict, but it
 // may be out of balance or overweight, and knows by how much.
 
-import ./axles { Cargo, ValidChassis, axle_out_kg, can_bear, empty_kg, max_out_kg }
+import ../axles { Cargo, ValidChassis, axle_out_kg, can_bear, empty_kg, max_out_kg }
+import ../floor { max_spots }
+import ../loading { LoadKg, Sides, can_reach, sides_of }
+import ../pallet { Goods, Stowed }
+import ../trailer { Position, Trailer }
 import ./effort { Effort }
-import ./floor { max_spots }
-import ./loading { LoadKg, Sides, can_reach, sides_of }
-import ./pallet { Goods, Stowed }
-import ./trailer { Position, Trailer }
 
 // What the search may do with a pallet.
 pub type Freedom =

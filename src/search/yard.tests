@@ -1,7 +1,7 @@
 import /tests/samples { new_fruit, readme_truck, reefer }
+import ../pallet { Goods }
+import ../trailer { GrossLimit, Trailer }
 import ./draft { Freedom, Truck }
-import ./pallet { Goods }
-import ./trailer { GrossLimit, Trailer }
 
 // Starts with 18 pallets of 800 kg at the front of the first truck, which overload its drive axle.
 // Returns how many end on the dock, or none if the trucks couldn't be settled.

@@ -1,7 +1,7 @@
 import /tests/samples { divided_reefer, new_fruit, readme_truck, reefer, spot }
-import ./pallet { Weight }
-import ./rules { has_conflicts, has_problems }
-import ./loading { has_even_sides }
+import ../loading { has_even_sides }
+import ../pallet { Weight }
+import ../rules { has_conflicts, has_problems }
 
 // Each fruit can only travel with itself, and the ones that are numbered next to it.
 fn new_goods(id: Int, weight_kg: Weight, stop_index: Size, fruit: Int = 0) -> Goods {

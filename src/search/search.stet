@@ -1,12 +1,12 @@
 // Searches for an arrangement that loads as many pallets as it can. Nothing is proved of its
 // answer, which arrange.stet checks.
 
+import ../entry { Entry, load_of }
+import ../trailer { Position }
 import ./berth { berths_for }
 import ./draft { Draft, Freedom, Piece, Truck }
 import ./effort { Effort }
-import ./entry { Entry, load_of }
 import ./round { Round, opening_rounds, random_round }
-import ./trailer { Position }
 import ./yard { Yard }
 
 // Returns a position for the id of each pallet that it loaded, or none if it couldn't clear a

@@ -1,8 +1,8 @@
 // Takes the strain off a few trucks, by trying random exchanges among their spots and the dock.
 
+import ../trailer { Position }
 import ./draft { Draft, Piece, Strain }
 import ./effort { Effort }
-import ./trailer { Position }
 
 pub data Yard { drafts: List<Draft>, dock: List<Piece> }
 

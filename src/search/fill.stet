@@ -1,9 +1,9 @@
 // Fills a truck's free spots from a queue of pallets, with no thought for its balance.
 
+import ../pallet { Goods }
+import ../trailer { Position }
 import ./draft { Draft, Piece }
 import ./effort { Effort }
-import ./pallet { Goods }
-import ./trailer { Position }
 
 // The order in which a compartment's spots are filled. Loaders like rows, but a load that goes lane
 // by lane also comes off that way, which keeps its weight from shifting forward.
