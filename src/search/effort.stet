@@ -4,16 +4,41 @@
 import random
 
 // A unit of work is about what it takes to look at one pallet.
-pub type Effort { rng: random.Rng, pub work_left: Size }
+pub type Effort { rng: random.Rng, pub readonly work_left: Size }
 
 pub fn Effort.new(work: Size) -> Effort { Effort { rng: random.new(0), work_left: work } }
 
-// Runs one part of the search, which may spend no more than this much of the work that's left.
-pub fn Effort.spend_up_to<T>(edit self, work: Size, part: fn(edit Effort) -> T) -> T {
-  held_back = max(0, @work_left - work)
-  @work_left -= held_back
-  outcome = part(edit self)
-  @work_left = held_back + min(@work_left, work)
+// The work that's allowed for this many pallets. It's about a fifth of a second for a truck, a
+// second and a half for 20 trucks, three seconds for the largest trailer, and never much more than
+// ten.
+pub fn work_for(pallets: Size) -> u32 {
+  size = min(pallets, 5_000) + 3
+  u32(min(70_000 * size * size, 150_000_000 + 700_000 * size))
+}
+
+// How much work one step of the search may do. Changing a ration changes the moves that users get.
+pub type Ration =
+  // That fraction of the work that's left. What the step doesn't use is kept for the later ones.
+  | one_part_in(Parts)
+  // That much work, which isn't taken from what's left.
+  | extra(Size)
+
+pub type Parts = Int where it >= 1
+
+pub fn Effort.spend<T>(edit self, ration: Ration, step: fn(edit Effort) -> T) -> T {
+  before = @work_left
+  allowed = match ration {
+    :one_part_in(parts) => before / parts
+    :extra(work) => work
+  }
+
+  @work_left = allowed
+  outcome = step(edit self)
+  @work_left = match ration {
+    :one_part_in(_) => before - allowed + min(@work_left, allowed)
+    :extra(_) => before
+  }
+
   outcome
 }
 

@@ -5,16 +5,31 @@ import ../entry { Entry, load_of }
 import ../trailer { Position }
 import ./berth { berths_for }
 import ./draft { Draft, Freedom, Piece, Truck }
-import ./effort { Effort }
+import ./effort { Effort, Ration, work_for }
 import ./round { Round, opening_rounds, random_round }
 import ./yard { Yard }
+
+// Sharing is tried twice. If both tries fail, over half of the work is still left.
+const sharing_ration = Ration.one_part_in(4)
+
+// If this fails, the random rounds have as much work left to load the pallet with more moves.
+const late_pallet_ration = Ration.one_part_in(2)
+
+// There may be a near miss at many berths, so no one of them may use up the work.
+const near_miss_ration = Ration.one_part_in(8)
+
+// Every truck gets its opening rounds, however long the convoy is, so their work is extra. The
+// three together get less than a whole search of that truck would, plus enough to go through a long
+// dock.
+fn opening_ration(truck: Truck, dock: [Piece]) -> Ration {
+  :extra(work_for(truck.open.size) / 4 + 100 * dock.size)
+}
 
 // Returns a position for the id of each pallet that it loaded, or none if it couldn't clear a
 // truck.
 pub fn search(trucks: [Truck], entries: [Entry]) -> Map<Int, Position>? {
-  var effort = Effort.new(0)
-  var convoy = try convoy_of(trucks, entries, edit effort)
-  effort.work_left = work_for(min(entries.size, trucks.flat_map(truck => truck.open).size))
+  var convoy = try convoy_of(trucks, entries)
+  var effort = Effort.new(work_for(min(entries.size, trucks.flat_map(truck => truck.open).size)))
 
   // Trucks that have problems get the first pick of the dock, and may take more than their share.
   // They even that out among themselves if they can, and only then turn to the other trucks.
@@ -22,8 +37,7 @@ pub fn search(trucks: [Truck], entries: [Entry]) -> Map<Int, Position>? {
   share_among(edit convoy, draft => draft.truck.had_problems, edit effort)
   share_among(edit convoy, draft => draft.is_troubled() or draft.strain == 0, edit effort)
 
-  room_made =
-    effort.spend_up_to(effort.work_left / 2, (edit part) => load_late_pallet(convoy, edit part))
+  room_made = effort.spend(late_pallet_ration, (edit part) => load_late_pallet(convoy, edit part))
   if room_made is some(positions) { return positions }
 
   play_openings(edit convoy, draft => not draft.is_troubled(), edit effort)
@@ -39,15 +53,10 @@ fn positions_in(convoy: Yard) -> Map<Int, Position> {
   )
 }
 
-// The work to spend on this many pallets. It's about a fifth of a second for a truck, a second and
-// a half for 20 trucks, three seconds for the largest trailer, and never much more than ten.
-fn work_for(pallets: Size) -> u32 {
-  size = min(pallets, 5_000) + 3
-  u32(min(70_000 * size * size, 150_000_000 + 700_000 * size))
-}
-
 // Drafts the plan as it stands, but for its conflicts. It's none if two that stay put have one.
-fn convoy_of(trucks: [Truck], entries: [Entry], edit effort: Effort) -> Yard? {
+fn convoy_of(trucks: [Truck], entries: [Entry]) -> Yard? {
+  // This isn't part of the search's work, so what it counts is thrown away.
+  var effort = Effort.new(0)
   var convoy = Yard { drafts: [], dock: [] }
   for entry in entries {
     if entry.position is none {
@@ -83,13 +92,9 @@ fn convoy_of(trucks: [Truck], entries: [Entry], edit effort: Effort) -> Yard? {
 }
 
 fn play_openings(edit convoy: Yard, is_wanted: pure fn(Draft) -> Bool, edit effort: Effort) {
-  // Each truck's rounds have an allowance of their own.
-  work_left = effort.work_left
   for round in opening_rounds {
     play_on_each_truck(edit convoy, round, is_wanted, edit effort)
   }
-
-  effort.work_left = work_left
 }
 
 // Trucks with the fewest spots get the first pick of the dock.
@@ -104,9 +109,8 @@ fn play_on_each_truck(
   for number in numbers {
     if not could_do_better(convoy.drafts[number], convoy.dock) { continue }
 
-    // It's allowed extra for going through the dock, which may be long.
-    effort.work_left = work_for(convoy.drafts[number].truck.open.size) / 4 + 100 * convoy.dock.size
-    round.play(edit convoy, [number], edit effort)
+    ration = opening_ration(convoy.drafts[number].truck, convoy.dock)
+    effort.spend(ration, (edit part) => round.play(edit convoy, [number], edit part))
 
     // That clears any truck that has no pins, and lets the others use these pallets.
     if convoy.drafts[number].is_troubled() {
@@ -121,7 +125,7 @@ fn share_among(edit convoy: Yard, is_wanted: pure fn(Draft) -> Bool, edit effort
 
   numbers = numbers_where(convoy, is_wanted)
   var yard = Yard { drafts: numbers.map(number => convoy.drafts[number]), dock: convoy.dock }
-  is_cleared = effort.spend_up_to(effort.work_left / 4, (edit part) => yard.share_out(edit part))
+  is_cleared = effort.spend(sharing_ration, (edit part) => yard.share_out(edit part))
   if not is_cleared { return }
 
   for index, number in numbers { swap(edit convoy.drafts[number], edit yard.drafts[index]) }
@@ -147,7 +151,7 @@ fn load_late_pallet(convoy: Yard, edit effort: Effort) -> Map<Int, Position>? {
       if not berth.make_room(edit trial, may_shift, edit effort) { continue }
       if not may_shift and trial.dock.size <= 1 + berth.displaced / 4 {
         // It came close, and with the rest held, these rounds cost no more moves.
-        trial = effort.spend_up_to(effort.work_left / 8, (edit part) => improved(trial, edit part))
+        trial = effort.spend(near_miss_ration, (edit part) => improved(trial, edit part))
       }
 
       if not trial.dock.is_empty() { continue }
