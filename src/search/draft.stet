@@ -100,7 +100,7 @@ pub fn Draft.replaced(
   self
 }
 
-// The same, for two of its own positions that exchange whatever they have.
+// The same, for two of its own positions that swap whatever they have.
 pub fn Draft.swapped(take self, a: Position, b: Position, edit effort: Effort) -> Draft? {
   @count_edit(edit effort)
   from_a = @lift(a)

@@ -26,7 +26,7 @@ pub data Filling {
   pattern: Pattern = :by_row,
   leader: Leader = :first_in_queue,
   stops: Stops = :worthwhile,
-  // Whether one pallet may take the truck past its capacity, in the hope of lighter exchanges.
+  // Whether one pallet may take the truck past its capacity, in the hope of swaps for lighter ones.
   may_overload: Bool = false,
 }
 

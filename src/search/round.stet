@@ -53,17 +53,23 @@ pub fn random_round(may_tie: Bool, edit effort: Effort) -> Round {
   }
 }
 
-// Keeps the result only if those trucks end with no strain, and it clears one's problems or leaves
-// few enough pallets on the dock.
+// Plays the round on those trucks, or changes nothing.
 pub fn Round.play(self, edit convoy: Yard, numbers: [Size], edit effort: Effort) {
   proved require every number in numbers { number < convoy.drafts.size }
   claim convoy.drafts.size == old convoy.drafts.size
 
-  var yard = Yard { drafts: numbers.map(number => convoy.drafts[number]), dock: convoy.dock }
-  most_left = if yard.drafts.any(draft => draft.is_troubled()) {
+  convoy.try_on(numbers, (edit trial) => @reload(edit trial, edit effort))
+}
+
+// Returns whether the result is worth keeping. The trucks have to end with no strain, and it has to
+// clear one's problems or leave few enough pallets on the dock.
+fn Round.reload(self, edit yard: Yard, edit effort: Effort) -> Bool {
+  claim yard.drafts.size == old yard.drafts.size
+
+  most_left = if yard.is_troubled() {
     Int.max_value()
   } else {
-    convoy.dock.size - if @may_tie { 0 } else { 1 }
+    yard.dock.size - if @may_tie { 0 } else { 1 }
   }
 
   effort.count_sort(yard.dock.size)
@@ -71,13 +77,10 @@ pub fn Round.play(self, edit convoy: Yard, numbers: [Size], edit effort: Effort)
   for edit draft in yard.drafts { queue.append(@unload(edit draft, edit effort)) }
   @put_in_order(edit queue, edit effort)
   for edit draft in yard.drafts { fill(edit draft, edit queue, @filling, edit effort) }
-  if queue.any(piece => piece.freedom != :free) { return }
+  if queue.any(piece => piece.freedom != :free) { return false }
 
   yard.dock.append(queue)
-  if yard.dock.size > most_left or not yard.settle(@tolerance, most_left, edit effort) { return }
-
-  for index, number in numbers { swap(edit convoy.drafts[number], edit yard.drafts[index]) }
-  convoy.dock = yard.dock
+  yard.dock.size <= most_left and yard.settle(@tolerance, most_left, edit effort)
 }
 
 fn Round.take_offered(self, edit dock: List<Piece>, edit effort: Effort) -> List<Piece> {

@@ -42,15 +42,8 @@ pub fn search(trucks: [Truck], entries: [Entry]) -> Map<Int, Position>? {
 
   play_openings(edit convoy, draft => not draft.is_troubled(), edit effort)
   best = improved(convoy, edit effort)
-  if best.drafts.any(draft => draft.is_troubled()) { return none }
-  positions_in(best)
-}
-
-fn positions_in(convoy: Yard) -> Map<Int, Position> {
-  Map.of(
-    convoy.drafts.flat_map(draft => draft.load),
-    placed => (placed.piece.goods.id, placed.position),
-  )
+  if best.is_troubled() { return none }
+  best.positions()
 }
 
 // Drafts the plan as it stands, but for its conflicts. It's none if two that stay put have one.
@@ -105,7 +98,7 @@ fn play_on_each_truck(
   edit effort: Effort,
 ) {
   numbers =
-    numbers_where(convoy, is_wanted).sorted_by(number => convoy.drafts[number].truck.open.size)
+    convoy.numbers_where(is_wanted).sorted_by(number => convoy.drafts[number].truck.open.size)
   for number in numbers {
     if not could_do_better(convoy.drafts[number], convoy.dock) { continue }
 
@@ -119,17 +112,14 @@ fn play_on_each_truck(
   }
 }
 
-// Clears every troubled truck by exchanges among the wanted ones and the dock, or changes nothing.
+// Clears every troubled truck by swaps among the wanted ones and the dock, or changes nothing.
 fn share_among(edit convoy: Yard, is_wanted: pure fn(Draft) -> Bool, edit effort: Effort) {
-  if not convoy.drafts.any(draft => draft.is_troubled()) { return }
+  if not convoy.is_troubled() { return }
 
-  numbers = numbers_where(convoy, is_wanted)
-  var yard = Yard { drafts: numbers.map(number => convoy.drafts[number]), dock: convoy.dock }
-  is_cleared = effort.spend(sharing_ration, (edit part) => yard.share_out(edit part))
-  if not is_cleared { return }
-
-  for index, number in numbers { swap(edit convoy.drafts[number], edit yard.drafts[index]) }
-  convoy.dock = yard.dock
+  numbers = convoy.numbers_where(is_wanted)
+  effort.spend(sharing_ration, (edit part) => {
+    convoy.try_on(numbers, (edit trial) => trial.share_out(edit part))
+  })
 }
 
 // If just one pallet is on the dock, tries to load it with few moves, where the rounds would reload
@@ -137,9 +127,9 @@ fn share_among(edit convoy: Yard, is_wanted: pure fn(Draft) -> Bool, edit effort
 // aboard.
 fn load_late_pallet(convoy: Yard, edit effort: Effort) -> Map<Int, Position>? {
   [late] = convoy.dock else return none
-  if convoy.drafts.any(draft => draft.is_troubled()) { return none }
+  if convoy.is_troubled() { return none }
 
-  before = positions_in(convoy)
+  before = convoy.positions()
   var best: Map<Int, Position>? = none, fewest_moves = Int.max_value()
   for berth in berths_for(late.goods, convoy, edit effort) {
     for may_shift in [false, true] {
@@ -155,7 +145,7 @@ fn load_late_pallet(convoy: Yard, edit effort: Effort) -> Map<Int, Position>? {
       }
 
       if not trial.dock.is_empty() { continue }
-      after = positions_in(trial)
+      after = trial.positions()
       moves = after.count((id, position) => before.get(id) != position)
       if moves < fewest_moves { (best, fewest_moves) = (after, moves) }
     }
@@ -198,9 +188,9 @@ fn pick_trucks(convoy: Yard, edit effort: Effort) -> List<Size>? {
   }
 
   effort.count_sort(convoy.drafts.size)
-  var needy = numbers_where(convoy, draft => draft.is_troubled())
+  var needy = convoy.numbers_where(draft => draft.is_troubled())
   if needy.is_empty() {
-    needy = numbers_where(convoy, draft => could_do_better(draft, convoy.dock))
+    needy = convoy.numbers_where(draft => could_do_better(draft, convoy.dock))
   }
 
   var numbers: List<Size> = [needy[try effort.index_in(needy)]]
@@ -210,16 +200,5 @@ fn pick_trucks(convoy: Yard, edit effort: Effort) -> List<Size>? {
   }
 
   effort.shuffle(edit numbers)
-  numbers
-}
-
-fn numbers_where(convoy: Yard, is_wanted: pure fn(Draft) -> Bool) -> List<Size> {
-  claim every number in result { number < convoy.drafts.size }
-
-  var numbers = List<Size>()
-  for number, draft in convoy.drafts {
-    if is_wanted(draft) { numbers.push(number) }
-  }
-
   numbers
 }

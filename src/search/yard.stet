@@ -1,14 +1,46 @@
-// Takes the strain off a few trucks, by trying random exchanges among their spots and the dock.
+// Trucks and the dock, and how the strain is taken off them by random swaps among their places.
 
 import ../trailer { Position }
 import ./draft { Draft, Piece, Strain }
 import ./effort { Effort }
 
+// The whole convoy, or a copy of some of its trucks that a step of the search is trying out. Either
+// way, it has the whole dock.
 pub data Yard { drafts: List<Draft>, dock: List<Piece> }
+
+pub fn Yard.is_troubled(self) -> Bool { @drafts.any(draft => draft.is_troubled()) }
+
+// Returns a position for the id of each pallet that's aboard.
+pub fn Yard.positions(self) -> Map<Int, Position> {
+  Map.of(@drafts.flat_map(draft => draft.load), placed => (placed.piece.goods.id, placed.position))
+}
+
+pub fn Yard.numbers_where(self, is_wanted: pure fn(Draft) -> Bool) -> List<Size> {
+  claim every number in result { number < @drafts.size }
+
+  var numbers = List<Size>()
+  for number, draft in @drafts {
+    if is_wanted(draft) { numbers.push(number) }
+  }
+
+  numbers
+}
+
+// Gives the attempt a copy of those trucks and the dock, and keeps the copy if it returns true.
+pub fn Yard.try_on(edit self, numbers: [Size], attempt: fn(edit Yard) -> Bool) {
+  proved require every number in numbers { number < @drafts.size }
+  claim @drafts.size == old @drafts.size
+
+  var trial = Yard { drafts: numbers.map(number => @drafts[number]), dock: @dock }
+  if not attempt(edit trial) { return }
+
+  for index, number in numbers { swap(edit @drafts[number], edit trial.drafts[index]) }
+  @dock = trial.dock
+}
 
 // Returns whether it got every strain to 0, with no more than `most_left` pallets on the dock.
 //
-// With no tolerance, it only keeps an exchange that lessens the strain. Otherwise it may keep one
+// With no tolerance, it only keeps a swap that lessens the strain. Otherwise it may keep one
 // that adds up to that much, to get out of a dead end.
 pub fn Yard.settle(edit self, tolerance: u16, most_left: Int, edit effort: Effort) -> Bool {
   // Each pass takes a tenth or more off the worst strain, so this is plenty.
@@ -25,8 +57,8 @@ pub fn Yard.settle(edit self, tolerance: u16, most_left: Int, edit effort: Effor
   false
 }
 
-// Returns whether exchanges alone got every strain to 0. It's far more patient than `settle`, since
-// among many trucks few exchanges help.
+// Returns whether swaps alone got every strain to 0. It's far more patient than `settle`, since
+// among many trucks few swaps help.
 pub fn Yard.share_out(edit self, edit effort: Effort) -> Bool {
   claim @drafts.size == old @drafts.size
 
@@ -46,7 +78,7 @@ pub fn Yard.share_out(edit self, edit effort: Effort) -> Bool {
 
 pub fn random_tolerance(edit effort: Effort) -> u16 { u16(1 << effort.below(10)) }
 
-// Tries a batch of exchanges, with a tolerance that shrinks as it goes.
+// Tries a batch of swaps, with a tolerance that shrinks as it goes.
 fn Yard.ease(edit self, first_tolerance: u16, edit effort: Effort) {
   fullest = @drafts.find_max_by(draft => draft.load.size) else return
   tries = 500 + 4 * @drafts[fullest].load.size
