@@ -78,6 +78,10 @@ pub fn Draft.has_free_spot(self) -> Bool {
   @load.count(placed => placed.piece.freedom != :stays_put) < @truck.open.size
 }
 
+pub fn Draft.could_do_better(self, dock: [Piece]) -> Bool {
+  @is_troubled() or (not dock.is_empty() and @has_free_spot())
+}
+
 // Returns the index in the load of any piece that's at the position.
 pub fn Draft.find(self, position: Position) -> Size? {
   claim if result is some(index) { index < @load.size }

@@ -6,7 +6,8 @@ import ../trailer { Position }
 import ./berth { berths_for }
 import ./draft { Draft, Freedom, Piece, Truck }
 import ./effort { Effort, Ration, work_for }
-import ./round { Round, opening_rounds, random_round }
+import ./improve { improved }
+import ./round { Round, opening_rounds }
 import ./yard { Yard }
 
 // Sharing is tried twice. If both tries fail, over half of the work is still left.
@@ -100,7 +101,7 @@ fn play_on_each_truck(
   numbers =
     convoy.numbers_where(is_wanted).sorted_by(number => convoy.drafts[number].truck.open.size)
   for number in numbers {
-    if not could_do_better(convoy.drafts[number], convoy.dock) { continue }
+    if not convoy.drafts[number].could_do_better(convoy.dock) { continue }
 
     ration = opening_ration(convoy.drafts[number].truck, convoy.dock)
     effort.spend(ration, (edit part) => round.play(edit convoy, [number], edit part))
@@ -152,53 +153,4 @@ fn load_late_pallet(convoy: Yard, edit effort: Effort) -> Map<Int, Position>? {
   }
 
   best
-}
-
-// Plays random rounds until there's nothing left to gain, or its work is used up. It returns the
-// convoy as it was at the last gain, so that a fruitless search moves nothing.
-fn improved(take convoy: Yard, edit effort: Effort) -> Yard {
-  // A tie reshuffles pallets for no gain of its own, so it's only kept once gains have dried up.
-  work_before_ties = effort.work_left / 100
-  var best = copy convoy, left_at_gain = effort.work_left
-  for _ in 0..effort.work_left {
-    if effort.work_left == 0 { break }
-    numbers = pick_trucks(convoy, edit effort) else break
-    may_tie = left_at_gain - effort.work_left > work_before_ties
-    random_round(may_tie, edit effort).play(edit convoy, numbers, edit effort)
-    if shortfall(convoy) < shortfall(best) {
-      (best, left_at_gain) = (copy convoy, effort.work_left)
-    }
-  }
-
-  best
-}
-
-fn shortfall(convoy: Yard) -> (Int, Int) {
-  (convoy.drafts.count(draft => draft.is_troubled()), convoy.dock.size)
-}
-
-fn could_do_better(draft: Draft, dock: [Piece]) -> Bool {
-  draft.is_troubled() or (not dock.is_empty() and draft.has_free_spot())
-}
-
-// Picks a truck that could do better, and up to two that could help it, in a random order.
-fn pick_trucks(convoy: Yard, edit effort: Effort) -> List<Size>? {
-  claim if result is some(picked) {
-    every number in picked { number < convoy.drafts.size }
-  }
-
-  effort.count_sort(convoy.drafts.size)
-  var needy = convoy.numbers_where(draft => draft.is_troubled())
-  if needy.is_empty() {
-    needy = convoy.numbers_where(draft => could_do_better(draft, convoy.dock))
-  }
-
-  var numbers: List<Size> = [needy[try effort.index_in(needy)]]
-  for _ in 0..effort.below(3) {
-    number = try effort.index_in(convoy.drafts)
-    if not convoy.drafts[number].is_troubled() { numbers.push_unique(number) }
-  }
-
-  effort.shuffle(edit numbers)
-  numbers
 }
