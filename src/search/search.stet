@@ -3,21 +3,18 @@
 
 import ../entry { Entry, load_of }
 import ../trailer { Position }
-import ./berth { berths_for }
 import ./draft { Draft, Freedom, Piece, Truck }
 import ./effort { Effort, Ration, work_for }
 import ./improve { improved }
+import ./late_pallet { load_late_pallet }
 import ./round { Round, opening_rounds }
 import ./yard { Yard }
 
-// Sharing is tried twice. If both tries fail, over half of the work is still left.
+// Sharing is tried twice, and even if both tries fail, the later steps keep over half of the work.
 const sharing_ration = Ration.one_part_in(4)
 
-// If this fails, the random rounds have as much work left to load the pallet with more moves.
+// Few moves matter less than loading the pallet, so half of the work is kept for the random rounds.
 const late_pallet_ration = Ration.one_part_in(2)
-
-// There may be a near miss at many berths, so no one of them may use up the work.
-const near_miss_ration = Ration.one_part_in(8)
 
 // Every truck gets its opening rounds, however long the convoy is, so their work is extra. The
 // three together get less than a whole search of that truck would, plus enough to go through a long
@@ -38,8 +35,8 @@ pub fn search(trucks: [Truck], entries: [Entry]) -> Map<Int, Position>? {
   share_among(edit convoy, draft => draft.truck.had_problems, edit effort)
   share_among(edit convoy, draft => draft.is_troubled() or draft.strain == 0, edit effort)
 
-  room_made = effort.spend(late_pallet_ration, (edit part) => load_late_pallet(convoy, edit part))
-  if room_made is some(positions) { return positions }
+  all_aboard = effort.spend(late_pallet_ration, (edit part) => load_late_pallet(convoy, edit part))
+  if all_aboard is some(positions) { return positions }
 
   play_openings(edit convoy, draft => not draft.is_troubled(), edit effort)
   best = improved(convoy, edit effort)
@@ -121,36 +118,4 @@ fn share_among(edit convoy: Yard, is_wanted: pure fn(Draft) -> Bool, edit effort
   effort.spend(sharing_ration, (edit part) => {
     convoy.try_on(numbers, (edit trial) => trial.share_out(edit part))
   })
-}
-
-// If just one pallet is on the dock, tries to load it with few moves, where the rounds would reload
-// whole trucks. Returns every pallet's position, or none if it found no way to have them all
-// aboard.
-fn load_late_pallet(convoy: Yard, edit effort: Effort) -> Map<Int, Position>? {
-  [late] = convoy.dock else return none
-  if convoy.is_troubled() { return none }
-
-  before = convoy.positions()
-  var best: Map<Int, Position>? = none, fewest_moves = Int.max_value()
-  for berth in berths_for(late.goods, convoy, edit effort) {
-    for may_shift in [false, true] {
-      // It stops once no berth that's left could halve the moves.
-      if effort.work_left == 0 or fewest_moves <= 2 * (berth.displaced + 1) { return best }
-
-      effort.count_sort(before.size)
-      var trial = copy convoy
-      if not berth.make_room(edit trial, may_shift, edit effort) { continue }
-      if not may_shift and trial.dock.size <= 1 + berth.displaced / 4 {
-        // It came close, and with the rest held, these rounds cost no more moves.
-        trial = effort.spend(near_miss_ration, (edit part) => improved(trial, edit part))
-      }
-
-      if not trial.dock.is_empty() { continue }
-      after = trial.positions()
-      moves = after.count((id, position) => before.get(id) != position)
-      if moves < fewest_moves { (best, fewest_moves) = (after, moves) }
-    }
-  }
-
-  best
 }
