@@ -44,6 +44,8 @@ pub fn arranged(stop_count: Size, trailers: [Trailer], before: [Entry]) -> List<
   claim if before.all(entry => not entry.is_pinned) { result is not none }
 
   had_problems = problems_by_truck(stop_count, trailers, before)
+
+  // A plan that only needs its last pallet put aboard isn't searched, so that nothing else moves.
   was_sound = not had_problems.has(true)
   if was_sound and before.count(entry => entry.position is none) <= 1 {
     after = topped_up(stop_count, trailers, before, before)
@@ -51,23 +53,47 @@ pub fn arranged(stop_count: Size, trailers: [Trailer], before: [Entry]) -> List<
     proof last_pallet_stayed(before, after)
   }
 
-  start = trimmed(stop_count, trailers, had_problems, before)
-  if proposal(trailers, had_problems, start) is some(after)
-      and is_allowed(stop_count, trailers, before, after)
-      and unloads_only_from(had_problems, before, after)
-      and (count_aboard(after) >= count_aboard(start)
-        or not is_allowed(stop_count, trailers, before, start)) {
-    return topped_up(stop_count, trailers, before, after)
+  chosen = try best_arrangement(stop_count, trailers, had_problems, before)
+  topped_up(stop_count, trailers, before, chosen)
+}
+
+// Returns the first of these that's allowed:
+//
+// 1. The search's plan, if it has as many aboard as the trimmed plan.
+// 2. The trimmed plan, which takes no more than one pallet off each truck that has problems.
+// 3. The search's plan, however many it has aboard.
+// 4. The plan with every unpinned pallet taken off each truck that has problems.
+//
+// The second and the last keep the promises without relying on the search.
+fn best_arrangement(
+  stop_count: Size,
+  trailers: [Trailer],
+  had_problems: [Bool],
+  before: [Entry],
+) -> List<Entry>? {
+  proved require is_consistent(trailers, before)
+    and are_problems_of(had_problems, stop_count, trailers, before)
+  claim if result is some(after) {
+    is_arrangement(stop_count, trailers, before, after)
+      and keeps_sound_loads(stop_count, trailers, before, after)
   }
 
-  // These two keep the promises without relying on the search.
-  if is_allowed(stop_count, trailers, before, start) {
-    return topped_up(stop_count, trailers, before, start)
+  claim if can_clear_by_trimming(stop_count, trailers, before) {
+    result is some(after)
+      and pallets_aboard(after)
+        >= pallets_aboard(before) - trucks_with_problems(stop_count, trailers, before)
   }
 
-  after = unloaded(stop_count, trailers, had_problems, before)
-  if not is_allowed(stop_count, trailers, before, after) { return none }
-  topped_up(stop_count, trailers, before, after)
+  claim if before.all(entry => not entry.is_pinned) { result is not none }
+
+  trimmed_plan = trimmed(stop_count, trailers, had_problems, before)
+  searched = checked_proposal(stop_count, trailers, had_problems, before, trimmed_plan)
+  if searched is some(plan) and count_aboard(plan) >= count_aboard(trimmed_plan) { return searched }
+  if is_allowed(stop_count, trailers, before, trimmed_plan) { return trimmed_plan }
+  if searched is not none { return searched }
+
+  unloaded_plan = unloaded(stop_count, trailers, had_problems, before)
+  if is_allowed(stop_count, trailers, before, unloaded_plan) { unloaded_plan } else { none }
 }
 
 fn count_aboard(entries: [Entry]) -> Int {
@@ -97,18 +123,38 @@ fn problems_by_truck(stop_count: Size, trailers: [Trailer], entries: [Entry]) ->
   found
 }
 
-fn proposal(trailers: [Trailer], had_problems: [Bool], before: [Entry]) -> List<Entry>? {
+// Returns the search's plan, unless it found none or its plan breaks a rule.
+fn checked_proposal(
+  stop_count: Size,
+  trailers: [Trailer],
+  had_problems: [Bool],
+  before: [Entry],
+  trimmed_plan: [Entry],
+) -> List<Entry>? {
   proved require is_well_placed(trailers, before) and had_problems.size == trailers.size
-  claim if result is some(after) { has_same_pallets(before, after) }
+  proved require is_well_placed(trailers, trimmed_plan) and has_same_pallets(before, trimmed_plan)
+  claim if result is some(after) {
+    is_arrangement(stop_count, trailers, before, after)
+      and spares_the_rest(had_problems, before, after)
+  }
+
+  after = try proposal(trailers, had_problems, trimmed_plan)
+  if not is_allowed(stop_count, trailers, before, after) { return none }
+  if unloads_only_from(had_problems, before, after) { after } else { none }
+}
+
+fn proposal(trailers: [Trailer], had_problems: [Bool], trimmed_plan: [Entry]) -> List<Entry>? {
+  proved require is_well_placed(trailers, trimmed_plan) and had_problems.size == trailers.size
+  claim if result is some(after) { has_same_pallets(trimmed_plan, after) }
 
   var trucks = List<Truck>()
   for number, trailer in trailers {
-    proof load_fits(trailers, before, number)
-    trucks.push(Truck.new(number, trailer, pins_of(before, number), had_problems[number]))
+    proof load_fits(trailers, trimmed_plan, number)
+    trucks.push(Truck.new(number, trailer, pins_of(trimmed_plan, number), had_problems[number]))
   }
 
-  positions = try search(trucks, before)
-  before.map(entry => Entry { ..entry, position: positions.get(entry.goods.id) })
+  positions = try search(trucks, trimmed_plan)
+  trimmed_plan.map(entry => Entry { ..entry, position: positions.get(entry.goods.id) })
 }
 
 // Sends every unpinned pallet to the dock, from each truck that has a problem.
