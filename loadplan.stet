@@ -19,8 +19,8 @@ import ./src/fruit { Fruit, TemperatureRange, ValidFruit, common_range, includes
 import ./src/moves { Move, are_moves_between, moves_between }
 import ./src/pallet { Goods, Pallet, Stowed, Weight }
 import ./src/promises {
-  can_clear_by_trimming, can_load_more, is_arrangement, is_nearly_done, keeps_aboard,
-  keeps_sound_loads, only_loads_from_dock, pallets_aboard, trucks_are_sound, trucks_with_problems,
+  can_clear_by_trimming, can_load_more, is_arrangement, is_nearly_done, keeps_sound_loads,
+  only_loads_from_dock, pallets_aboard, trucks_with_problems,
 }
 import ./src/refusal { Refusal }
 import ./src/rules { Problem, has_no_repeats, has_problems, is_problem_of, is_sound, problems_of }
@@ -410,10 +410,9 @@ export fn Plan.arrange(edit self) -> List<Move> fails Refusal {
   // It needn't find every plan, but it promises this much.
   claim if succeeds { not can_load_more(@route.size, @trailers, @entries) }
   claim if before.all(entry => not entry.is_pinned) { succeeds }
-  claim if trucks_are_sound(@route.size, @trailers, before) {
-    succeeds and keeps_aboard(before, @entries)
-  }
 
+  // This and `keeps_sound_loads` cover a convoy where no truck has a problem too. It isn't refused,
+  // and every pallet that had a spot keeps one.
   claim if can_clear_by_trimming(@route.size, @trailers, before) {
     succeeds
       and pallets_aboard(@entries)

@@ -6,8 +6,8 @@ import ./entry {
 import ./loading { can_reach, has_even_sides }
 import ./promises {
   are_problems_of, can_clear_by_trimming, can_load_more, has_same_pallets, is_arrangement,
-  is_nearly_done, keeps_aboard, keeps_pins_and_reach, keeps_sides, keeps_sound_loads,
-  only_loads_from_dock, pallets_aboard, trucks_are_sound, trucks_with_problems,
+  is_nearly_done, keeps_pins_and_reach, keeps_sides, keeps_sound_loads, only_loads_from_dock,
+  pallets_aboard, trucks_are_sound, trucks_with_problems,
 }
 import ./rules { has_problems, is_sound }
 import ./search/draft { Truck }
@@ -23,10 +23,6 @@ pub fn arranged(stop_count: Size, trailers: [Trailer], before: [Entry]) -> List<
     is_arrangement(stop_count, trailers, before, after)
       and keeps_sound_loads(stop_count, trailers, before, after)
       and not can_load_more(stop_count, trailers, after)
-  }
-
-  claim if trucks_are_sound(stop_count, trailers, before) {
-    result is some(after) and keeps_aboard(before, after)
   }
 
   claim if can_clear_by_trimming(stop_count, trailers, before) {

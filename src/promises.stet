@@ -65,11 +65,6 @@ pub spec fn keeps_sides(trailers: [Trailer], before: [Entry], after: [Entry]) ->
   }
 }
 
-pub spec fn keeps_aboard(before: [Entry], after: [Entry]) -> Bool {
-  after.size == before.size
-    and every index, was in before { was.position is none or after[index].position is not none }
-}
-
 // Every pallet that was on a truck with no problem still has a spot, on that truck or another.
 pub spec fn keeps_sound_loads(
   stop_count: Int,
