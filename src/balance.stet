@@ -40,6 +40,14 @@ pub fn cargo_after(load: [Stowed], stops_made: Int) -> Cargo {
   Cargo { kg, moment }
 }
 
+// Returns the cargo at departure, and then after each stop.
+pub fn cargoes_of(load: [Stowed], stop_count: Size) -> List<Cargo> {
+  proved require load.size <= max_pallets
+  claim result.size == stop_count + 1 and are_cargoes_of(result, load)
+
+  List.filled_by(stop_count + 1, stops_made => cargo_after(load, stops_made))
+}
+
 pub fn loads_under(chassis: ValidChassis, cargo: Cargo) -> AxleLoads {
   claim is_fair_reading(chassis, :steer, cargo, result.steer_kg)
   claim is_fair_reading(chassis, :drive, cargo, result.drive_kg)

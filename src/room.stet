@@ -1,15 +1,15 @@
 // Finds room on a trailer for a pallet from the dock, without moving any other. Unlike spots.stet,
 // it keeps the loading rules, and weighs the trailer just once for the whole dock.
 
-import ./axles { Cargo, ValidChassis, can_bear }
-import ./balance { are_cargoes_of, cargo_after, kg_after, moment_after }
+import ./axles { Cargo }
+import ./balance { are_cargoes_of, cargoes_of }
 import ./entry { Entry }
 import ./floor { max_spots }
 import ./loading {
   Sides, are_sides_of, can_reach, is_in_reach, no_excess_means_sides_hold, sides_hold, sides_of,
 }
 import ./pallet { Goods, Stowed }
-import ./rules { axles_hold, gets_along, pallets_agree }
+import ./rules { axles_bear, gets_along, pallets_agree }
 import ./spots { can_take }
 import ./trailer { Position, Spot, Trailer }
 
@@ -115,7 +115,7 @@ fn weigh(trailer: Trailer, stop_count: Size, pins: [Stowed], load: [Stowed]) -> 
   Weighing {
     pinned: sides_of(trailer.floor.lanes, pins),
     sides: sides_of(trailer.floor.lanes, load),
-    cargoes: List.filled_by(stop_count + 1, stops_made => cargo_after(load, stops_made)),
+    cargoes: cargoes_of(load, stop_count),
   }
 }
 
@@ -148,28 +148,11 @@ fn first_fit(
     sides = weighing.sides.plus(lanes, pallet)
     proof no_excess_means_sides_hold(lanes, pins, weighing.pinned, load + [pallet], sides)
     if sides.excess_kg(weighing.pinned) == 0
-        and axles_bear(trailer.chassis, weighing.cargoes, load, pallet)
+        and axles_bear(trailer.chassis, weighing.cargoes, load, :put_on, pallet)
         and load.all(other => gets_along(pallet, other)) {
       return position
     }
   }
 
   none
-}
-
-// Whether the axles can take one more pallet, on top of the load's cargo at each point on the
-// route.
-fn axles_bear(chassis: ValidChassis, cargoes: [Cargo], load: [Stowed], pallet: Stowed) -> Bool {
-  proved require load.size <= max_spots and are_cargoes_of(cargoes, load)
-  claim result == axles_hold(chassis, cargoes.size - 1, load + [pallet])
-
-  for stops_made, cargo in cargoes {
-    kg = if pallet.goods.stop_index >= stops_made { pallet.goods.weight_kg } else { 0 }
-    moment = cargo.moment + kg * pallet.position.middle_half_mm
-    prove cargo.kg + kg == kg_after(load + [pallet], stops_made)
-      and moment == moment_after(load + [pallet], stops_made)
-    if not can_bear(chassis, Cargo { kg: cargo.kg + kg, moment }) { return false }
-  }
-
-  true
 }

@@ -2,10 +2,10 @@
 // stated as a spec function, apart from the code that's proved against it.
 
 import ./axles {
-  Axle, ValidChassis, axle_out_kg, empty_kg, is_within_limits, kg_outside, limits_of, load_kg,
-  max_pallets, reported_kg,
+  Axle, Cargo, ValidChassis, axle_out_kg, can_bear, empty_kg, is_within_limits, kg_outside,
+  limits_of, load_kg, max_pallets, reported_kg,
 }
-import ./balance { cargo_after, kg_after, moment_after }
+import ./balance { are_cargoes_of, cargo_after, kg_after, moment_after }
 import ./fruit { Fruit }
 import ./pallet { Stowed }
 import ./trailer { Trailer }
@@ -284,6 +284,34 @@ pub fn axle_problems(
   }
 
   problems
+}
+
+pub type Change = put_on | take_off
+
+// Whether the axles would hold all along the route, once one pallet is put on beside the others or
+// taken off from among them. It's given the cargoes as they are now, so as not to weigh them again.
+pub fn axles_bear(
+  chassis: ValidChassis,
+  cargoes: [Cargo],
+  others: [Stowed],
+  change: Change,
+  pallet: Stowed,
+) -> Bool {
+  spec now = if change == :put_on { others } else { others + [pallet] }
+  spec next = if change == :put_on { others + [pallet] } else { others }
+
+  proved require others.size < max_pallets and are_cargoes_of(cargoes, now)
+  claim result == axles_hold(chassis, cargoes.size - 1, next)
+
+  change_kg = if change == :put_on { pallet.goods.weight_kg } else { -pallet.goods.weight_kg }
+  for stops_made, cargo in cargoes {
+    kg = if pallet.goods.stop_index >= stops_made { change_kg } else { 0 }
+    moment = cargo.moment + kg * pallet.position.middle_half_mm
+    prove cargo.kg + kg == kg_after(next, stops_made) and moment == moment_after(next, stops_made)
+    if not can_bear(chassis, Cargo { kg: cargo.kg + kg, moment }) { return false }
+  }
+
+  true
 }
 
 // Returns how far the worst axle is outside its limits, at departure or after any stop.

@@ -1,7 +1,6 @@
 // The first step of arranging, which takes one pallet off each truck where that clears it.
 
-import ./axles { Cargo, ValidChassis, can_bear }
-import ./balance { are_cargoes_of, cargo_after, kg_after, moment_after }
+import ./balance { cargo_after, cargoes_of }
 import ./entry {
   Entry, is_consistent, load_after_move, load_fits, load_of, load_on, moved, others_on, pins_of,
   pins_on, same_load,
@@ -13,7 +12,7 @@ import ./promises {
   are_problems_of, can_clear_by_trimming, has_same_pallets, is_arrangement, is_cleared_without,
   is_reachable, keeps_sound_loads, pallets_aboard, trucks_with_problems,
 }
-import ./rules { axles_hold, first_conflict, has_conflicts, is_sound }
+import ./rules { axles_bear, first_conflict, has_conflicts, is_sound }
 import ./trailer { Trailer }
 
 // A truck that no one pallet would clear is left as it is.
@@ -91,7 +90,7 @@ fn one_to_take_off(number: Int, trailer: Trailer, stop_count: Size, entries: [En
 
   // These two rule most pallets out. Checking the largest trailer afresh for each takes seconds.
   conflict = first_conflict(load)
-  cargoes = List.filled_by(stop_count + 1, stops_made => cargo_after(load, stops_made))
+  cargoes = cargoes_of(load, stop_count)
   for index, entry in entries {
     invariant every done in entries[..index] {
       not is_cleared_without(number, trailer, stop_count, entries, done)
@@ -106,36 +105,13 @@ fn one_to_take_off(number: Int, trailer: Trailer, stop_count: Size, entries: [En
     proof load_is_rest_and_pallet(entries, number, index, pallet)
     if trailer.can_carry(cargo_after(rest, 0).kg)
         and has_even_sides(trailer.floor.lanes, pins, rest)
-        and axles_bear_rest(trailer.chassis, cargoes, load, rest, pallet)
+        and axles_bear(trailer.chassis, cargoes, rest, :take_off, pallet)
         and not has_conflicts(rest) {
       return index
     }
   }
 
   none
-}
-
-// Whether the axles hold once the pallet is taken from the cargo at each point on the route.
-fn axles_bear_rest(
-  chassis: ValidChassis,
-  cargoes: [Cargo],
-  load: [Stowed],
-  rest: [Stowed],
-  pallet: Stowed,
-) -> Bool {
-  proved require are_cargoes_of(cargoes, load) and is_permutation(load, rest + [pallet])
-  claim result == axles_hold(chassis, cargoes.size - 1, rest)
-
-  for stops_made, cargo in cargoes {
-    kg = if pallet.goods.stop_index >= stops_made { pallet.goods.weight_kg } else { 0 }
-    moment = cargo.moment - kg * pallet.position.middle_half_mm
-    prove cargo.kg == kg_after(rest + [pallet], stops_made)
-      and cargo.moment == moment_after(rest + [pallet], stops_made)
-    prove cargo.kg - kg == kg_after(rest, stops_made) and moment == moment_after(rest, stops_made)
-    if not can_bear(chassis, Cargo { kg: cargo.kg - kg, moment }) { return false }
-  }
-
-  true
 }
 
 proof fn load_is_rest_and_pallet(entries: [Entry], number: Int, index: Int, pallet: Stowed) {
