@@ -9,7 +9,7 @@ import ./loading {
   Sides, are_sides_of, can_reach, is_in_reach, no_excess_means_sides_hold, sides_hold, sides_of,
 }
 import ./pallet { Goods, Stowed }
-import ./rules { axles_bear, gets_along, pallets_agree }
+import ./rules { axles_bear, gets_along_with_all, pallets_agree }
 import ./spots { can_take }
 import ./trailer { Position, Spot, Trailer }
 
@@ -149,7 +149,7 @@ fn first_fit(
     proof no_excess_means_sides_hold(lanes, pins, weighing.pinned, load + [pallet], sides)
     if sides.excess_kg(weighing.pinned) == 0
         and axles_bear(trailer.chassis, weighing.cargoes, load, :put_on, pallet)
-        and load.all(other => gets_along(pallet, other)) {
+        and gets_along_with_all(pallet, load) {
       return position
     }
   }

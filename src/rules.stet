@@ -210,7 +210,13 @@ pub fn first_conflict(load: [Stowed]) -> Pair? {
   none
 }
 
-pub fn gets_along(a: Stowed, b: Stowed) -> Bool {
+pub fn gets_along_with_all(pallet: Stowed, load: [Stowed]) -> Bool {
+  claim result == every other in load { agree(pallet, other) }
+
+  load.all(other => gets_along(pallet, other))
+}
+
+fn gets_along(a: Stowed, b: Stowed) -> Bool {
   claim result == agree(a, b)
 
   if a.goods.id == b.goods.id { return true }
@@ -354,7 +360,7 @@ fn pair_problems(load: [Stowed]) -> List<Problem> {
 }
 
 // Lists the problems between one pallet and the others on its trailer.
-pub fn conflicts(load: [Stowed], pallet: Stowed) -> List<Problem> {
+fn conflicts(load: [Stowed], pallet: Stowed) -> List<Problem> {
   claim result.is_empty() == every other in load { agree(pallet, other) }
   claim every problem: Problem {
     result.has(problem) == any other in load { is_conflict(other, pallet, problem) }

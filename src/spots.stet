@@ -5,8 +5,8 @@ import ./entry { Entry, has_pin, load_after_move, load_on, moved, others_on }
 import ./floor { max_spots }
 import ./pallet { Goods, Stowed }
 import ./rules {
-  agree, axle_problems, axles_hold, conflicts, gross_holds, has_conflicts, is_out_by, is_sound,
-  order_is_ignored, pallets_agree, worst_out_kg,
+  agree, axle_problems, axles_hold, gets_along_with_all, gross_holds, has_conflicts, is_out_by,
+  is_sound, order_is_ignored, pallets_agree, worst_out_kg,
 }
 import ./trailer { Spot, Trailer, are_in_order, comes_before, position_in }
 
@@ -88,7 +88,7 @@ fn fits(trailer: Trailer, stop_count: Size, load: [Stowed], pallet: Stowed) -> B
 // Whether the pallet's spot is free, and it would be in no conflict there.
 fn has_room_for(load: [Stowed], pallet: Stowed) -> Bool {
   load.all(other => other.position.spot != pallet.position.spot)
-    and conflicts(load, pallet).is_empty()
+    and gets_along_with_all(pallet, load)
 }
 
 // Whether `place` would accept the spot, and leave that trailer sound.
