@@ -1,13 +1,15 @@
-// Arranges a convoy. The search only proposes, and this code keeps the promises whatever it finds.
+// Arranges a convoy. The search, in search/, only proposes, and this code keeps the promises
+// whatever it finds.
 
 import ./entry {
-  Entry, is_consistent, is_well_placed, load_fits, load_of, load_on, pins_of, same_load,
+  Entry, has_same_pallets, is_consistent, is_well_placed, load_fits, load_of, load_on, pins_of,
+  same_load,
 }
 import ./loading { can_reach, has_even_sides }
 import ./promises {
-  are_problems_of, can_clear_by_trimming, can_load_more, has_same_pallets, is_arrangement,
-  is_nearly_done, keeps_pins_and_reach, keeps_sides, keeps_sound_loads, only_loads_from_dock,
-  pallets_aboard, trucks_are_sound, trucks_with_problems,
+  are_problems_of, can_clear_by_trimming, can_load_more, is_arrangement, is_nearly_done,
+  keeps_pins_and_reach, keeps_sides, keeps_sound_loads, only_loads_from_dock, pallets_aboard,
+  trucks_are_sound, trucks_with_problems,
 }
 import ./rules { has_problems, is_sound }
 import ./search/draft { Truck }

@@ -177,7 +177,8 @@ fn rounded(numerator: Int, denominator: Int, low: Int) -> Int {
   if down < low { down } else { numerator.ceil_div(denominator) }
 }
 
-pub fn AxleLimits.room_kg(self) -> Int {
+// The most that cargo may add to the axle's load.
+pub fn AxleLimits.payload_kg(self) -> Int {
   require @allow_empty()
 
   @max_kg - @empty_kg

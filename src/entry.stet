@@ -69,6 +69,13 @@ pub spec fn is_consistent(trailers: [Trailer], entries: [Entry]) -> Bool {
     and entries.all(entry => entry.position is not none or not entry.is_pinned)
 }
 
+// Whether nothing differs but the pallets' places.
+pub spec fn has_same_pallets(before: [Entry], after: [Entry]) -> Bool {
+  after.size == before.size and every index, was in before {
+    after[index].goods == was.goods and after[index].is_pinned == was.is_pinned
+  }
+}
+
 pub proof fn load_fits(trailers: [Trailer], entries: [Entry], trailer: Int) {
   require is_well_placed(trailers, entries)
   claim pins_on(entries, trailer).size <= load_on(entries, trailer).size <= max_spots

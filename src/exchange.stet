@@ -1,7 +1,6 @@
 // Where the pallets go when two trucks exchange their loads.
 
-import ./entry { Entry, is_well_placed }
-import ./promises { has_same_pallets }
+import ./entry { Entry, has_same_pallets, is_well_placed }
 import ./trailer { Spot, Trailer, position_in }
 
 // The same row and lane of the other truck. Any other place, or the dock, stays as it is.

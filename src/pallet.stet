@@ -1,4 +1,13 @@
-// Pallets, as the dispatcher describes them and as the plan keeps them.
+// Pallets, as the dispatcher describes them and as the plan keeps them. One pallet takes six forms:
+//
+// - A `Pallet` is what the dispatcher passes in, and hasn't been checked.
+// - `Goods` is that pallet once it's checked. Each of the other four is goods and something more.
+// - An `Entry`, in entry.stet, is the plan's record. It owns the goods, and has any position and
+//   pin.
+// - A `Stowed` borrows the goods of an entry that's aboard, and has its position. The rules see
+//   these.
+// - A `Piece`, in search/draft.stet, borrows the goods, and says what the search may do with them.
+// - A `Placed`, in the same file, is a piece at a position. It's the search's form of a `Stowed`.
 
 import ./axles { max_pallet_kg }
 import ./fruit { ValidFruit }

@@ -1,6 +1,6 @@
 // What arranging promises, as relations between the plan's pallets before and after it.
 
-import ./entry { Entry, is_well_placed, load_on, others_on, pins_on }
+import ./entry { Entry, has_same_pallets, is_well_placed, load_on, others_on, pins_on }
 import ./loading { is_in_reach, sides_hold }
 import ./pallet { Stowed }
 import ./rules { is_sound }
@@ -20,12 +20,6 @@ pub spec fn is_arrangement(
     and keeps_pins_and_reach(before, after)
     and trucks_are_sound(stop_count, trailers, after)
     and keeps_sides(trailers, before, after)
-}
-
-pub spec fn has_same_pallets(before: [Entry], after: [Entry]) -> Bool {
-  after.size == before.size and every index, was in before {
-    after[index].goods == was.goods and after[index].is_pinned == was.is_pinned
-  }
 }
 
 pub spec fn trucks_are_sound(stop_count: Int, trailers: [Trailer], entries: [Entry]) -> Bool {

@@ -81,12 +81,12 @@ fn fits(trailer: Trailer, stop_count: Size, load: [Stowed], pallet: Stowed) -> B
   claim result == can_take(trailer, stop_count, load, pallet)
 
   number = pallet.position.spot.trailer
-  has_room_for(load, pallet)
+  can_join(load, pallet)
     and axle_problems(number, trailer.chassis, stop_count, load + [pallet]).is_empty()
 }
 
 // Whether the pallet's spot is free, and it would be in no conflict there.
-fn has_room_for(load: [Stowed], pallet: Stowed) -> Bool {
+fn can_join(load: [Stowed], pallet: Stowed) -> Bool {
   load.all(other => other.position.spot != pallet.position.spot)
     and gets_along_with_all(pallet, load)
 }
@@ -178,7 +178,7 @@ pub fn possible_spots_on(
     invariant are_in_order(spots_of(offers))
 
     pallet = Stowed { goods, position }
-    if has_room_for(load, pallet) {
+    if can_join(load, pallet) {
       out_kg = worst_out_kg(trailer.chassis, stop_count, load + [pallet])
       offers.push(PossibleSpot { spot: position.spot, out_kg })
     }

@@ -4,17 +4,17 @@ import ./entry {
   Entry, is_consistent, load_after_move, load_fits, load_of, load_on, moved, others_on, pins_of,
   pins_on, same_load, same_pins,
 }
+import ./loadable { can_load, can_load_none, first_loadable }
 import ./loading { sides_ignore_order }
 import ./pallet { Stowed }
 import ./promises {
   can_load_at, can_load_more, is_arrangement, only_loads_from_dock, pallets_aboard,
 }
-import ./room { can_load, find_room, has_no_room }
 import ./rules { order_is_ignored }
 import ./spots { taking_is_placing }
 import ./trailer { Position, Spot, Trailer }
 
-// Loads pallets from the dock, without moving any other, until no truck has room for one.
+// Loads pallets from the dock, without moving any other, until no truck can take another.
 pub fn topped_up(
   stop_count: Size,
   trailers: [Trailer],
@@ -29,7 +29,7 @@ pub fn topped_up(
 
   var after = copy proposed
   for number in 0..trailers.size {
-    // The dock only shrinks, so a truck that had no room needn't be tried again.
+    // The dock only shrinks, so a truck that could take none needn't be tried again.
     invariant every done in 0..number { is_full(stop_count, trailers, before, after, done) }
 
     top_up_truck(stop_count, trailers, before, edit after, number)
@@ -59,15 +59,21 @@ fn top_up_truck(
   pins = pins_of(before, number)
   proof load_fits(trailers, before, number)
 
-  // One pallet can make room for another that was passed over, so it ends with a whole pass.
+  // Loading one pallet can let in another that was passed over, so it ends with a whole pass.
   var start: Size = 0
   loop {
     decreases (after.count(entry => entry.position is none), start)
 
     proof load_fits(trailers, after, number)
-    room =
-      find_room(number, trailers[number], stop_count, pins, load_of(after, number), after[start..])
-    if room is some((index, position)) {
+    found = first_loadable(
+      number,
+      trailers[number],
+      stop_count,
+      pins,
+      load_of(after, number),
+      after[start..],
+    )
+    if found is some((index, position)) {
       spec was = after
       after[start + index].position = position
       proof loading_keeps_the_rules(
@@ -105,7 +111,7 @@ spec fn is_full(
   number: Int,
 ) -> Bool {
   0 <= number < trailers.size
-    and has_no_room(
+    and can_load_none(
       number,
       trailers[number],
       stop_count,

@@ -2,15 +2,15 @@
 
 import ./balance { cargo_after, cargoes_of }
 import ./entry {
-  Entry, is_consistent, load_after_move, load_fits, load_of, load_on, moved, others_on, pins_of,
-  pins_on, same_load,
+  Entry, has_same_pallets, is_consistent, load_after_move, load_fits, load_of, load_on, moved,
+  others_on, pins_of, pins_on, same_load,
 }
 import ./floor { max_spots }
 import ./loading { can_reach, has_even_sides, sides_hold }
 import ./pallet { Stowed }
 import ./promises {
-  are_problems_of, can_clear_by_trimming, has_same_pallets, is_arrangement, is_cleared_without,
-  is_reachable, keeps_sound_loads, pallets_aboard, trucks_with_problems,
+  are_problems_of, can_clear_by_trimming, is_arrangement, is_cleared_without, is_reachable,
+  keeps_sound_loads, pallets_aboard, trucks_with_problems,
 }
 import ./rules { axles_bear, first_conflict, has_conflicts, is_sound }
 import ./trailer { Trailer }

@@ -17,6 +17,7 @@ pub type Freedom =
   | stays_aboard
   | free
 
+// A pallet as the search sees it, on a truck or on the dock. ../pallet.stet lists its other forms.
 pub data Piece { goods: read Goods, freedom: Freedom }
 
 pub fn Piece.may_move(self) -> Bool { @freedom is :stays_aboard | :free }
@@ -47,12 +48,12 @@ pub fn Truck.new(number: Int, trailer: Trailer, pins: [Stowed], had_problems: Bo
 pub fn Truck.capacity_kg(self) -> Int {
   chassis = @trailer.chassis
   (wheelbase_mm, ahead_mm) = (chassis.wheelbase_mm, chassis.fifth_wheel_mm)
-  var kingpin_kg = chassis.drive.room_kg() * wheelbase_mm / (wheelbase_mm - ahead_mm)
+  var kingpin_kg = chassis.drive.payload_kg() * wheelbase_mm / (wheelbase_mm - ahead_mm)
   if ahead_mm > 0 {
-    kingpin_kg = min(kingpin_kg, chassis.steer.room_kg() * wheelbase_mm / ahead_mm)
+    kingpin_kg = min(kingpin_kg, chassis.steer.payload_kg() * wheelbase_mm / ahead_mm)
   }
 
-  axles_kg = kingpin_kg + chassis.trailer_group.room_kg()
+  axles_kg = kingpin_kg + chassis.trailer_group.payload_kg()
   limit_kg = @trailer.gross_limit_kg else return axles_kg
   min(axles_kg, limit_kg - empty_kg(chassis))
 }

@@ -138,9 +138,9 @@ fn load_from(
   for piece in take replace(edit queue, []) {
     fruit = piece.goods.fruit.id
     needed_kg = if filling.may_overload { 0 } else { piece.goods.weight_kg }
-    has_room = not free.is_empty() and draft.cargo_kg + needed_kg <= capacity_kg
+    would_fit = not free.is_empty() and draft.cargo_kg + needed_kg <= capacity_kg
     is_wanted = choice.includes(piece.goods) and not unsuited_fruits.has(fruit)
-    if has_room and is_wanted and effort.work_left > 0 {
+    if would_fit and is_wanted and effort.work_left > 0 {
       if not draft.suits(free[0].compartment, piece.goods, edit effort) {
         unsuited_fruits.add(fruit)
       } else if load_one(piece, edit draft, edit free, edit effort) {

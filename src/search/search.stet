@@ -1,5 +1,6 @@
-// Searches for an arrangement that loads as many pallets as it can. Nothing is proved of its
-// answer, which arrange.stet checks.
+// Searches for an arrangement that loads as many pallets as it can. The files in this folder are
+// proved to finish without a panic, but nothing is proved of their answer, which ../arrange.stet
+// checks. This file has the steps, in order.
 
 import ../entry { Entry, load_of }
 import ../trailer { Position }

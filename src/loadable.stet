@@ -1,4 +1,4 @@
-// Finds room on a trailer for a pallet from the dock, without moving any other. Unlike spots.stet,
+// Finds a pallet on the dock that a trailer can take, without moving any other. Unlike spots.stet,
 // it keeps the loading rules, and weighs the trailer just once for the whole dock.
 
 import ./axles { Cargo }
@@ -26,7 +26,7 @@ pub spec fn can_load(
     and sides_hold(trailer.floor.lanes, pins, load + [pallet])
 }
 
-pub spec fn has_no_room(
+pub spec fn can_load_none(
   number: Int,
   trailer: Trailer,
   stop_count: Int,
@@ -44,7 +44,7 @@ pub spec fn has_no_room(
 }
 
 // Returns the index of the first entry on the dock that can be loaded, and where.
-pub fn find_room(
+pub fn first_loadable(
   number: Int,
   trailer: Trailer,
   stop_count: Size,
@@ -63,7 +63,7 @@ pub fn find_room(
         position,
       })
   } else {
-    has_no_room(number, trailer, stop_count, pins, load, entries)
+    can_load_none(number, trailer, stop_count, pins, load, entries)
   }
 
   if entries.all(entry => entry.position is not none) { return none }
@@ -71,7 +71,7 @@ pub fn find_room(
   weighing = weigh(trailer, stop_count, pins, load)
   free = trailer.positions(number).filter(position => is_open(pins, load, position))
   for index, entry in entries {
-    invariant has_no_room(number, trailer, stop_count, pins, load, entries[..index])
+    invariant can_load_none(number, trailer, stop_count, pins, load, entries[..index])
 
     if entry.position is not none { continue }
     if first_fit(trailer, stop_count, pins, load, weighing, entry.goods, free) is some(position) {
