@@ -1,37 +1,35 @@
 # loadplan
 
-A library for C programs that keeps an editable plan of pallets across a convoy's refrigerated
-trailers. It gives the valid and the possible spots for another pallet, the axle loads at departure
-and after every stop, and each compartment's temperature. It only marks a plan as ready if the axle
-limits hold all the way, no truck is over its gross limit, no pallet is blocked, and fruits that
-travel together suit each other. One call arranges the whole convoy, around the pallets that are
-already aboard.
+This is a library for C programs that plans how pallets are loaded across a convoy's refrigerated
+trailers. You describe the trucks, the route and the pallets, and one call arranges them, around any
+that are already aboard. You can also move pallets yourself, and ask for the spots where another
+could go, the axle loads at departure and after every stop, and each compartment's temperature.
 
-Arranging evens out the sides of the trucks that it changes, but only at departure. Otherwise
-side-to-side balance is the loader's job, and the library will mark a truck as ready with all of its
-cargo along one wall.
+It only marks a plan as ready if the axle limits hold all the way, no truck is over its gross limit,
+no pallet is blocked by one for a later stop, and fruits that travel together suit each other.
+Side-to-side balance isn't part of that. It's the loader's job, and the library will mark a truck as
+ready with all of its cargo along one wall.
 
-## Build it and run the demo
+## Arrange a load
 
-    stet release loadplan.stet --lib c -o out
-    cc -O2 -iquote out hosts/c/dispatch.c out/libloadplan.a -pthread -o out/dispatch
-    out/dispatch
-
-The demo loads two trucks, draws them, tries a bad swap, and arranges a late order around the pallets
-that are aboard. `sh test/hosts.sh` runs the C tests.
-
-## Call it
-
-Lengths are in millimeters, weights in kilograms, and temperatures in tenths of a degree Celsius.
-Stops, fruits and pallets go by your own ids. out/loadplan.h describes every field.
+A pallet starts on the dock, and needs a spot, which is a row and a lane of one trailer. This program
+adds six pallets, arranges them on one truck, prints the moves and marks the plan. Lengths are in
+millimeters, weights in kilograms, and temperatures in tenths of a degree Celsius. Stops, fruits and
+pallets go by your own ids. Save the program as example.c, in this folder.
 
 ```c
 #include <stdio.h>
 #include <stdlib.h>
 #include "loadplan.h"
 
+static void refuse(loadplan_Refusal refusal) {
+  loadplan_Str message = loadplan_Refusal_message(refusal);
+  fprintf(stderr, "Refused: %.*s\n", (int)message.size, message.data);
+  exit(1);
+}
+
 // A result's kind is 0 if the call worked. Otherwise its `failed` says why it was refused.
-#define CHECKED(call) ({ __auto_type r = (call); if (r.kind) exit(1); r; })
+#define CHECKED(call) ({ __auto_type r = (call); if (r.kind) refuse(r.failed); r; })
 
 int main(void) {
   enum { SOFIA = 1, MUNICH = 2, CHERRY = 7 };
@@ -45,22 +43,142 @@ int main(void) {
       .drive = {.empty_kg = 3500, .min_kg = 3000, .max_kg = 11500},
       .trailer_group = {.empty_kg = 6100, .min_kg = 0, .max_kg = 24000},
   };
-  int64_t trailer = CHECKED(loadplan_Plan_add_trailer(&plan, &body, &chassis)).ok;
-  CHECKED(loadplan_Plan_add_fruit(&plan, &(loadplan_Fruit){.id = CHERRY, .temperature = {-10, 5}}));
-  CHECKED(loadplan_Plan_add_pallet(&plan, &(loadplan_Pallet){.id = 1, .weight_kg = 800, .stop = MUNICH, .fruit = CHERRY}));
+  CHECKED(loadplan_Plan_add_trailer(&plan, &body, &chassis));
+  CHECKED(loadplan_Plan_add_fruit(&plan, &(loadplan_Fruit){.id = CHERRY, .temperature = {0, 40}}));
+  for (int64_t id = 1; id <= 6; id++) {
+    loadplan_Pallet pallet = {.id = id, .weight_kg = 800, .stop = id <= 3 ? SOFIA : MUNICH, .fruit = CHERRY};
+    CHECKED(loadplan_Plan_add_pallet(&plan, &pallet));
+  }
 
-  loadplan_SpotList spots = CHECKED(loadplan_Plan_valid_spots(&plan, 1)).ok;
-  if (spots.size > 0) CHECKED(loadplan_Plan_place(&plan, 1, &spots.data[0]));
-  CHECKED(loadplan_Plan_mark_ready(&plan));
+  loadplan_MoveList moves = CHECKED(loadplan_Plan_arrange(&plan)).ok;
+  for (size_t i = 0; i < moves.size; i++) {
+    loadplan_Move move = moves.data[i];
+    if (move.to.is_some) {
+      loadplan_Spot to = move.to.value;
+      printf("Pallet %d goes to trailer %d, row %d, lane %d.\n", (int)move.pallet, (int)to.trailer, (int)to.row, (int)to.lane);
+    } else {
+      printf("Pallet %d goes back to the dock.\n", (int)move.pallet);
+    }
+  }
+  loadplan_drop_MoveList(&moves);
 
-  loadplan_AxleLoadsList loads = CHECKED(loadplan_Plan_axle_loads(&plan, trailer)).ok;
-  printf("Drive axle after Sofia: %d kg\n", (int)loads.data[1].drive_kg);  // 4249
-
-  loadplan_drop_AxleLoadsList(&loads);
-  loadplan_drop_SpotList(&spots);
+  CHECKED(loadplan_Plan_mark_ready(&plan));  // This is refused if some pallet didn't fit.
+  printf("The plan is ready.\n");
   loadplan_drop_Plan(&plan);
 }
 ```
+
+Build the library and the program, and run it. The first command takes about a minute, since it also
+runs the proofs and the tests.
+
+```sh
+stet release loadplan.stet --lib c -o out
+cc -O2 -iquote out example.c out/libloadplan.a -pthread -o out/example
+out/example
+```
+
+Rows count from 0 at the front, so Munich's pallets go in first. The program prints:
+
+```text
+Pallet 4 goes to trailer 0, row 0, lane 0.
+Pallet 5 goes to trailer 0, row 0, lane 1.
+Pallet 6 goes to trailer 0, row 0, lane 2.
+Pallet 1 goes to trailer 0, row 1, lane 0.
+Pallet 2 goes to trailer 0, row 1, lane 1.
+Pallet 3 goes to trailer 0, row 1, lane 2.
+The plan is ready.
+```
+
+For a longer demo, build hosts/c/dispatch.c in place of example.c. It loads two trucks by hand, draws
+them, tries a bad swap, and arranges a late order around the pallets that are aboard.
+
+## What arranging does
+
+`arrange` may move any unpinned pallet among the trucks and the dock, and loads as many as it can
+find spots for. Whatever didn't fit is then on the dock, and the ready mark is off. It returns each
+pallet whose place changed, in order of new trailer, row and lane, and then those sent to the dock, in
+the order that they joined the plan. A move's `from` or `to` that has no spot is the dock.
+
+You **pin** a pallet to say that it's physically aboard. Arranging works around the pins, and keeps
+two loading rules, which don't bind your own edits:
+
+- **Reach.** It moves no pallet into or out of a spot that's ahead of a pinned one in its lane, or
+  in a compartment ahead of a pinned one's.
+- **Sides.** On each truck that it changes, the cargo at departure in the left and right lanes
+  differs by no more than that truck's heaviest pallet, plus the difference among its pinned pallets
+  alone. A middle lane counts for neither.
+
+### What it promises
+
+These are all proved. The search itself isn't proved right: its answer is checked on every call, and
+dropped if it breaks a rule.
+
+- Afterwards no truck has a problem, both loading rules were kept, and no pallet was lost, doubled
+  or altered.
+- The moves are exactly the difference between the plan before and after, in the order given above.
+- No pallet is left on the dock that has a valid spot (one that leaves its trailer with no problems)
+  where placing it would keep the loading rules.
+- Every pallet that was on a truck with no problem still has a spot, on that truck or another.
+- It's never refused if the plan has no pins, or if no truck had a problem.
+- If every truck that has problems could be cleared by taking one unpinned pallet off it, within both
+  loading rules, it isn't refused, and it leaves at least as many pallets aboard as that would.
+- If the plan had no problems at all, nothing moves. If its only problem was one pallet on the dock,
+  which has a valid spot that keeps the loading rules, only that pallet moves.
+
+### What to watch for
+
+**Pin every pallet that's aboard.** Pinning only a lane's last one keeps those ahead of it in place,
+but the sides rule makes no allowance for them, and that can keep the truck from being loaded.
+
+**An arranged truck may be lopsided after a stop.** The sides rule is only about departure, so one
+stop's pallets may all be on one side. With 24 pallets for three stops, the sides have been seen to
+differ by 5.8 t. `problems` doesn't list that, and it doesn't keep a plan from being ready.
+
+**It doesn't find every plan that exists.** Its search is limited, so it may leave pallets on the
+dock that some plan would load. If some truck can't be cleared by taking one pallet off, it may send
+more to the dock than it needs to, from any truck that had problems.
+
+**It may refuse a plan that could be finished.** If it finds no way to clear one truck around its
+pins while keeping its promises, the whole call is refused with `no_arrangement`, and nothing changes.
+The refusal doesn't say which truck. This happens to a very long half-loaded convoy. Say that each
+truck has 18 pallets pinned at the front, and needs three more from the dock to balance it. A convoy
+of 100 such trucks is finished, but one of 500 is refused.
+
+**The moves needn't be the fewest.** For one late pallet, it first tries moving only the pallets that
+are in its way, so adding lemons to 20 trucks of 31 cherries takes 32 moves. It takes more where
+every truck carries every stop: with four stops on each of those trucks, it took 148. A corrected
+weight among tight gross limits, or several late pallets at once, may also take many more moves than
+are needed.
+
+**The moves aren't in an order to carry them out in.** A pallet's new spot may be one that a later
+move frees.
+
+### What's only tested in arranging
+
+Nothing is proved about how many pallets it loads, or how many moves it takes, beyond those promises.
+The demo's moves are compared with saved ones, and these tests draw random loads that are known to fit:
+
+| It aims to | The test in tests/ |
+|-|-|
+| Load a convoy that only just fits. | full_loads.tests loads 150 convoys that fill every spot. |
+| Load in full the orders that fit with one in each compartment. | compartments.tests loads 800 partly filled trucks, with two to four compartments. |
+| Finish a half-loaded convoy that isn't too long, if the dock has what each truck needs at the back. | half_loaded.tests finishes 114 convoys of up to 20 such trucks. |
+| Load a late pallet in at most twice the moves of sharing one truck's pallets among the others' free spots, where that can be done. | late_pallet.tests adds a pallet to 72 ready convoys. |
+
+The same calls give the same arrangement, since the search counts its work in whole numbers and never
+reads a clock. That's only tested too, and so is how long it takes. It stops as soon as everything is
+loaded, so it's slowest when that can't be done:
+
+| | If all fit easily | If they don't |
+|-|-|-|
+| One truck | under 1 ms | 0.2 s |
+| 21 trucks, with 10 stops | 1 ms | 1.5 s |
+| The largest trailer, with 1,600 pallets and 200 stops | 30 ms | 1 to 4 s |
+| 500 trucks | 0.3 s | 7 s |
+
+## The other calls
+
+out/loadplan.h describes every call and field.
 
 | To | Call `loadplan_Plan_…` |
 |-|-|
@@ -81,6 +199,8 @@ int main(void) {
   within its gross limit. Its `out_kg` says how far the worst axle would then be outside its limits,
   anywhere on the route. With 16 pallets of 800 kg at the front of the truck above, a 17th has no
   valid spot, but has 17 possible ones, from 549 kg out in row 5 to 26 kg in row 10.
+- A pinned pallet can't be placed, swapped, exchanged, unplaced or removed, so it has no valid or
+  possible spots. `update_pallet` still corrects it.
 - A truck has no gross limit until you set one, from its empty weight up to 300 t. If it's over,
   `problems` has a `loadplan_Problem_gross` with its trailer and gross weight.
 - A number that's out of range or an unknown id is refused, and `loadplan_Refusal_message` words the
@@ -96,93 +216,14 @@ int main(void) {
 
 NOTES.md has the smaller rules, such as what counts as blocking.
 
-## Arrange the convoy
-
-```c
-CHECKED(loadplan_Plan_pin(&plan, 1));  // Pallet 1 is on the truck already.
-CHECKED(loadplan_Plan_add_pallet(&plan, &(loadplan_Pallet){.id = 2, .weight_kg = 700, .stop = SOFIA, .fruit = CHERRY}));
-
-loadplan_MoveList moves = CHECKED(loadplan_Plan_arrange(&plan)).ok;
-for (size_t i = 0; i < moves.size; i++) {
-  loadplan_Move move = moves.data[i];  // A `from` or `to` that has no spot is the dock.
-  if (move.to.is_some) printf("Pallet %d goes in row %d\n", (int)move.pallet, (int)move.to.value.row);
-}
-loadplan_drop_MoveList(&moves);
-CHECKED(loadplan_Plan_mark_ready(&plan));  // This is refused if some pallet didn't fit.
-```
-
-A **pinned** pallet can't be placed, swapped, exchanged, unplaced or removed, so it has no valid or
-possible spots. `update_pallet` still corrects it. Pinning and unpinning leave the ready mark as it is.
-
-`arrange` may move any unpinned pallet among the trucks and the dock. Afterwards no truck has a
-problem, whatever didn't fit is on the dock, and the mark is off. It returns each pallet whose place
-changed, in order of new trailer, row and lane, and then those sent to the dock, in the order that
-they joined the plan. It keeps two loading rules, which don't bind your own edits:
-
-- **Reach.** It moves no pallet into or out of a spot that's ahead of a pinned one in its lane, or
-  in a compartment ahead of a pinned one's.
-- **Sides.** On each truck that it changes, the cargo at departure in the left and right lanes
-  differs by no more than that truck's heaviest pallet, plus the difference among its pinned pallets
-  alone. A middle lane counts for neither.
-
-**Pin every pallet that's aboard.** Pinning only a lane's last one keeps those ahead of it in place,
-but the sides rule makes no allowance for them, and that can keep the truck from being loaded.
-
-**An arranged truck may be lopsided after a stop.** The sides rule is only about departure, so one
-stop's pallets may all be on one side. With 24 pallets for three stops, the sides have been seen to
-differ by 5.8 t. `problems` doesn't list that, and it doesn't keep a plan from being ready.
-
-**It doesn't find every plan that exists.** It searches for a limited time, so it may leave pallets
-on the dock that some plan would load. If it finds no way to clear a truck around its pins, while
-keeping the promises below, it's refused with `no_arrangement` and nothing changes, even though there
-may be a way. It promises:
-
-- No pallet is left on the dock that has a valid spot where placing it would keep the loading rules.
-- A plan with no pins is never refused.
-- Every pallet that was on a truck with no problem still has a spot, on that truck or another.
-- If no truck had a problem, it isn't refused.
-- If every truck that has problems could be cleared by taking one unpinned pallet off it, within both
-  loading rules, it isn't refused, and it leaves at least as many pallets aboard as that would.
-- If the plan had no problems at all, nothing moves. If its only problem was one pallet on the dock,
-  which has a valid spot that keeps the loading rules, only that pallet moves.
-
-**The moves needn't be the fewest.** For one late pallet, it first tries moving only the pallets that
-are in its way, so adding lemons to 20 trucks of 31 cherries takes 32 moves. It takes more where
-every truck carries every stop: with four stops on each of those trucks, it takes 148. A corrected
-weight among tight gross limits, or several late pallets at once, may also take many more moves than
-are needed.
-
-**A very long half-loaded convoy is refused.** Say that each truck has 18 pallets pinned at the front,
-and needs three more from the dock to balance it. A convoy of 100 such trucks is finished, but one of
-500 is refused.
-
-The same calls give the same arrangement, since the search counts its work in whole numbers and
-never reads a clock. It stops as soon as everything is loaded, so it's slowest when that can't be
-done:
-
-| | If all fit easily | If they don't |
-|-|-|-|
-| One truck | under 1 ms | 0.2 s |
-| 21 trucks, with 10 stops | 1 ms | 1.5 s |
-| The largest trailer, with 1,600 pallets and 200 stops | 30 ms | 1 to 4 s |
-| 500 trucks | 0.3 s | 7 s |
-
 ## Exchange two trucks' loads
 
-```c
-int64_t spare = CHECKED(loadplan_Plan_add_trailer(&plan, &body, &chassis)).ok;
-CHECKED(loadplan_Plan_unpin(&plan, 1));  // Pallet 1 is coming off its truck after all.
-
-loadplan_MoveList across = CHECKED(loadplan_Plan_exchange_loads(&plan, trailer, spare)).ok;
-printf("%zu pallets change trucks\n", across.size);  // 2
-loadplan_drop_MoveList(&across);
-```
-
-Each pallet on either truck goes to the same row and lane of the other. You can name them in either
-order, and either may be empty. Each truck keeps its own number, body, axles and gross limit, so a
-load may have problems on its new truck. The mark comes off, and the moves are in the same form and
-order as `arrange`'s. Exchanging the same two again straight away puts every pallet back. A pallet has
-no size of its own, so check yourself that it fits the other truck's spots.
+`exchange_loads` takes two trucks, and sends each pallet on either to the same row and lane of the
+other. You can name them in either order, and either may be empty. Each truck keeps its own number,
+body, axles and gross limit, so a load may have problems on its new truck. The mark comes off, and
+the moves are in the same form and order as `arrange`'s. Exchanging the same two again straight away
+puts every pallet back. A pallet has no size of its own, so check yourself that it fits the other
+truck's spots.
 
 The loads are exchanged whole, or not at all. The call is refused for the first of these that applies:
 
@@ -194,6 +235,8 @@ Exchanging two empty trucks is accepted, and gives no moves. So is exchanging a 
 even if it has pins.
 
 ## What's proved
+
+These are proved, as well as [arranging's promises](#what-it-promises).
 
 - A plan can be marked ready exactly when every pallet has a spot, every axle is within its limits
   at departure and after each stop, no truck is over its gross limit, no pallet is blocked by one
@@ -222,14 +265,11 @@ even if it has pins.
 - An edit does what it says, and changes nothing else but the mark. Moving and swapping never lose a
   pallet, double one or put two in one spot, and `spot_of` and `pallet_at` report where they are.
 - A pinned pallet stays in the plan, pinned to the same spot, through every call but `unpin`.
-- After arranging, no truck has a problem, both loading rules were kept, and no pallet was lost,
-  doubled or altered. The promises under "Arrange the convoy" hold too. The search itself isn't
-  proved right: its answer is checked on every call, and dropped if it breaks a rule.
 - An exchange that's accepted sends every pallet on either truck to the same row and lane of the
   other truck, and moves nothing else. Exchanging the same two again straight away, in either order,
   is always accepted, and puts every pallet back.
-- The moves of arranging or exchanging are exactly the difference between the plan before and after,
-  in the order given above.
+- An exchange's moves are exactly the difference between the plan before and after, in the order
+  given above.
 - A refused call changes nothing. Apart from `arrange`, a call is refused exactly when there's a
   reason to refuse it, and the reason that it gives is true.
 - No number that's passed to the library makes it panic or loop forever.
@@ -239,10 +279,6 @@ proves nothing. Five claims that begin `every method` are listed there as "not p
 only how Stet's headers file them. They are proved, as `stet prove --list-claims` shows.
 
 ## Where the proofs stop
-
-It isn't proved that `arrange` loads as many pallets as it could. If some truck can't be cleared by
-taking one pallet off, it may send more to the dock than it needs to, from any truck that had problems.
-If there's a pin as well, it may refuse a plan that could be finished.
 
 The proofs are about the Stet source, and not the generated C or machine code. They take NOTES.md's
 rules as given, such as what counts as blocking, and that a pallet's weight acts at its spot's middle.
@@ -257,18 +293,10 @@ copies of the plan, and `exchange_loads` on one copy of its pallets.
 
 ## What's only tested
 
-The wording of each refusal, the C callers, reading a plan from several threads, and that no call
-needs much more memory than its answer, or for `arrange` and `exchange_loads`, than the plan. Random
-edits to plans of up to 20 pallets are also compared with a plain model, in tests/model.tests.
+The wording and the code of each refusal, the C callers, and reading a plan from several threads are
+only tested. So is that no call needs much more memory than its answer, or for `arrange` and
+`exchange_loads`, than the plan. [Arranging has its own list.](#whats-only-tested-in-arranging) Random edits
+to plans of up to 20 pallets are also compared with a plain model, in tests/model.tests.
 
-For `arrange`, these are only tested: how many pallets it loads beyond its promises, that it finishes
-a half-loaded convoy, how many moves it takes to make room for a late pallet, how long it takes, and
-that the same calls give the same answer. The demo's moves are compared with saved ones, and these
-draw random loads that are known to fit:
-
-| In tests/ | It has to |
-|-|-|
-| full_loads.tests | load 150 convoys that fill every spot |
-| compartments.tests | load 800 trucks with two to four compartments, partly filled |
-| half_loaded.tests | finish 114 convoys of up to 20 half-loaded trucks, with just enough on the dock |
-| late_pallet.tests | add a pallet to 72 ready convoys, in at most twice the moves that it takes by hand |
+`stet prove` runs the proofs. `stet test --scripts` runs the tests, including the C ones and the
+example on this page.
