@@ -28,7 +28,9 @@ pub fn Yard.numbers_where(self, is_wanted: pure fn(Draft) -> Bool) -> List<Size>
 
 // Gives the attempt a copy of those trucks and the dock, and keeps the copy if it returns true.
 pub fn Yard.try_on(edit self, numbers: [Size], attempt: fn(edit Yard) -> Bool) {
-  proved require every number in numbers { number < @drafts.size }
+  // `must not panic` proves this. As a `proved require`, it would have the C header say of every
+  // claim that it holds only for the closures that are passed here.
+  require every number in numbers { number < @drafts.size }
   claim @drafts.size == old @drafts.size
 
   var trial = Yard { drafts: numbers.map(number => @drafts[number]), dock: @dock }
